@@ -1,0 +1,35 @@
+// A joint and its limits. Motion is planned in whole encoder steps and whole ticks.
+
+pub const max_position = 1_000_000_000
+pub const max_rate = 1_000_000_000_000
+
+pub type Position = Int where -max_position <= it <= max_position
+pub type TickMs = Int where 1 <= it <= 1000
+
+// A limit on speed or acceleration.
+pub type Rate = Int where 1 <= it <= max_rate
+
+// A joint as a client describes it, with its limits in steps and seconds.
+pub data Rating { name: Text, low: Position, high: Position, speed: Rate, acceleration: Rate }
+  where low <= high
+
+// A joint with its limits in steps and ticks.
+pub data Joint { name: Text, low: Position, high: Position, speed: Rate, acceleration: Rate }
+
+// Returns none if a limit is less than a step a tick, since the joint could then never move.
+pub fn Rating.per_tick(self, tick: TickMs) -> Joint? {
+  claim (result is none) == (@speed * tick < 1000 or @acceleration * tick * tick < 1_000_000)
+
+  // Each limit is the largest whole number that's within the rating.
+  claim if result is some(joint) {
+    joint.low == @low
+      and joint.high == @high
+      and joint.speed * 1000 <= @speed * tick < (joint.speed + 1) * 1000
+      and joint.acceleration * 1_000_000 <= @acceleration * tick * tick
+      and @acceleration * tick * tick < (joint.acceleration + 1) * 1_000_000
+  }
+
+  speed = try Rate.of(@speed * tick / 1000)
+  acceleration = try Rate.of(@acceleration * tick * tick / 1_000_000)
+  Joint { name: @name, low: @low, high: @high, speed, acceleration }
+}

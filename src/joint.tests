@@ -1,0 +1,17 @@
+fn rated(speed: Rate, acceleration: Rate) -> Rating {
+  Rating { name: "elbow", low: 0, high: 4095, speed, acceleration }
+}
+
+test "limits are rounded down to whole steps a tick" {
+  expect rated(2099, 39_999).per_tick(10) is some(Joint { speed: 20, acceleration: 3, .. })
+}
+
+test "a joint has to be able to move one step" {
+  expect rated(100, 10_000).per_tick(10) is some(Joint { speed: 1, acceleration: 1, .. })
+  expect rated(99, 10_000).per_tick(10) is none
+  expect rated(100, 9999).per_tick(10) is none
+}
+
+test "the largest limits fit at the longest tick" {
+  expect rated(max_rate, max_rate).per_tick(1000)?.acceleration == max_rate
+}

@@ -1,0 +1,29 @@
+expect parse("tick 10") == :tick(10)
+
+expect parse("joint 右肘 -5 5 100 200")
+  == :joint(Rating { name: "右肘", low: -5, high: 5, speed: 100, acceleration: 200 })
+
+test "a command with the wrong arguments is refused" {
+  line = each(
+    "tick",
+    "tick 0",
+    "tick 1001",
+    "tick 2.5",
+    "tick 10 10",
+    "joint a 0 1 1",
+    "joint a 1 0 1 1",
+    "joint a 0 1000000001 1 1",
+    "joint a 0 1 0 1",
+    "joint a 0 1 1 -1",
+    "joint a 0 1 1 99999999999999999999",
+    "joint a\x1bb 0 1 1 1",
+    "joint 右\u{3000}肘 0 1 1 1",
+    "joint {"a".repeat(65)} 0 1 1 1",
+  )
+  expect parse(line) fails Refusal.bad_arguments
+}
+
+test "any other line is unknown" {
+  expect parse(each("", "TICK 10", "Host: example.com")) fails UnknownCommand {}
+  expect parse([0xff]) fails UnknownCommand {}
+}
