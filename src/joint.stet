@@ -4,6 +4,7 @@ pub const max_position = 1_000_000_000
 pub const max_rate = 1_000_000_000_000
 
 pub type Position = Int where -max_position <= it <= max_position
+pub type Velocity = Int where -2 * max_position <= it <= 2 * max_position
 pub type TickMs = Int where 1 <= it <= 1000
 
 // A limit on speed or acceleration.
@@ -32,4 +33,37 @@ pub fn Rating.per_tick(self, tick: TickMs) -> Joint? {
   speed = try Rate.of(@speed * tick / 1000)
   acceleration = try Rate.of(@acceleration * tick * tick / 1_000_000)
   Joint { name: @name, low: @low, high: @high, speed, acceleration }
+}
+
+// Where a joint is at one tick, and how far it moved in that tick.
+pub data Motion { position: Position, velocity: Velocity }
+
+// The positions that a joint can choose from for its next tick.
+pub data Reach { low: Position, high: Position } where low <= high
+
+// The limits that one tick's move must never break.
+pub spec fn Joint.allows(self, before: Motion, after: Motion) -> Bool {
+  after.velocity == after.position - before.position
+    and @low <= after.position <= @high
+    and -@speed <= after.velocity <= @speed
+    and -@acceleration <= after.velocity - before.velocity <= @acceleration
+}
+
+// Returns none if the joint is too fast to stay inside its range.
+pub fn Joint.reach(self, motion: Motion) -> Reach? {
+  claim every position: Position {
+    (result is some(reach) and reach.low <= position <= reach.high)
+      == @allows(motion, motion.moved_to(position))
+  }
+
+  low = max(@low, motion.position + max(motion.velocity - @acceleration, -@speed))
+  high = min(@high, motion.position + min(motion.velocity + @acceleration, @speed))
+  if low <= high { Reach { low, high } } else { none }
+}
+
+// Whether the joint is slow enough to stand still from the next tick on.
+pub fn Joint.can_halt(self, motion: Motion) -> Bool { motion.velocity.abs() <= @acceleration }
+
+pub fn Motion.moved_to(self, position: Position) -> Motion {
+  Motion { position, velocity: position - @position }
 }

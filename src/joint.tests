@@ -15,3 +15,12 @@ test "a joint has to be able to move one step" {
 test "the largest limits fit at the longest tick" {
   expect rated(max_rate, max_rate).per_tick(1000)?.acceleration == max_rate
 }
+
+const elbow: Joint = Joint { name: "elbow", low: 0, high: 100, speed: 10, acceleration: 3 }
+
+test "a joint's reach is bounded by its acceleration, its speed and its range" {
+  expect elbow.reach(Motion { position: 50, velocity: -2 }) == Reach { low: 45, high: 51 }
+  expect elbow.reach(Motion { position: 50, velocity: 9 }) == Reach { low: 56, high: 60 }
+  expect elbow.reach(Motion { position: 97, velocity: 5 }) == Reach { low: 99, high: 100 }
+  expect elbow.reach(Motion { position: 99, velocity: 5 }) is none
+}
