@@ -1,0 +1,185 @@
+import random
+
+const tick_ms = 10
+
+fn motor(speed: Int, acceleration: Int, range: Int = 1_000_000) -> Joint {
+  Joint { name: "joint", low: -range, high: range, speed, acceleration }
+}
+
+// Drives a player, and checks each frame against the spec's rules without using the player's code.
+type Bench { player: Player, poses: List<Pose>, frames: List<Frame> }
+
+fn Bench.new(joints: [Joint]) -> Bench {
+  start = List.filled(joints.size, Position(0))
+  player = Player.new(joints, tick_ms, start)
+  Bench {
+    player,
+    poses: [Pose { time: 0, positions: start }],
+    frames: [player.frame, player.frame],
+  }
+}
+
+fn Bench.add(edit self, after_ms: Int, positions: [Position]) {
+  pose = Pose { time: @player.path.end() + after_ms * units_per_ms, positions }
+  @poses.push(pose)
+  @player.add_pose(pose)
+}
+
+fn Bench.advance(edit self) {
+  @player.advance()
+  @check_new_frame()
+}
+
+fn Bench.check_new_frame(edit self) {
+  @frames.push(@player.frame)
+  [earlier, before, now] = @frames.last_items(3) else panic("there are two frames to begin with")
+  expect 0 <= now.time - before.time <= tick_ms * units_per_ms
+
+  for j, joint in @player.joints {
+    (a, b, c) = (earlier.motions[j].position, before.motions[j].position, now.motions[j].position)
+    expect joint.low <= c <= joint.high
+    expect (c - b).abs() <= joint.speed
+    expect (c - 2 * b + a).abs() <= joint.acceleration
+    expect @roundings(now.time, j).has(c)
+    for pose in @poses {
+      if before.time < pose.time < now.time {
+        expect min(b, c) - joint.acceleration <= pose.positions[j] <= max(b, c) + joint.acceleration
+      }
+    }
+  }
+}
+
+// A joint's recorded position at some time, rounded down and up.
+fn Bench.roundings(self, time: Time, j: Size) -> [Int; 2] {
+  at = @poses.find_where(pose => pose.time >= time) else panic("a frame is past the last pose")
+  if at == 0 { return [0, 0] }
+  (start, end) = (@poses[at - 1], @poses[at])
+  weighted =
+    i128(start.positions[j]) * (end.time - time) + i128(end.positions[j]) * (time - start.time)
+  length = end.time - start.time
+  toward_zero = Int(weighted / length)
+  [toward_zero, toward_zero + Int(weighted % length).sign()]
+}
+
+// Plays to the end, and returns how many ticks that took.
+fn Bench.finish(edit self, max_ticks: Int) -> Int {
+  var ticks = 0
+  while not @player.has_arrived() {
+    expect ticks < max_ticks
+    @advance()
+    ticks += 1
+  }
+
+  for frame in @frames.last_items(2) {
+    expect frame.motions.map(motion => motion.position) == @poses[@poses.size - 1].positions
+  }
+
+  ticks
+}
+
+fn Bench.track(self, j: Size) -> List<Int> {
+  @frames[2..].map(frame => Int(frame.motions[j].position))
+}
+
+test "a jump speeds up, cruises and slows down" {
+  var bench = Bench.new([motor(30, 10)])
+  bench.add(10, [150])
+  _ = bench.finish(20)
+  expect bench.track(0) == [10, 30, 60, 90, 120, 140, 150, 150]
+}
+
+test "joints with the weakest possible motors take little longer than one alone would" {
+  var bench = Bench.new(List.filled(12, motor(20, 1)))
+  bench.add(10, List.filled_by(12, j => Position(1000 - 7 * j)))
+  _ = bench.finish(1000 / 20 + 20 + 4)
+}
+
+test "a gesture that's well within the limits is played exactly as it was recorded" {
+  var bench = Bench.new([motor(500, 20), motor(500, 20)])
+  poses = List.filled_by(200, i => [wave(2000.0, 100, i + 1), wave(-500.0, 50, i + 1)])
+  for pose in poses { bench.add(tick_ms, pose) }
+
+  expect bench.finish(201) == 201
+  for j in 0..2 {
+    expect bench.track(j)[..200] == poses.map(pose => Int(pose[j]))
+  }
+}
+
+fn wave(height: F64, period: Int, at: Int) -> Position {
+  angle = 6.283185307179586 * F64(at) / F64(period)
+  (height * (1.0 - angle.cos())).round().to_int(-1_000_000, 1_000_000) else panic("too high")
+}
+
+test "a move across the whole range in a millisecond is stretched" {
+  var bench = Bench.new([motor(100_000_000, 10_000_000, 1_000_000_000), motor(1, 1)])
+  bench.add(1, [-1_000_000_000, 0])
+  bench.add(1, [1_000_000_000, 3])
+  _ = bench.finish(55)
+}
+
+test "a joint goes no faster than it can stop from within the look-ahead" {
+  var bench = Bench.new([motor(1000, 1)])
+  bench.add(10, [60_000])
+  _ = bench.finish(510)
+  expect bench.frames.map(frame => frame.motions[0].velocity).max() == 201
+}
+
+type Limit = Int where 1 <= it <= 12
+type Target = Int where -60 <= it <= 60
+type Gap = Int where 1 <= it <= 40
+type Event = pose(Gap, [Target; 3]) | tick | ticks(Limit)
+
+test "poses may arrive at any time, and the robot can always stop" (
+  limits: [(Limit, Limit); 3],
+  events: List<Event>,
+) {
+  var bench = Bench.new(limits.map(((speed, acceleration)) => motor(speed, acceleration, 60)))
+  for event in events {
+    match event {
+      :pose(gap, targets) => bench.add(gap, targets.map(target => Position(target)))
+      :tick => bench.advance()
+      :ticks(count) => for _ in 0..count { bench.advance() }
+    }
+
+    // From the top speed of 12, the weakest joint needs 12 ticks.
+    var stopping = copy bench
+    for _ in 0..13 {
+      stopping.player.follow_plan()
+      stopping.check_new_frame()
+    }
+
+    expect stopping.player.is_at_rest()
+  }
+
+  _ = bench.finish(ticks_if_stopping_at_each(bench.player.joints, bench.poses))
+}
+
+// An upper bound on the time that it takes to play each segment from rest to rest.
+fn ticks_if_stopping_at_each(joints: [Joint], poses: [Pose]) -> Int {
+  var total = 1
+  for i in 1..poses.size {
+    var cruise = (poses[i].time - poses[i - 1].time).ceil_div(tick_ms * units_per_ms), ramp = 0
+    for j, joint in joints {
+      distance = (poses[i].positions[j] - poses[i - 1].positions[j]).abs()
+      cruise = max(cruise, distance.ceil_div(joint.speed))
+      ramp = max(ramp, distance.ceil_div(joint.acceleration).isqrt() + 1)
+    }
+
+    total += cruise + 2 * ramp
+  }
+
+  total
+}
+
+test "a long, shaky recording is faster than stopping at each pose" {
+  var rng = random.new(7)
+  acceleration = each(1, 3, 40)
+  var bench = Bench.new(List.filled(6, motor(30 * acceleration, acceleration)))
+  for i in 1..=150 {
+    bench.add(tick_ms - 2 + rng.below(5), List.filled_by(6, j => {
+      Position(wave(F64(200 * acceleration), 90 + 11 * j, i) + rng.below(2 * acceleration))
+    }))
+  }
+
+  _ = bench.finish(ticks_if_stopping_at_each(bench.player.joints, bench.poses) / 2)
+}
