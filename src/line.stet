@@ -58,3 +58,8 @@ pub fn Line.nearest(self, offset: Offset, reach: Reach) -> Position {
   rounded = if @end >= @start { @start + distance } else { @start - distance }
   rounded.clamp(reach.low, reach.high)
 }
+
+// The line's approximate value, which is only good for reports.
+pub fn Line.estimate(self, offset: Offset) -> F64 {
+  F64(@start) + F64(@end - @start) * (F64(offset) / F64(@length))
+}

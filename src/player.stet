@@ -4,6 +4,7 @@
 // it has. It takes a faster frame only once it has found such a plan for that frame too.
 import ./joint { Joint, Motion, Position, TickMs }
 import ./path { Frame, Path, Pose, Time, units_per_ms }
+import ./slowdown { Obstacle, Slowdown }
 import ./stepping
 
 // How far the player looks ahead. It goes no faster than it can stop from within both limits.
@@ -38,10 +39,17 @@ pub fn Player.is_at_rest(self) -> Bool { @frame.motions.all(motion => motion.vel
 // Whether the robot is at rest on the last pose.
 pub fn Player.has_arrived(self) -> Bool { @frame.time == @path.end() and @is_at_rest() }
 
-// Moves on by one tick, as far along the path as is safe.
-pub fn Player.advance(edit self) {
-  if @faster_plan() is some(plan) { @plan = plan }
+// Moves on by one tick, as far along the path as is safe. If that's less than a tick of the
+// recording, it returns why. A flushed gesture isn't held back once its last pose is reached.
+pub fn Player.advance(edit self, is_flushed: Bool) -> Slowdown? {
+  Search { plan: faster, obstacle } = @search()
+  if take faster is some(plan) { @plan = plan }
+
+  time = @planned_time()
+  is_on_time = time - @frame.time == @tick * units_per_ms or (is_flushed and time == @path.end())
+  slowdown: Slowdown? = if is_on_time { none } else { obstacle.cause(@joints, @path, is_flushed) }
   @follow_plan()
+  slowdown
 }
 
 // Moves on by one tick without looking for a faster plan, which brakes the robot.
@@ -54,39 +62,57 @@ fn halted(frame: Frame) -> Frame {
   Frame { time: frame.time, motions: frame.motions.map(motion => motion.moved_to(motion.position)) }
 }
 
-// Searches between the plan's next frame, which is safe, and the latest that the joints can reach.
-fn Player.faster_plan(self) -> List<Frame>? {
-  fastest = try stepping.next_frame(@joints, @path, @frame, @tick_after(@frame), :latest)
-  if @plan_from(fastest) is some(plan) { return plan }
+// The fastest plan that was found, if any, and what ruled out a faster one.
+data Search { plan: List<Frame>?, obstacle: Obstacle }
 
-  var safe = @plan.first()?.time else @frame.time, unsafe = fastest.time, best: List<Frame>? = none
-  for _ in 0..search_rounds {
-    middle = safe + (unsafe - safe) / 2
-    if stepping.next_frame(@joints, @path, @frame, middle, :latest) is some(first)
-        and @plan_from(first) is some(plan) {
-      best = plan
-      safe = middle
-    } else {
-      unsafe = middle
-    }
-  }
-
-  best
+// Tries the latest frame that the joints can reach, which is usually safe.
+fn Player.search(self) -> Search {
+  fastest = @latest_frame(@tick_after(@frame))
+  out_of_reach = min(fastest.time + 1, @path.end())
+  plan = @plan_from(fastest) catch obstacle { return @search_before(fastest.time, obstacle) }
+  Search { plan, obstacle: Obstacle { frame: @frame, time: out_of_reach } }
 }
 
-// Returns `first` and then the frames that brake as hard as they can, or none if those don't stop.
-fn Player.plan_from(self, take first: Frame) -> List<Frame>? {
+// Bisects between the plan's next frame, which is safe, and a time that ran into an obstacle.
+fn Player.search_before(self, too_late: Time, take first_obstacle: Obstacle) -> Search {
+  var search = Search { plan: none, obstacle: first_obstacle }
+  var safe = @planned_time(), unsafe = too_late
+  for _ in 0..search_rounds {
+    middle = safe + (unsafe - safe) / 2
+    search.plan = @plan_from(@latest_frame(middle)) catch obstacle {
+      search.obstacle = obstacle
+      unsafe = middle
+      continue
+    }
+
+    safe = middle
+  }
+
+  search
+}
+
+fn Player.latest_frame(self, limit: Time) -> Frame {
+  stepping.next_frame(@joints, @path, @frame, limit, :latest)
+    else panic("the plan's next frame can be reached")
+}
+
+// Returns `first` and then the frames that brake as hard as they can. Fails if those don't stop.
+fn Player.plan_from(self, take first: Frame) -> List<Frame> fails Obstacle {
   look_ahead = min(max_look_ahead_ms / @tick, max_look_ahead_ticks)
-  var plan = List<Frame>(), last = first
+  var plan = List<Frame>(), pace = first.time - @frame.time, last = first
   while not @can_halt(last) {
-    if plan.size >= look_ahead { return none }
-    next = try stepping.next_frame(@joints, @path, last, @tick_after(last), :earliest)
+    if plan.size >= look_ahead { fail Obstacle { time: last.time, frame: last } }
+    next = stepping.next_frame(@joints, @path, last, @tick_after(last), :earliest)
+      else fail Obstacle { time: min(last.time + pace, @path.end()), frame: last }
+    pace = next.time - last.time
     plan.push(replace(edit last, next))
   }
 
   plan.push(last)
   plan
 }
+
+fn Player.planned_time(self) -> Time { @plan.first()?.time else @frame.time }
 
 fn Player.can_halt(self, frame: Frame) -> Bool {
   for j, joint in @joints {

@@ -7,7 +7,12 @@ fn motor(speed: Int, acceleration: Int, range: Int = 1_000_000) -> Joint {
 }
 
 // Drives a player, and checks each frame against the spec's rules without using the player's code.
-type Bench { player: Player, poses: List<Pose>, frames: List<Frame> }
+type Bench {
+  player: Player,
+  poses: List<Pose>,
+  frames: List<Frame>,
+  slowdowns: List<Slowdown?> = [],
+}
 
 fn Bench.new(joints: [Joint]) -> Bench {
   start = List.filled(joints.size, Position(0))
@@ -25,9 +30,13 @@ fn Bench.add(edit self, after_ms: Int, positions: [Position]) {
   @player.add_pose(pose)
 }
 
-fn Bench.advance(edit self) {
-  @player.advance()
+fn Bench.advance(edit self, is_flushed: Bool = false) {
+  before = @player.frame.time
+  slowdown = @player.advance(is_flushed)
   @check_new_frame()
+  is_over = is_flushed and @player.frame.time == @poses[@poses.size - 1].time
+  expect (slowdown is none) == (@player.frame.time == before + tick_ms * units_per_ms or is_over)
+  @slowdowns.push(slowdown)
 }
 
 fn Bench.check_new_frame(edit self) {
@@ -66,7 +75,7 @@ fn Bench.finish(edit self, max_ticks: Int) -> Int {
   var ticks = 0
   while not @player.has_arrived() {
     expect ticks < max_ticks
-    @advance()
+    @advance(is_flushed: true)
     ticks += 1
   }
 
@@ -122,6 +131,63 @@ test "a joint goes no faster than it can stop from within the look-ahead" {
   bench.add(10, [60_000])
   _ = bench.finish(510)
   expect bench.frames.map(frame => frame.motions[0].velocity).max() == 201
+}
+
+const shoulder: Joint = Joint { ..motor(100, 10), name: "shoulder" }
+const wrist: Joint = Joint { ..motor(12, 3), name: "wrist" }
+
+// The reasons that were given, without repeats.
+fn Bench.reasons(self) -> List<Slowdown?> {
+  var reasons = @slowdowns
+  reasons.dedup()
+  reasons
+}
+
+test "a jump is blamed on the joint with the least to spare, and not the one that moves most" {
+  var bench = Bench.new([shoulder, wrist])
+  bench.add(10, [600, 300])
+  _ = bench.finish(40)
+  expect bench.reasons() == [:acceleration("wrist"), :speed("wrist"), :acceleration("wrist"), none]
+}
+
+test "slowing down for a twitch is blamed on the joint that twitches, before it has moved" {
+  var bench = Bench.new([shoulder, wrist])
+  var position = 0
+  for i in 1..=40 {
+    position += min(5 * i, 80)
+    bench.add(tick_ms, [position, if i == 40 { 200 } else { 0 }])
+  }
+
+  while bench.slowdowns.all(slowdown => slowdown is none) { bench.advance() }
+
+  expect bench.reasons() == [none, :acceleration("wrist")]
+  expect bench.player.frame.motions[1].position == 0
+}
+
+test "a spike between two ticks is blamed on its joint" {
+  var bench = Bench.new([shoulder, wrist])
+  for i in 1..=100 {
+    bench.add(1, [i / 2, if i == 44 { 9 } else { 0 }])
+  }
+
+  while bench.slowdowns.all(slowdown => slowdown is none) { bench.advance() }
+
+  expect bench.reasons() == [none, :acceleration("wrist")]
+}
+
+test "braking for the last pose is blamed on the wait for more, until there's a flush" {
+  is_flushed = each(false, true)
+  var bench = Bench.new([shoulder, wrist])
+  for i in 1..=10 { bench.add(tick_ms, [5 * i * i, 0]) }
+
+  for _ in 0..30 { bench.advance(is_flushed) }
+
+  expect bench.player.has_arrived()
+  if is_flushed {
+    expect bench.reasons() == [none, :acceleration("shoulder"), none]
+  } else {
+    expect bench.reasons() == [none, :waiting_for_poses]
+  }
 }
 
 type Limit = Int where 1 <= it <= 12

@@ -1,0 +1,48 @@
+// Names what slowed playback down. Nothing here affects the motion.
+import ./joint { Joint }
+import ./path { Frame, Path, Time }
+
+// The first two cases hold a joint's name.
+pub type Slowdown = speed(Text) | acceleration(Text) | waiting_for_poses
+
+// What kept playback from going faster: it would have had to get from `frame` to `time` in a tick.
+pub data Obstacle { frame: Frame, time: Time }
+
+// Blames the limit that the obstacle would have broken by the largest factor. After a flush, the
+// end of the path is the gesture's own, so the blame goes to the joint that needs room to stop.
+pub fn Obstacle.cause(self, joints: [Joint], path: Path, is_flushed: Bool) -> Slowdown {
+  if @time == path.end() and not is_flushed { return :waiting_for_poses }
+
+  strains = List.filled_by(joints.size, j => @strain(joints[j], j, path))
+  worst = strains.find_max_by(strain => max(strain.speed, strain.acceleration))
+    else panic("a robot has at least one joint")
+  name = joints[worst].name
+  if strains[worst].speed >= strains[worst].acceleration {
+    :speed(name)
+  } else {
+    :acceleration(name)
+  }
+}
+
+// How much of each limit a move would take, where 1 or more is too much.
+data Strain { speed: F64, acceleration: F64 }
+
+fn Obstacle.strain(self, joint: Joint, j: Size, path: Path) -> Strain {
+  segment = path.segment_at(@time)
+  start = path.poses[segment - 1]
+  target = start.line_to(path.poses[segment], j).estimate(@time - start.time)
+  position = F64(@frame.motions[j].position)
+  var change = (target - position - F64(@frame.motions[j].velocity)).abs()
+
+  // A spike between the two ticks asks for acceleration too.
+  for pose in path.poses[path.segment_at(@frame.time)..segment] {
+    passed = F64(pose.positions[j])
+    change = max(change, max(passed - max(position, target), min(position, target) - passed))
+  }
+
+  // Rounding lets a joint trail its line by almost a step.
+  Strain {
+    speed: (target - position).abs() / F64(joint.speed + 1),
+    acceleration: change / F64(joint.acceleration + 1),
+  }
+}
