@@ -1,5 +1,6 @@
 // These tests run the real main on a simulated network and clock.
-import server/scenarios { checkpoint, send_sigterm, write_bytes }
+import tasks
+import server/scenarios { checkpoint, send_sigterm, write_bytes, write_bytes_until }
 
 with scenarios
 
@@ -10,6 +11,23 @@ fn with_server(scenario: fn()) {
 // Sends text on the named connection, which stays open, and returns what arrives within a second.
 fn send(connection: Str, text: Str) -> Text {
   write_bytes(connection, text, 1s).bytes().utf8_lossy()
+}
+
+// Sends text, and returns the lines that arrive until `done`, the connection's end or the limit.
+fn play(connection: Str, text: Str, limit: Duration = 10m) -> List<Text> {
+  reply = write_bytes_until(connection, text, limit, so_far => so_far.bytes().contains("done "))
+  reply.bytes().utf8_lossy().lines().map(line => "{line}")
+}
+
+fn without_oks(lines: [Text]) -> List<Text> { lines.filter(line => line != "ok") }
+
+// At this tick, the shoulder may move 100 steps a tick and change that by 20. The wrist's limits
+// are 30 and 10.
+fn set_up(connection: Str) {
+  expect send(
+    connection,
+    "tick 10\njoint shoulder -2000 2000 10000 200000\njoint wrist -500 500 3000 100000\n",
+  ) == "ok\nok\nok\n"
 }
 
 test "a client sets its tick and then describes its joints" {
@@ -47,5 +65,135 @@ test "a shutdown doesn't wait for an idle client" {
     expect since.exit_codes() == [0]
     expect checkpoint().at - since.at < 1000
     expect send("a", "") == "bye shutting_down\n"
+  })
+}
+
+test "a jump is stretched, with both joints in step" {
+  with_server(() => {
+    set_up("a")
+    expect play("a", "pose 0 0 0\npose 10 75 150\nflush\n") == [
+      "ok",
+      "ok",
+      "frame 0 0 - 0 0",
+      "frame 1 9 acceleration:wrist 5 10",
+      "frame 2 17 acceleration:wrist 15 30",
+      "frame 3 25 acceleration:wrist 30 60",
+      "frame 4 33 speed:wrist 45 90",
+      "frame 5 41 speed:wrist 60 120",
+      "frame 6 50 acceleration:wrist 70 140",
+      "frame 7 50 - 75 150",
+      "frame 8 50 - 75 150",
+      "done 9 50",
+    ]
+  })
+}
+
+test "a gentle gesture is sampled at each tick, whatever its poses' times" {
+  with_server(() => {
+    set_up("a")
+    expect without_oks(play("a", "pose 5000 7 0\npose 5025 32 -5\npose 5040 47 -5\nflush\n")) == [
+      "frame 0 0 - 7 0",
+      "frame 1 0 - 17 -2",
+      "frame 2 0 - 27 -4",
+      "frame 3 0 - 37 -5",
+      "frame 4 0 - 47 -5",
+      "frame 5 0 - 47 -5",
+      "done 6 0",
+    ]
+  })
+}
+
+test "a flush ends on the last pose that was accepted" {
+  with_server(() => {
+    expect send("b", "pose 0 0\ntick 10\npose 0\nflush\n")
+      == "error tick_not_set\nok\nerror no_joints\ndone 0 0\n"
+
+    set_up("a")
+    commands = """
+      pose 0 0 501
+      pose 50 0 0
+      pose 60 3 4
+      pose 60 9 9
+      pose 40 9 9
+      pose 70 9
+      pose 70 -2001 9
+      joint neck 0 9 1000 100000
+      flush
+
+      """
+    expect play("a", commands) == [
+      "error out_of_range wrist",
+      "ok",
+      "ok",
+      "error time_not_increasing",
+      "error time_not_increasing",
+      "error wrong_joint_count",
+      "error out_of_range shoulder",
+      "error joints_are_fixed",
+      "frame 0 0 - 0 0",
+      "frame 1 0 - 3 4",
+      "frame 2 0 - 3 4",
+      "done 3 0",
+    ]
+    expect send("a", "flush\n") == "done 0 0\n"
+  })
+}
+
+test "the next gesture starts from where the last one ended" {
+  with_server(() => {
+    set_up("a")
+    expect play("a", "pose 900 0 0\nflush\npose 0 0 40\nflush\n")
+      == ["ok", "frame 0 0 - 0 0", "done 1 0", "ok"]
+    expect play("a", "") == [
+      "frame 0 7 acceleration:wrist 0 10",
+      "frame 1 12 acceleration:wrist 0 30",
+      "frame 2 12 - 0 40",
+      "frame 3 12 - 0 40",
+      "done 4 12",
+    ]
+  })
+}
+
+test "frames come at a steady tick, even while a line is only half sent" {
+  with_server(() => {
+    expect send("a", "tick 500\njoint neck 0 100 100 100\n") == "ok\nok\n"
+    expect send("a", "pose 0 0\npose 5000 100\npose 60") == "ok\nok\n"
+    start = checkpoint().at
+    for i in 0..8 {
+      expect send("a", "") == "frame {i} 0 - {10 * i}\n"
+
+      // The scene's own reads vary by a millisecond.
+      expect (checkpoint().at - start - (200 + 500 * i)).abs() <= 1
+    }
+
+    expect play("a", "00 80\nflush\n").last_items(2) == ["frame 13 0 - 80", "done 14 0"]
+  })
+}
+
+test "when the poses stop coming, the robot waits at rest on the last one" {
+  with_server(() => {
+    expect send("a", "tick 500\njoint neck 0 100 100 100\n") == "ok\nok\n"
+    expect send("a", "pose 0 0\npose 500 20\n") == "ok\nok\n"
+    for frame in ["0 0 - 0", "1 0 - 20", "2 500 waiting 20", "3 1000 waiting 20"] {
+      expect send("a", "") == "frame {frame}\n"
+    }
+
+    expect play("a", "pose 1000 25\nflush\n")
+      == ["ok", "frame 4 1000 - 25", "frame 5 1000 - 25", "done 6 1000"]
+  })
+}
+
+test "clients that play at once each get what they would alone" {
+  with_server(() => {
+    gestures = List.filled_by(3, i => "pose 0 0 {i}\npose 10 {100 * i} -90\nflush\n")
+    var alone = List<List<Text>>()
+    for i, gesture in gestures {
+      set_up("alone-{i}")
+      alone.push(play("alone-{i}", gesture))
+      set_up("together-{i}")
+    }
+
+    together = simulate(only: [], () => tasks.map_index(3, i => play("together-{i}", gestures[i])))
+    expect together == alone
   })
 }

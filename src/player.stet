@@ -34,6 +34,15 @@ pub fn Player.add_pose(edit self, take pose: Pose) {
   @path.push(pose)
 }
 
+// Sets the clock back to 0 for a new gesture, and leaves the robot where it is.
+pub fn Player.rewind(edit self) {
+  proved require @has_arrived()
+
+  @path = Path.new(@path.last().positions)
+  @frame.time = 0
+  @plan = []
+}
+
 pub fn Player.is_at_rest(self) -> Bool { @frame.motions.all(motion => motion.velocity == 0) }
 
 // Whether the robot is at rest on the last pose.

@@ -1,9 +1,13 @@
-// The lines that a client sends, and the reasons that one can be refused.
+// The lines that a client sends, and those that it gets back.
 import ./joint { Position, Rate, Rating, TickMs }
+import ./slowdown { Slowdown }
 
 const max_name_size = 64
 
-pub type Command = tick(TickMs) | joint(Rating)
+// A pose's time on the client's own clock.
+pub type TimeMs = Int where 0 <= it <= 1_000_000_000
+
+pub type Command = tick(TickMs) | joint(Rating) | pose(TimeMs, List<Position>) | flush
 
 // The line isn't a command at all, so the client may be speaking some other protocol.
 pub data UnknownCommand {}
@@ -16,8 +20,51 @@ pub type Refusal =
   | too_many_joints
   | duplicate_joint
   | limit_below_one_step
+  | joints_are_fixed
+  | no_joints
+  | wrong_joint_count
+  | out_of_range(joint: Text)
+  | time_not_increasing
 
-pub fn Refusal.line(self) -> Text { "error {@name}\n" }
+pub fn Refusal.line(self) -> Text {
+  reason: Text = match self {
+    :bad_arguments => "bad_arguments"
+    :tick_not_set => "tick_not_set"
+    :tick_already_set => "tick_already_set"
+    :too_many_joints => "too_many_joints"
+    :duplicate_joint => "duplicate_joint"
+    :limit_below_one_step => "limit_below_one_step"
+    :joints_are_fixed => "joints_are_fixed"
+    :no_joints => "no_joints"
+    :wrong_joint_count => "wrong_joint_count"
+    :out_of_range(joint) => "out_of_range {joint}"
+    :time_not_increasing => "time_not_increasing"
+  }
+
+  "error {reason}\n"
+}
+
+// What a client is told at each tick.
+pub data Report { number: Int, lag_ms: Int, slowdown: Slowdown?, positions: List<Position> }
+
+pub fn Report.line(self) -> Text {
+  cause: Text = match @slowdown {
+    none => "-"
+    some(:speed(joint)) => "speed:{joint}"
+    some(:acceleration(joint)) => "acceleration:{joint}"
+    some(:waiting_for_poses) => "waiting"
+  }
+
+  var line = "frame {@number} {@lag_ms} {cause}"
+  for position in @positions { line.add(" {position}") }
+
+  line + "\n"
+}
+
+// The answer to a flush.
+pub data Summary { frame_count: Int, lag_ms: Int }
+
+pub fn Summary.line(self) -> Text { "done {@frame_count} {@lag_ms}\n" }
 
 pub fn parse(line: [u8]) -> Command {
   text = line.utf8() else fail UnknownCommand {}
@@ -25,6 +72,8 @@ pub fn parse(line: [u8]) -> Command {
   command = match words.first() else "" {
     "tick" => parse_tick(words[1..])
     "joint" => parse_joint(words[1..])
+    "pose" => parse_pose(words[1..])
+    "flush" => if words.size == 1 { Command.flush } else { none }
     else => fail UnknownCommand {}
   }
 
@@ -48,6 +97,14 @@ fn parse_joint(arguments: [Str]) -> Command? {
     speed: try parse_rate(speed),
     acceleration: try parse_rate(acceleration),
   })
+}
+
+fn parse_pose(arguments: [Str]) -> Command? {
+  time = try TimeMs.of(try (try arguments.first()).to_int())
+  var positions = List<Position>()
+  for word in arguments[1..] { positions.push(try parse_position(word)) }
+
+  :pose(time, positions)
 }
 
 // A name may be in any script. It's sent back in replies, so it can't hold a space of any kind.

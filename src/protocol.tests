@@ -1,4 +1,6 @@
 expect parse("tick 10") == :tick(10)
+expect parse("pose 20  -3 4") == :pose(20, [-3, 4])
+expect parse("flush") == :flush
 
 expect parse("joint 右肘 -5 5 100 200")
   == :joint(Rating { name: "右肘", low: -5, high: 5, speed: 100, acceleration: 200 })
@@ -10,6 +12,12 @@ test "a command with the wrong arguments is refused" {
     "tick 1001",
     "tick 2.5",
     "tick 10 10",
+    "flush now",
+    "pose",
+    "pose -1 0",
+    "pose 1000000001 0",
+    "pose 0 1.5",
+    "pose 0 -1000000001",
     "joint a 0 1 1",
     "joint a 1 0 1 1",
     "joint a 0 1000000001 1 1",

@@ -1,8 +1,8 @@
 // Handles one connection. Each has a session of its own, and they share nothing.
 import net
 import tasks
-import server/listener
-import ./protocol { Refusal, UnknownCommand }
+import server/listener { EndReason }
+import ./protocol { Command, Refusal, UnknownCommand }
 import ./session { Session }
 
 const max_line_size = 2048
@@ -10,36 +10,84 @@ const max_line_size = 2048
 pub const options: listener.Options = listener.Options {
   shutdown_timeout: 4s,
   files_per_connection: 0,
-  limits: tasks.Limits { cpu: :per_slice(10s), memory: 1 << 20 },
+  limits: tasks.Limits { cpu: :per_slice(10s), memory: 16 << 20 },
 }
+
+// The listener's timed wait needs a key. Nothing wakes this one.
+const never_woken = tasks.Notify.new()
 
 pub fn handle_connection(edit connection: listener.Connection) {
   var session = Session.new()
-  loop {
-    connection.mark_idle()
-    line = connection.read_line(max_line_size)
-    reply = answer(edit session, line) catch UnknownCommand(_) {
-      return connection.send("bye unknown_command\n")
-    }
-
-    connection.send(reply)
+  converse(edit connection, edit session) catch UnknownCommand(_) {
+    connection.send("bye unknown_command\n")
   }
 }
 
-fn answer(edit session: Session, line: [u8]) -> Text {
-  {
-    match protocol.parse(line) {
-      :tick(ms) => session.set_tick(ms)
-      :joint(rating) => session.add_joint(rating)
+fn converse(edit connection: listener.Connection, edit session: Session) {
+  loop {
+    if session.playback?.next_frame_due() is some(due) {
+      answer_until(edit connection, edit session, due)
+      send_frame(edit connection, edit session)
+    } else {
+      connection.mark_idle()
+      answer_line(edit connection, edit session)
     }
-  } catch Refusal(refusal) {
-    return refusal.line()
+  }
+}
+
+// Answers commands until a frame is due. If it's late already, what has arrived is still answered.
+fn answer_until(edit connection: listener.Connection, edit session: Session, due: MonotonicTime) {
+  while session.takes_commands() {
+    if not has_line(connection) {
+      _ = connection.wait_for_more_input_or(never_woken, due - Clock.monotonic(), () => false)
+    }
+
+    while session.takes_commands() and has_line(connection) {
+      answer_line(edit connection, edit session)
+    }
+
+    if Clock.monotonic() >= due { break }
+  }
+
+  sleep_until(edit connection, due)
+}
+
+fn sleep_until(edit connection: listener.Connection, due: MonotonicTime) {
+  connection.flush()
+  if tasks.sleep(due - Clock.monotonic()) is not :woke { fail EndReason.aborted }
+}
+
+// Whether `read_line` would return or fail without waiting.
+fn has_line(connection: listener.Connection) -> Bool {
+  connection.buffered().has('\n') or connection.buffered_size() > max_line_size + 2
+}
+
+fn answer_line(edit connection: listener.Connection, edit session: Session) {
+  line = connection.read_line(max_line_size)
+  reply = run(protocol.parse(line), edit session) catch Refusal(refusal) { refusal.line() }
+  connection.send(reply)
+}
+
+// Returns the command's reply, which is empty for a flush that has frames to play first.
+fn run(command: Command, edit session: Session) -> Text {
+  match command {
+    :tick(ms) => session.set_tick(ms)
+    :joint(rating) => session.add_joint(rating)
+    :pose(time, positions) => session.add_pose(time, positions, Clock.monotonic())
+    :flush => return session.flush()?.line() else ""
   }
 
   "ok\n"
 }
 
-pub fn send_goodbye(socket: net.Conn, reason: listener.EndReason) {
+fn send_frame(edit connection: listener.Connection, edit session: Session) {
+  edit playback = session.playback else panic("a frame is only due after a pose")
+  connection.send(playback.next_frame().line())
+  if playback.finish() is some(summary) { connection.send(summary.line()) }
+  connection.flush()
+}
+
+pub fn send_goodbye(socket: net.Conn, reason: EndReason) {
   match reason {
     :full => _ = Net.write(socket, "bye full\n")
     :draining => _ = Net.write(socket, "bye shutting_down\n")
