@@ -197,3 +197,26 @@ test "clients that play at once each get what they would alone" {
     expect together == alone
   })
 }
+
+test "a client that sends more than the queue holds is made to wait, and loses nothing" {
+  with_server(() => {
+    expect send("a", "tick 1000\njoint neck 0 5000 1000 1000\n") == "ok\nok\n"
+
+    // The queue stays full for longer than any of the listener's timeouts.
+    poses = List.filled_by(4200, i => "pose {100_000 + i} {i}\n").join("")
+    lines = play("a", "pose 0 0\n{poses}flush\n")
+    expect lines.count(line => line == "ok") == 4201
+    expect lines.find("frame 0 0 - 0") == 4094
+    expect lines.last_items(4)
+      == ["frame 104 0 - 4000", "frame 105 0 - 4199", "frame 106 0 - 4199", "done 107 0"]
+  })
+}
+
+test "a client may be silent while its gesture plays, but not for a minute after that" {
+  with_server(() => {
+    expect send("a", "tick 1000\njoint neck 0 5000 1000 1000\n") == "ok\nok\n"
+    lines = play("a", "pose 0 0\npose 200000 200\n")
+    expect lines.last_items(2) == ["frame 260 60000 waiting 200", "bye idle"]
+    expect play("b", "tick 10\n") == ["ok", "bye idle"]
+  })
+}

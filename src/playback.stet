@@ -7,6 +7,9 @@ import ./protocol { Refusal, Report, Summary, TimeMs }
 // A gesture's first frame waits this long, so that a live stream has poses to look ahead at.
 const start_delay = 200ms
 
+// Further poses wait in the socket. Even 1 ms apart, this many cover the player's look-ahead.
+const max_queued_poses = 4096
+
 // A gesture runs from its first pose to the end of its flush.
 data Gesture {
   first_pose_ms: TimeMs,
@@ -55,7 +58,12 @@ pub fn Playback.flush(edit self) -> Bool {
 }
 
 // Whether the next command can be handled now. Those that follow a flush wait for it to end.
-pub fn Playback.takes_commands(self) -> Bool { not (@gesture?.is_flushed else false) }
+pub fn Playback.takes_commands(self) -> Bool {
+  not (@gesture?.is_flushed else false) and @player.path.poses.size < max_queued_poses
+}
+
+// Whether the robot stands still because it has played every pose, and there has been no flush.
+pub fn Playback.is_starved(self) -> Bool { @takes_commands() and @player.has_arrived() }
 
 // Returns none between gestures. Each frame's time comes from the first's, so delays don't add up.
 pub fn Playback.next_frame_due(self) -> MonotonicTime? {

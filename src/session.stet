@@ -52,3 +52,5 @@ pub fn Session.flush(edit self) -> Summary? {
 }
 
 pub fn Session.takes_commands(self) -> Bool { @playback?.takes_commands() else true }
+
+pub fn Session.is_starved(self) -> Bool { @playback?.is_starved() else false }

@@ -6,10 +6,13 @@ import ./protocol { Command, Refusal, UnknownCommand }
 import ./session { Session }
 
 const max_line_size = 2048
+const idle_timeout = 60s
 
 pub const options: listener.Options = listener.Options {
   shutdown_timeout: 4s,
+  idle_timeout,
   files_per_connection: 0,
+  memory_per_connection: 4 << 20,  // a full queue of poses for the largest robot
   limits: tasks.Limits { cpu: :per_slice(10s), memory: 16 << 20 },
 }
 
@@ -25,13 +28,22 @@ pub fn handle_connection(edit connection: listener.Connection) {
 
 fn converse(edit connection: listener.Connection, edit session: Session) {
   loop {
-    if session.playback?.next_frame_due() is some(due) {
-      answer_until(edit connection, edit session, due)
-      send_frame(edit connection, edit session)
-    } else {
-      connection.mark_idle()
-      answer_line(edit connection, edit session)
-    }
+    connection.mark_idle()
+    answer_line(edit connection, edit session)
+    play_gesture(edit connection, edit session)
+  }
+}
+
+// Returns when the current gesture is over, or at once if there isn't one.
+fn play_gesture(edit connection: listener.Connection, edit session: Session) {
+  var last_busy = Clock.monotonic()
+  while session.playback?.next_frame_due() is some(due) {
+    answer_until(edit connection, edit session, due)
+
+    // The listener can't tell that this client is idle, since it's still being sent frames.
+    if not session.is_starved() { last_busy = Clock.monotonic() }
+    if Clock.monotonic() - last_busy >= idle_timeout { fail EndReason.idle }
+    send_frame(edit connection, edit session)
   }
 }
 
