@@ -1,6 +1,6 @@
 // These tests run the real main on a simulated network and clock.
 import tasks
-import server/scenarios { checkpoint, send_sigterm, write_bytes, write_bytes_until }
+import server/scenarios { checkpoint, close, send_sigterm, wait, write_bytes, write_bytes_until }
 
 with scenarios
 
@@ -218,5 +218,68 @@ test "a client may be silent while its gesture plays, but not for a minute after
     lines = play("a", "pose 0 0\npose 200000 200\n")
     expect lines.last_items(2) == ["frame 260 60000 waiting 200", "bye idle"]
     expect play("b", "tick 10\n") == ["ok", "bye idle"]
+  })
+}
+
+// Leaves the neck cruising at 40 steps a tick, from which it needs four ticks to stop.
+fn start_cruising(connection: Str) {
+  expect send(connection, "tick 500\njoint neck 0 9000 80 40\n") == "ok\nok\n"
+  expect send(connection, "pose 0 0\npose 500 5000\n") == "ok\nok\n"
+  for position in [0, 10, 30, 60, 100, 140] {
+    expect send(connection, "").ends_with(" {position}\n")
+  }
+}
+
+const braking: List<Text> = [
+  "frame 6 2983 stopping 170",
+  "frame 7 3481 stopping 190",
+  "frame 8 3980 stopping 200",
+  "frame 9 4480 stopping 200",
+]
+
+test "a bad line brings the robot to rest before the connection is closed" {
+  (line, reason) = each(("dance\n", "unknown_command"), ("pose".repeat(1000), "line_too_long"))
+  with_server(() => {
+    start_cruising("a")
+    expect play("a", line) == braking + ["bye {reason}"]
+  })
+}
+
+test "so does a line that's never finished" {
+  with_server(() => {
+    start_cruising("a")
+    expect play("a", "pose 900 9000\npose 1").last_items(5) == [
+      "frame 126 62503 stopping 4970",
+      "frame 127 63001 stopping 4990",
+      "frame 128 63500 stopping 5000",
+      "frame 129 64000 stopping 5000",
+      "bye idle",
+    ]
+  })
+}
+
+test "a shutdown brings the robot to rest first" {
+  last_command = each("", "flush\n")
+  with_server(() => {
+    start_cruising("a")
+    since = checkpoint()
+    (_, lines) = tasks.all(
+      () => {
+        wait(10ms)
+        send_sigterm()
+      },
+      () => play("a", last_command),
+    )
+    expect lines == braking + ["bye shutting_down"]
+    expect since.exit_codes() == [0]
+  })
+}
+
+test "a client that vanishes in the middle of a gesture leaves the server running" {
+  with_server(() => {
+    start_cruising("a")
+    close("a")
+    wait(5s)
+    start_cruising("a")
   })
 }

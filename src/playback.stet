@@ -3,6 +3,7 @@ import ./joint { Joint, Position, TickMs }
 import ./path { Pose, units_per_ms }
 import ./player { Player }
 import ./protocol { Refusal, Report, Summary, TimeMs }
+import ./slowdown { Slowdown }
 
 // A gesture's first frame waits this long, so that a live stream has poses to look ahead at.
 const start_delay = 200ms
@@ -57,9 +58,11 @@ pub fn Playback.flush(edit self) -> Bool {
   true
 }
 
+fn Playback.is_flushed(self) -> Bool { @gesture?.is_flushed else false }
+
 // Whether the next command can be handled now. Those that follow a flush wait for it to end.
 pub fn Playback.takes_commands(self) -> Bool {
-  not (@gesture?.is_flushed else false) and @player.path.poses.size < max_queued_poses
+  not @is_flushed() and @player.path.poses.size < max_queued_poses
 }
 
 // Whether the robot stands still because it has played every pose, and there has been no flush.
@@ -72,8 +75,20 @@ pub fn Playback.next_frame_due(self) -> MonotonicTime? {
 }
 
 pub fn Playback.next_frame(edit self) -> Report {
+  slowdown = @player.advance(@is_flushed())
+  @report(slowdown)
+}
+
+// The next frame of an early stop, or none once the robot is at rest.
+pub fn Playback.next_braking_frame(edit self) -> Report? {
+  if @player.is_at_rest() { return none }
+  @player.follow_plan()
+  @report(:stopping)
+}
+
+// Counts the frame that the player has just moved to.
+fn Playback.report(edit self, take slowdown: Slowdown?) -> Report {
   edit gesture = @gesture else panic("a frame is only due during a gesture")
-  slowdown = @player.advance(gesture.is_flushed)
   gesture.frame_count += 1
   if slowdown is not none {
     gesture.lag_ms = gesture.frame_count * @player.tick - @player.frame.time.ceil_div(units_per_ms)

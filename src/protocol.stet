@@ -53,6 +53,7 @@ pub fn Report.line(self) -> Text {
     some(:speed(joint)) => "speed:{joint}"
     some(:acceleration(joint)) => "acceleration:{joint}"
     some(:waiting_for_poses) => "waiting"
+    some(:stopping) => "stopping"
   }
 
   var line = "frame {@number} {@lag_ms} {cause}"

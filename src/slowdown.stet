@@ -3,7 +3,7 @@ import ./joint { Joint }
 import ./path { Frame, Path, Time }
 
 // The first two cases hold a joint's name.
-pub type Slowdown = speed(Text) | acceleration(Text) | waiting_for_poses
+pub type Slowdown = speed(Text) | acceleration(Text) | waiting_for_poses | stopping
 
 // What kept playback from going faster: it would have had to get from `frame` to `time` in a tick.
 pub data Obstacle { frame: Frame, time: Time }

@@ -9,7 +9,7 @@ const max_line_size = 2048
 const idle_timeout = 60s
 
 pub const options: listener.Options = listener.Options {
-  shutdown_timeout: 4s,
+  shutdown_timeout: 5s,  // long enough for any robot to brake
   idle_timeout,
   files_per_connection: 0,
   memory_per_connection: 4 << 20,  // a full queue of poses for the largest robot
@@ -21,8 +21,22 @@ const never_woken = tasks.Notify.new()
 
 pub fn handle_connection(edit connection: listener.Connection) {
   var session = Session.new()
-  converse(edit connection, edit session) catch UnknownCommand(_) {
-    connection.send("bye unknown_command\n")
+  converse(edit connection, edit session) catch failure {
+    if failure is not EndReason(:aborted) { brake(edit connection, edit session) }
+    connection.mark_idle()
+    match failure {
+      UnknownCommand(_) => connection.send("bye unknown_command\n")
+      EndReason(reason) => fail reason
+    }
+  }
+}
+
+// Brings a moving robot to rest before its connection is closed.
+fn brake(edit connection: listener.Connection, edit session: Session) {
+  edit playback = session.playback else return
+  while playback.next_frame_due() is some(due) and playback.next_braking_frame() is some(report) {
+    sleep_until(edit connection, due)
+    connection.send(report.line())
   }
 }
 
@@ -38,7 +52,13 @@ fn converse(edit connection: listener.Connection, edit session: Session) {
 fn play_gesture(edit connection: listener.Connection, edit session: Session) {
   var last_busy = Clock.monotonic()
   while session.playback?.next_frame_due() is some(due) {
-    answer_until(edit connection, edit session, due)
+    // A client that has closed its sending side may still be listening, so that counts as a flush.
+    answer_until(edit connection, edit session, due) catch EndReason(:closed) {
+      _ = session.flush()
+    }
+
+    sleep_until(edit connection, due)
+    if listener.is_draining() { fail EndReason.draining }
 
     // The listener can't tell that this client is idle, since it's still being sent frames.
     if not session.is_starved() { last_busy = Clock.monotonic() }
@@ -58,10 +78,8 @@ fn answer_until(edit connection: listener.Connection, edit session: Session, due
       answer_line(edit connection, edit session)
     }
 
-    if Clock.monotonic() >= due { break }
+    if Clock.monotonic() >= due { return }
   }
-
-  sleep_until(edit connection, due)
 }
 
 fn sleep_until(edit connection: listener.Connection, due: MonotonicTime) {
