@@ -12,7 +12,11 @@ const max_look_ahead_ms = 2000
 const max_look_ahead_ticks = 250
 
 // How many times the gap between a safe frame and an unsafe one is halved.
-const search_rounds = 6
+const max_search_rounds = 6
+
+// A round brakes every joint through a whole plan. This many of those steps take about a third of a
+// millisecond, so the search gets coarser where it would otherwise make a tick late.
+const search_steps_per_ms = 16_000
 
 pub type Player {
   pub readonly joints: List<Joint>,
@@ -86,7 +90,8 @@ fn Player.search(self) -> Search {
 fn Player.search_before(self, too_late: Time, take first_obstacle: Obstacle) -> Search {
   var search = Search { plan: none, obstacle: first_obstacle }
   var safe = @planned_time(), unsafe = too_late
-  for _ in 0..search_rounds {
+  affordable_rounds = search_steps_per_ms * @tick / (@joints.size * @plan.size + 1)
+  for _ in 0..min(max_search_rounds, affordable_rounds) {
     middle = safe + (unsafe - safe) / 2
     search.plan = @plan_from(@latest_frame(middle)) catch obstacle {
       search.obstacle = obstacle

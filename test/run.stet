@@ -1,0 +1,134 @@
+// Checks the built server for what a simulation can't show: real sockets, real time and real sizes.
+import exec
+import net
+import settings
+import tasks
+import unix
+import server/listener
+
+// Every joint gets the same limits, in steps and ticks, and follows a wave of its own.
+data Load {
+  tick_ms: Int,
+  joints: Int,
+  speed: Int,
+  acceleration: Int,
+  poses: Int,
+  pose_gap_ms: Int,
+  height: F64,
+  radians_per_pose: F64,
+}
+
+const everyday: Load = Load {
+  tick_ms: 10,
+  joints: 20,
+  speed: 100,
+  acceleration: 3,
+  poses: 100,
+  pose_gap_ms: 10,
+  height: 1000.0,
+  radians_per_pose: 0.1,
+}
+
+// The most joints at the shortest tick, with a full queue and braking as long as the look-ahead.
+const largest: Load = Load {
+  tick_ms: 1,
+  joints: 64,
+  speed: 10_000_000,
+  acceleration: 2000,
+  poses: 5000,
+  pose_gap_ms: 1,
+  height: 250_000_000.0,
+  radians_per_pose: 0.0025,
+}
+
+fn main() {
+  program = Env.get("PROGRAM") else panic("PROGRAM isn't set")
+  port = settings.port("PORT") else panic("PORT isn't set")
+  command = exec.any_program(program, ["--listen", "127.0.0.1:{port}"])
+  :started(server) = exec.start(command, exec.Start { output: :pipe, error: :inherit })
+    else panic("the server didn't start")
+  if Exec.stream(server, :output)?.next() is none { panic("the server didn't start") }
+
+  // A busy machine may hold up either side for a while, but the tick mustn't drift.
+  for drift in tasks.map_index(50, _ => play(port, everyday)) {
+    check(drift.ms().abs() < 1000, "an everyday gesture drifted by {drift}")
+  }
+
+  // This takes over half of a core in an optimized build, so whether it's late depends on the build
+  // and the machine.
+  drift = play(port, largest)
+  Log.line("the largest gesture drifted by {drift}")
+  check(drift.ms() > -1000, "frames came early")
+
+  // On Windows, :term is a kill.
+  stopped = exec.stop(server, :term, 10s)
+  if stopped is not :exited(0) and Process.system() is not :windows {
+    panic("the server didn't stop cleanly")
+  }
+}
+
+fn Load.pose(self, i: Int) -> List<Int> {
+  List.filled_by(@joints, j => {
+    angle = @radians_per_pose * F64(i) * (1.0 - 0.5 * F64(j) / F64(@joints))
+    (@height * (1.0 - angle.cos())).to_int() else panic("not a number")
+  })
+}
+
+fn Load.commands(self) -> Text {
+  speed = @speed * 1000 / @tick_ms
+  acceleration = @acceleration * 1_000_000 / (@tick_ms * @tick_ms)
+  var text = "tick {@tick_ms}\n"
+  for j in 0..@joints { text.add("joint j{j} 0 1000000000 {speed} {acceleration}\n") }
+
+  for i in 0..@poses {
+    text.add("pose {i * @pose_gap_ms} {@pose(i).map(position => "{position}").join(" ")}\n")
+  }
+
+  text
+}
+
+// Sends a gesture with no flush and closes the sending side, as `nc -N` would. Returns how much
+// longer the frames took than their ticks add up to.
+fn play(port: net.Port, load: Load) -> Duration {
+  socket = net.connect("127.0.0.1", port)
+  commands = load.commands()
+  (_, drift) = tasks.all(
+    () => {
+      check(Net.write(socket, commands) is :sent, "the gesture wasn't sent")
+      Net.shutdown(socket)
+    },
+    () => check_replies(listener.wrap_outgoing(socket.id(), 30s), load),
+  )
+  drift
+}
+
+fn check_replies(take connection: listener.Connection, load: Load) -> Duration {
+  var earlier = load.pose(0), before = load.pose(0), count = 0, first_at = Clock.monotonic()
+  loop {
+    line = connection.read_line(4096).utf8_lossy()
+    words = line.words().list()
+    if words[0] == "ok" { continue }
+    if words[0] == "done" { break }
+    check(words[0] == "frame" and words[1] == "{count}", "unexpected line: {line}")
+    if count == 0 { first_at = Clock.monotonic() }
+    now = words[4..].map(word => word.to_int() else panic("not a position"))
+    for j in 0..load.joints {
+      check(now[j] >= 0, "out of range")
+      check((now[j] - before[j]).abs() <= load.speed, "too fast")
+      check((now[j] - 2 * before[j] + earlier[j]).abs() <= load.acceleration, "too sudden")
+    }
+
+    earlier = replace(edit before, now)
+    count += 1
+  }
+
+  check(before == load.pose(load.poses - 1) and earlier == before, "not at rest on the last pose")
+  Clock.monotonic() - first_at - Duration.from_ms((count - 1) * load.tick_ms)
+}
+
+fn check(holds: Bool, problem: Str) {
+  if not holds {
+    Log.line("{problem}")
+    tasks.quit(1)
+  }
+}
