@@ -49,11 +49,20 @@ pub spec fn Joint.allows(self, before: Motion, after: Motion) -> Bool {
     and -@acceleration <= after.velocity - before.velocity <= @acceleration
 }
 
+// Whether a move goes through a position, or misses it by no more than one tick's acceleration.
+pub spec fn Joint.passes_by(self, position: Int, before: Int, after: Int) -> Bool {
+  min(before, after) - @acceleration <= position <= max(before, after) + @acceleration
+}
+
 // Returns none if the joint is too fast to stay inside its range.
 pub fn Joint.reach(self, motion: Motion) -> Reach? {
   claim every position: Position {
     (result is some(reach) and reach.low <= position <= reach.high)
       == @allows(motion, motion.moved_to(position))
+  }
+
+  claim if result is some(reach) {
+    @allows(motion, motion.moved_to(reach.low)) and @allows(motion, motion.moved_to(reach.high))
   }
 
   low = max(@low, motion.position + max(motion.velocity - @acceleration, -@speed))

@@ -44,6 +44,9 @@ pub fn Path.push(edit self, take pose: Pose) {
 // Drops the poses that playback no longer needs once it has reached this time.
 pub fn Path.forget_before(edit self, time: Time) {
   proved require @covers(time)
+  claim @covers(time) and @joint_count == old @joint_count
+  claim @poses.size <= (old @poses).size
+    and @poses == (old @poses)[(old @poses).size - @poses.size..]
 
   @poses.remove_range(0, @segment_at(time) - 1)
 }

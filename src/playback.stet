@@ -3,6 +3,7 @@ import ./joint { Joint, Position, TickMs }
 import ./path { Pose, units_per_ms }
 import ./player { Player }
 import ./protocol { Refusal, Report, Summary, TimeMs }
+import ./rules
 import ./slowdown { Slowdown }
 
 // A gesture's first frame waits this long, so that a live stream has poses to look ahead at.
@@ -20,7 +21,20 @@ data Gesture {
   is_flushed: Bool = false,
 }
 
-pub type Playback { player: Player, gesture: Gesture? }
+pub type Playback { pub readonly player: Player, gesture: Gesture? }
+  // Between gestures, the robot is at rest on the last pose.
+  claim @gesture is not none or @player.has_arrived()
+
+// The robot hasn't moved since an earlier state, and has the same limits.
+pub spec fn Playback.is_unmoved_since(self, earlier: Playback) -> Bool {
+  @player.frame.motions == earlier.player.frame.motions and @player.joints == earlier.player.joints
+}
+
+// The robot has moved by one tick since an earlier state, and the report gives its positions.
+pub spec fn Playback.has_released(self, report: Report, earlier: Playback) -> Bool {
+  @player.is_tick_after(earlier.player)
+    and report.positions == @player.frame.motions.map(motion => motion.position)
+}
 
 pub fn Playback.new(
   joints: [Joint],
@@ -29,12 +43,19 @@ pub fn Playback.new(
   positions: [Position],
   now: MonotonicTime,
 ) -> Playback {
+  proved require rules.is_in_range(joints, positions)
+  claim result.player.joints == joints and result.player.path.last().positions == positions
+  claim rules.is_at_rest_on(result.player.frame, positions)
+
   var playback = Playback { player: Player.new(joints, tick, positions), gesture: none }
   playback.begin_gesture(time, positions, now)
   playback
 }
 
 pub fn Playback.add_pose(edit self, time: TimeMs, positions: [Position], now: MonotonicTime) {
+  proved require rules.is_in_range(@player.joints, positions)
+  claim @is_unmoved_since(old self)
+  claim if succeeds { @player.path.last().positions == positions }
   claim if fails { identical(self, old self) }
 
   gesture = @gesture else return @begin_gesture(time, positions, now)
@@ -46,6 +67,9 @@ pub fn Playback.add_pose(edit self, time: TimeMs, positions: [Position], now: Mo
 // The first pose is due one tick after the robot's rest. If it's somewhere else, the player
 // stretches that tick like any other, so the robot never jumps between gestures.
 fn Playback.begin_gesture(edit self, time: TimeMs, positions: [Position], now: MonotonicTime) {
+  proved require @gesture is none and positions.size == @player.joints.size
+  claim @is_unmoved_since(old self) and @player.path.last().positions == positions
+
   @player.rewind()
   @player.add_pose(Pose { time: @player.tick * units_per_ms, positions })
   @gesture = Gesture { first_pose_ms: time, first_frame_due: now + start_delay }
@@ -53,16 +77,17 @@ fn Playback.begin_gesture(edit self, time: TimeMs, positions: [Position], now: M
 
 // Returns false if there's no gesture to flush.
 pub fn Playback.flush(edit self) -> Bool {
+  claim @player == old @player
+  claim if not result { @player.has_arrived() }
+
   edit gesture = @gesture else return false
   gesture.is_flushed = true
   true
 }
 
-fn Playback.is_flushed(self) -> Bool { @gesture?.is_flushed else false }
-
 // Whether the next command can be handled now. Those that follow a flush wait for it to end.
 pub fn Playback.takes_commands(self) -> Bool {
-  not @is_flushed() and @player.path.poses.size < max_queued_poses
+  not (@gesture?.is_flushed else false) and @player.path.poses.size < max_queued_poses
 }
 
 // Whether the robot stands still because it has played every pose, and there has been no flush.
@@ -75,35 +100,49 @@ pub fn Playback.next_frame_due(self) -> MonotonicTime? {
 }
 
 pub fn Playback.next_frame(edit self) -> Report {
-  slowdown = @player.advance(@is_flushed())
-  @report(slowdown)
+  claim @has_released(result, old self)
+
+  edit gesture = @gesture else panic("a frame is only due during a gesture")
+  slowdown = @player.advance(gesture.is_flushed)
+  gesture.report(@player, slowdown)
 }
 
 // The next frame of an early stop, or none once the robot is at rest.
 pub fn Playback.next_braking_frame(edit self) -> Report? {
+  claim if result is some(report) {
+    @has_released(report, old self)
+  } else {
+    @player.is_at_rest() and identical(self, old self)
+  }
+
   if @player.is_at_rest() { return none }
+  edit gesture = @gesture else panic("the robot only moves during a gesture")
   @player.follow_plan()
-  @report(:stopping)
+  gesture.report(@player, :stopping)
 }
 
 // Counts the frame that the player has just moved to.
-fn Playback.report(edit self, take slowdown: Slowdown?) -> Report {
-  edit gesture = @gesture else panic("a frame is only due during a gesture")
-  gesture.frame_count += 1
+fn Gesture.report(edit self, player: Player, take slowdown: Slowdown?) -> Report {
+  @frame_count += 1
   if slowdown is not none {
-    gesture.lag_ms = gesture.frame_count * @player.tick - @player.frame.time.ceil_div(units_per_ms)
+    @lag_ms = @frame_count * player.tick - player.frame.time.ceil_div(units_per_ms)
   }
 
   Report {
-    number: gesture.frame_count - 1,
-    lag_ms: gesture.lag_ms,
+    number: @frame_count - 1,
+    lag_ms: @lag_ms,
     slowdown,
-    positions: @player.frame.motions.map(motion => motion.position),
+    positions: player.frame.motions.map(motion => motion.position),
   }
 }
 
 // Ends the gesture if it has been flushed and played to the end.
 pub fn Playback.finish(edit self) -> Summary? {
+  claim @player == old @player
+  claim if result is not none {
+    rules.is_at_rest_on(@player.frame, @player.path.last().positions)
+  }
+
   gesture = try @gesture
   if not gesture.is_flushed or not @player.has_arrived() { return none }
   @gesture = none

@@ -4,6 +4,7 @@
 // it has. It takes a faster frame only once it has found such a plan for that frame too.
 import ./joint { Joint, Motion, Position, TickMs }
 import ./path { Frame, Path, Pose, Time, units_per_ms }
+import ./rules
 import ./slowdown { Obstacle, Slowdown }
 import ./stepping
 
@@ -25,15 +26,38 @@ pub type Player {
   pub readonly frame: Frame,  // the frame that was released last
   plan: List<Frame>,          // Once these have been played, every joint can halt.
 }
+  claim @path.joint_count == @joints.size and @frame.motions.size == @joints.size
+  claim every j in 0..@joints.size {
+    @joints[j].low <= @frame.motions[j].position <= @joints[j].high
+  }
+  claim rules.is_on_path(@path.poses, @frame)
+
+  // There's always room to stop within the poses that have been received.
+  claim rules.is_way_to_stop(@joints, @tick, @path.poses, @frame, @plan)
+
+// This player is one tick on from an earlier one, and has forgotten only poses that it has passed.
+pub spec fn Player.is_tick_after(self, earlier: Player) -> Bool {
+  rules.is_next_tick(earlier.joints, earlier.tick, earlier.path.poses, earlier.frame, @frame)
+    and @joints == earlier.joints
+    and @tick == earlier.tick
+    and @path.poses.size <= earlier.path.poses.size
+    and @path.poses == earlier.path.poses[earlier.path.poses.size - @path.poses.size..]
+}
 
 // A player whose robot stands at these positions.
 pub fn Player.new(take joints: List<Joint>, tick: TickMs, positions: [Position]) -> Player {
+  proved require rules.is_in_range(joints, positions)
+  claim result.joints == joints and result.tick == tick
+  claim result.has_arrived() and rules.is_at_rest_on(result.frame, positions)
+
   frame = Frame { time: 0, motions: positions.map(position => Motion { position, velocity: 0 }) }
   Player { joints, tick, path: Path.new(positions), frame, plan: [] }
 }
 
 pub fn Player.add_pose(edit self, take pose: Pose) {
   proved require pose.time > @path.end() and pose.positions.size == @joints.size
+  claim @path.poses == old @path.poses + [pose]
+  claim @frame == old @frame and @joints == old @joints and @tick == old @tick
 
   @path.push(pose)
 }
@@ -41,6 +65,8 @@ pub fn Player.add_pose(edit self, take pose: Pose) {
 // Sets the clock back to 0 for a new gesture, and leaves the robot where it is.
 pub fn Player.rewind(edit self) {
   proved require @has_arrived()
+  claim @path.end() == 0 and @frame.time == 0
+  claim @frame.motions == old @frame.motions and @joints == old @joints and @tick == old @tick
 
   @path = Path.new(@path.last().positions)
   @frame.time = 0
@@ -50,11 +76,20 @@ pub fn Player.rewind(edit self) {
 pub fn Player.is_at_rest(self) -> Bool { @frame.motions.all(motion => motion.velocity == 0) }
 
 // Whether the robot is at rest on the last pose.
-pub fn Player.has_arrived(self) -> Bool { @frame.time == @path.end() and @is_at_rest() }
+pub fn Player.has_arrived(self) -> Bool {
+  claim if result { rules.is_at_rest_on(@frame, @path.last().positions) }
+
+  @frame.time == @path.end() and @is_at_rest()
+}
 
 // Moves on by one tick, as far along the path as is safe. If that's less than a tick of the
 // recording, it returns why. A flushed gesture isn't held back once its last pose is reached.
 pub fn Player.advance(edit self, is_flushed: Bool) -> Slowdown? {
+  claim @is_tick_after(old self)
+  claim (result is none)
+    == (@frame.time - old @frame.time == @tick * units_per_ms
+      or (is_flushed and @frame.time == @path.end()))
+
   Search { plan: faster, obstacle } = @search()
   if take faster is some(plan) { @plan = plan }
 
@@ -67,6 +102,11 @@ pub fn Player.advance(edit self, is_flushed: Bool) -> Slowdown? {
 
 // Moves on by one tick without looking for a faster plan, which brakes the robot.
 pub fn Player.follow_plan(edit self) {
+  claim @is_tick_after(old self) and @frame.time == (old self).planned_time()
+
+  // Doing this again and again brings the robot to rest.
+  claim if (old @plan).is_empty() { @is_at_rest() } else { @plan.size < (old @plan).size }
+
   @frame = if @plan.is_empty() { halted(@frame) } else { @plan.remove(0) }
   @path.forget_before(@frame.time)
 }
@@ -78,8 +118,19 @@ fn halted(frame: Frame) -> Frame {
 // The fastest plan that was found, if any, and what ruled out a faster one.
 data Search { plan: List<Frame>?, obstacle: Obstacle }
 
+spec fn Player.can_use(self, search: Search) -> Bool {
+  search.obstacle.is_on(@path)
+    and if search.plan is some(plan) {
+      rules.is_way_to_stop(@joints, @tick, @path.poses, @frame, plan)
+    } else {
+      true
+    }
+}
+
 // Tries the latest frame that the joints can reach, which is usually safe.
 fn Player.search(self) -> Search {
+  claim @can_use(result)
+
   fastest = @latest_frame(@tick_after(@frame))
   out_of_reach = min(fastest.time + 1, @path.end())
   plan = @plan_from(fastest) catch obstacle { return @search_before(fastest.time, obstacle) }
@@ -88,10 +139,15 @@ fn Player.search(self) -> Search {
 
 // Bisects between the plan's next frame, which is safe, and a time that ran into an obstacle.
 fn Player.search_before(self, too_late: Time, take first_obstacle: Obstacle) -> Search {
+  proved require first_obstacle.is_on(@path) and too_late <= @tick_after(@frame)
+  claim @can_use(result)
+
   var search = Search { plan: none, obstacle: first_obstacle }
   var safe = @planned_time(), unsafe = too_late
   affordable_rounds = search_steps_per_ms * @tick / (@joints.size * @plan.size + 1)
   for _ in 0..min(max_search_rounds, affordable_rounds) {
+    invariant @can_use(search) and safe <= @tick_after(@frame) and unsafe <= @tick_after(@frame)
+
     middle = safe + (unsafe - safe) / 2
     search.plan = @plan_from(@latest_frame(middle)) catch obstacle {
       search.obstacle = obstacle
@@ -106,15 +162,31 @@ fn Player.search_before(self, too_late: Time, take first_obstacle: Obstacle) -> 
 }
 
 fn Player.latest_frame(self, limit: Time) -> Frame {
+  claim result.time <= limit and rules.can_follow(@joints, @path.poses, @frame, result)
+
   stepping.next_frame(@joints, @path, @frame, limit, :latest)
     else panic("the plan's next frame can be reached")
 }
 
 // Returns `first` and then the frames that brake as hard as they can. Fails if those don't stop.
 fn Player.plan_from(self, take first: Frame) -> List<Frame> fails Obstacle {
+  proved require rules.is_next_tick(@joints, @tick, @path.poses, @frame, first)
+  claim if succeeds {
+    rules.is_way_to_stop(@joints, @tick, @path.poses, @frame, result)
+  }
+
+  claim if fails Obstacle(obstacle) { obstacle.is_on(@path) }
+
   look_ahead = min(max_look_ahead_ms / @tick, max_look_ahead_ticks)
   var plan = List<Frame>(), pace = first.time - @frame.time, last = first
   while not @can_halt(last) {
+    invariant pace >= 0
+    invariant rules.is_next_tick(@joints, @tick, @path.poses, plan.last() else @frame, last)
+    invariant plan.size == 0 or rules.is_next_tick(@joints, @tick, @path.poses, @frame, plan[0])
+    invariant every i in 1..plan.size {
+      rules.is_next_tick(@joints, @tick, @path.poses, plan[i - 1], plan[i])
+    }
+
     if plan.size >= look_ahead { fail Obstacle { time: last.time, frame: last } }
     next = stepping.next_frame(@joints, @path, last, @tick_after(last), :earliest)
       else fail Obstacle { time: min(last.time + pace, @path.end()), frame: last }
@@ -129,6 +201,8 @@ fn Player.plan_from(self, take first: Frame) -> List<Frame> fails Obstacle {
 fn Player.planned_time(self) -> Time { @plan.first()?.time else @frame.time }
 
 fn Player.can_halt(self, frame: Frame) -> Bool {
+  claim if result and frame.motions.size == @joints.size { rules.can_halt(@joints, frame) }
+
   for j, joint in @joints {
     if not joint.can_halt(frame.motions[j]) { return false }
   }

@@ -1,19 +1,39 @@
 // What one client has set up, and the rules for its commands. Nothing here waits.
 import ./joint { Joint, Position, Rating, TickMs }
 import ./playback { Playback }
-import ./protocol { Refusal, Summary, TimeMs }
+import ./protocol { Refusal, Report, Summary, TimeMs }
+import ./rules
 
 const max_joints = 64
 
 pub type Session {
   tick: TickMs? = none,
   joints: List<Joint> = [],
-  pub playback: Playback? = none,  // from the first accepted pose on
+  playback: Playback? = none,  // from the first accepted pose on
+}
+  claim if @playback is some(playback) { playback.player.joints == @joints }
+
+// No command moves a robot that has been placed, or changes its limits.
+spec fn Session.is_unmoved_since(self, earlier: Session) -> Bool {
+  before = earlier.playback else return true
+  @playback is some(playback) and playback.is_unmoved_since(before)
+}
+
+spec fn Session.has_released(self, report: Report, earlier: Session) -> Bool {
+  earlier.playback is some(before)
+    and @playback is some(playback)
+    and playback.has_released(report, before)
+}
+
+spec fn Session.is_on_last_pose(self) -> Bool {
+  playback = @playback else return true
+  rules.is_at_rest_on(playback.player.frame, playback.player.path.last().positions)
 }
 
 pub fn Session.new() -> Session { Session {} }
 
 pub fn Session.set_tick(edit self, tick: TickMs) {
+  claim identical(@playback, old @playback)
   claim if fails { identical(self, old self) }
 
   if @tick is not none { fail Refusal.tick_already_set }
@@ -21,6 +41,7 @@ pub fn Session.set_tick(edit self, tick: TickMs) {
 }
 
 pub fn Session.add_joint(edit self, rating: Rating) {
+  claim identical(@playback, old @playback)
   claim if fails { identical(self, old self) }
 
   tick = @tick else fail Refusal.tick_not_set
@@ -32,6 +53,11 @@ pub fn Session.add_joint(edit self, rating: Rating) {
 
 // The session's first pose says where the robot stands.
 pub fn Session.add_pose(edit self, time: TimeMs, positions: [Position], now: MonotonicTime) {
+  claim @is_unmoved_since(old self)
+  claim if succeeds {
+    @playback is some(playback) and playback.player.path.last().positions == positions
+  }
+
   claim if fails { identical(self, old self) }
 
   tick = @tick else fail Refusal.tick_not_set
@@ -47,8 +73,39 @@ pub fn Session.add_pose(edit self, time: TimeMs, positions: [Position], now: Mon
 
 // Returns a summary at once if there's nothing to play. Otherwise it follows the last frame.
 pub fn Session.flush(edit self) -> Summary? {
+  claim identical(@playback?.player, old @playback?.player)
+  claim if result is not none { @is_on_last_pose() }
+
   if edit @playback is some(playback) and playback.flush() { return none }
   Summary { frame_count: 0, lag_ms: 0 }
+}
+
+pub fn Session.next_frame_due(self) -> MonotonicTime? { @playback?.next_frame_due() }
+
+pub fn Session.next_frame(edit self) -> Report {
+  claim @has_released(result, old self)
+
+  edit playback = @playback else panic("a frame is only due after a pose")
+  playback.next_frame()
+}
+
+pub fn Session.next_braking_frame(edit self) -> Report? {
+  claim if result is some(report) {
+    @has_released(report, old self)
+  } else {
+    identical(self, old self)
+  }
+
+  edit playback = @playback else return none
+  playback.next_braking_frame()
+}
+
+pub fn Session.finish_gesture(edit self) -> Summary? {
+  claim identical(@playback?.player, old @playback?.player)
+  claim if result is not none { @is_on_last_pose() }
+
+  edit playback = @playback else return none
+  playback.finish()
 }
 
 pub fn Session.takes_commands(self) -> Bool { @playback?.takes_commands() else true }

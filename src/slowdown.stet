@@ -8,9 +8,15 @@ pub type Slowdown = speed(Text) | acceleration(Text) | waiting_for_poses | stopp
 // What kept playback from going faster: it would have had to get from `frame` to `time` in a tick.
 pub data Obstacle { frame: Frame, time: Time }
 
+pub spec fn Obstacle.is_on(self, path: Path) -> Bool {
+  path.covers(@frame.time) and path.covers(@time)
+}
+
 // Blames the limit that the obstacle would have broken by the largest factor. After a flush, the
 // end of the path is the gesture's own, so the blame goes to the joint that needs room to stop.
 pub fn Obstacle.cause(self, joints: [Joint], path: Path, is_flushed: Bool) -> Slowdown {
+  proved require @is_on(path)
+
   if @time == path.end() and not is_flushed { return :waiting_for_poses }
 
   strains = List.filled_by(joints.size, j => @strain(joints[j], j, path))
@@ -28,6 +34,8 @@ pub fn Obstacle.cause(self, joints: [Joint], path: Path, is_flushed: Bool) -> Sl
 data Strain { speed: F64, acceleration: F64 }
 
 fn Obstacle.strain(self, joint: Joint, j: Size, path: Path) -> Strain {
+  proved require @is_on(path)
+
   segment = path.segment_at(@time)
   start = path.poses[segment - 1]
   target = start.line_to(path.poses[segment], j).estimate(@time - start.time)

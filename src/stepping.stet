@@ -2,6 +2,7 @@
 import ./joint { Joint, Reach }
 import ./line { Offset, Window }
 import ./path { Frame, Path, Pose, Time }
+import ./rules
 
 // Of the moments that every joint can reach, braking takes the earliest and playing the latest.
 pub type Choice = earliest | latest
@@ -15,11 +16,23 @@ pub fn next_frame(
   limit: Time,
   choice: Choice,
 ) -> Frame? {
-  var reaches = List<Reach>(), found: Frame? = none
-  reaches.reserve(joints.size)
-  for j, joint in joints { reaches.push(try joint.reach(frame.motions[j])) }
+  proved require path.joint_count == joints.size and frame.motions.size == joints.size
+  proved require path.covers(frame.time)
+  claim if result is some(next) {
+    next.time <= limit and rules.can_follow(joints, path.poses, frame, next)
+  }
 
+  var reaches = try reaches_from(joints, frame), found: Frame? = none
   for segment in path.segment_at(frame.time)..path.poses.size {
+    invariant are_allowed(joints, frame, reaches)
+    invariant every i in 0..segment {
+      if frame.time < path.poses[i].time { all_pass_by(joints, path.poses[i], frame, reaches) }
+    }
+
+    invariant if found is some(next) {
+      next.time <= limit and rules.can_follow(joints, path.poses, frame, next)
+    }
+
     start = path.poses[segment - 1]
     end = path.poses[segment]
     whole = Window {
@@ -28,8 +41,14 @@ pub fn next_frame(
     }
 
     if shared_window(start, end, whole, reaches) is some(window) {
-      if choice is :earliest { return frame_at(start, end, window.first, reaches, frame) }
-      found = frame_at(start, end, window.last, reaches, frame)
+      offset = if choice is :earliest { window.first } else { window.last }
+      next = frame_at(start, end, offset, reaches, frame)
+      prove rules.obeys_limits(joints, frame, next)
+      prove rules.is_between(start, end, next)
+      prove rules.is_on_path(path.poses, next)
+      prove rules.skips_no_pose(joints, path.poses, frame, next)
+      if choice is :earliest { return next }
+      found = next
     }
 
     if end.time >= limit or not pass_pose(joints, frame, end, edit reaches) { break }
@@ -38,15 +57,79 @@ pub fn next_frame(
   found
 }
 
+// Every position within each joint's reach keeps to its limits.
+spec fn are_allowed(joints: [Joint], frame: Frame, reaches: [Reach]) -> Bool {
+  frame.motions.size == joints.size and reaches.size == joints.size and every j in 0..joints.size {
+    joints[j].allows(frame.motions[j], frame.motions[j].moved_to(reaches[j].low))
+      and joints[j].allows(frame.motions[j], frame.motions[j].moved_to(reaches[j].high))
+  }
+}
+
+// A move to any position within each joint's reach takes in the pose.
+spec fn all_pass_by(joints: [Joint], pose: Pose, frame: Frame, reaches: [Reach]) -> Bool {
+  frame.motions.size == joints.size
+    and reaches.size == joints.size
+    and pose.positions.size == joints.size
+    and every j in 0..joints.size {
+      joints[j].passes_by(pose.positions[j], frame.motions[j].position, reaches[j].low)
+        and joints[j].passes_by(pose.positions[j], frame.motions[j].position, reaches[j].high)
+    }
+}
+
+// At this offset into the segment, each joint's line is less than a step from its reach.
+spec fn all_touch(start: Pose, end: Pose, offset: Int, reaches: [Reach]) -> Bool {
+  start.time < end.time
+    and start.positions.size == reaches.size
+    and end.positions.size == reaches.size
+    and every j in 0..reaches.size {
+      start.line_to(end, j).touches(offset, reaches[j].low, reaches[j].high)
+    }
+}
+
+fn reaches_from(joints: [Joint], frame: Frame) -> List<Reach>? {
+  proved require frame.motions.size == joints.size
+  claim if result is some(reaches) { are_allowed(joints, frame, reaches) }
+
+  var reaches = List<Reach>()
+  reaches.reserve(joints.size)
+  for j, joint in joints { reaches.push(try joint.reach(frame.motions[j])) }
+
+  reaches
+}
+
 // Returns the part of a segment's window in which all the joints can be on their lines.
 fn shared_window(start: Pose, end: Pose, whole: Window, reaches: [Reach]) -> Window? {
+  proved require start.time < end.time
+  proved require start.positions.size == reaches.size and end.positions.size == reaches.size
+  claim if result is some(part) {
+    whole.first <= part.first
+      and part.last <= whole.last
+      and all_touch(start, end, part.first, reaches)
+      and all_touch(start, end, part.last, reaches)
+  }
+
   var window = whole
-  for j, reach in reaches { window = try start.line_to(end, j).narrow(window, reach) }
+  for j, reach in reaches {
+    invariant whole.first <= window.first and window.last <= whole.last
+    invariant every done in 0..j {
+      start.line_to(end, done).touches(window.first, reaches[done].low, reaches[done].high)
+        and start.line_to(end, done).touches(window.last, reaches[done].low, reaches[done].high)
+    }
+
+    window = try start.line_to(end, j).narrow(window, reach)
+  }
 
   window
 }
 
 fn frame_at(start: Pose, end: Pose, offset: Offset, reaches: [Reach], previous: Frame) -> Frame {
+  proved require all_touch(start, end, offset, reaches) and previous.motions.size == reaches.size
+  claim result.time == start.time + offset and rules.is_between(start, end, result)
+  claim every j in 0..reaches.size {
+    reaches[j].low <= result.motions[j].position <= reaches[j].high
+      and result.motions[j] == previous.motions[j].moved_to(result.motions[j].position)
+  }
+
   motions = List.filled_by(reaches.size, j => {
     previous.motions[j].moved_to(start.line_to(end, j).nearest(offset, reaches[j]))
   })
@@ -58,6 +141,15 @@ fn frame_at(start: Pose, end: Pose, offset: Offset, reaches: [Reach], previous: 
 // Otherwise a joint could stand still halfway up a spike while time jumped to its far side. Returns
 // false if some joint can't get there.
 fn pass_pose(joints: [Joint], frame: Frame, pose: Pose, edit reaches: List<Reach>) -> Bool {
+  proved require frame.motions.size == joints.size and pose.positions.size == joints.size
+  proved require reaches.size == joints.size
+  claim reaches.size == joints.size
+  claim every j in 0..joints.size {
+    (old reaches)[j].low <= reaches[j].low and reaches[j].high <= (old reaches)[j].high
+  }
+
+  claim if result { all_pass_by(joints, pose, frame, reaches) }
+
   for j, joint in joints {
     position = frame.motions[j].position
     at_least = pose.positions[j] - joint.acceleration

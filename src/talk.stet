@@ -33,8 +33,7 @@ pub fn handle_connection(edit connection: listener.Connection) {
 
 // Brings a moving robot to rest before its connection is closed.
 fn brake(edit connection: listener.Connection, edit session: Session) {
-  edit playback = session.playback else return
-  while playback.next_frame_due() is some(due) and playback.next_braking_frame() is some(report) {
+  while session.next_frame_due() is some(due) and session.next_braking_frame() is some(report) {
     sleep_until(edit connection, due)
     connection.send(report.line())
   }
@@ -51,7 +50,7 @@ fn converse(edit connection: listener.Connection, edit session: Session) {
 // Returns when the current gesture is over, or at once if there isn't one.
 fn play_gesture(edit connection: listener.Connection, edit session: Session) {
   var last_busy = Clock.monotonic()
-  while session.playback?.next_frame_due() is some(due) {
+  while session.next_frame_due() is some(due) {
     // A client that has closed its sending side may still be listening, so that counts as a flush.
     answer_until(edit connection, edit session, due) catch EndReason(:closed) {
       _ = session.flush()
@@ -111,9 +110,8 @@ fn run(command: Command, edit session: Session) -> Text {
 }
 
 fn send_frame(edit connection: listener.Connection, edit session: Session) {
-  edit playback = session.playback else panic("a frame is only due after a pose")
-  connection.send(playback.next_frame().line())
-  if playback.finish() is some(summary) { connection.send(summary.line()) }
+  connection.send(session.next_frame().line())
+  if session.finish_gesture() is some(summary) { connection.send(summary.line()) }
   connection.flush()
 }
 
