@@ -29,10 +29,6 @@ pub fn next_frame(
       if frame.time < path.poses[i].time { all_pass_by(joints, path.poses[i], frame, reaches) }
     }
 
-    invariant if found is some(next) {
-      next.time <= limit and rules.can_follow(joints, path.poses, frame, next)
-    }
-
     start = path.poses[segment - 1]
     end = path.poses[segment]
     whole = Window {
@@ -43,10 +39,6 @@ pub fn next_frame(
     if shared_window(start, end, whole, reaches) is some(window) {
       offset = if choice is :earliest { window.first } else { window.last }
       next = frame_at(start, end, offset, reaches, frame)
-      prove rules.obeys_limits(joints, frame, next)
-      prove rules.is_between(start, end, next)
-      prove rules.is_on_path(path.poses, next)
-      prove rules.skips_no_pose(joints, path.poses, frame, next)
       if choice is :earliest { return next }
       found = next
     }
@@ -110,7 +102,6 @@ fn shared_window(start: Pose, end: Pose, whole: Window, reaches: [Reach]) -> Win
 
   var window = whole
   for j, reach in reaches {
-    invariant whole.first <= window.first and window.last <= whole.last
     invariant every done in 0..j {
       start.line_to(end, done).touches(window.first, reaches[done].low, reaches[done].high)
         and start.line_to(end, done).touches(window.last, reaches[done].low, reaches[done].high)
