@@ -1,4 +1,5 @@
 import random
+import ./joint { Rate, max_position }
 
 const tick_ms = 10
 
@@ -248,4 +249,32 @@ test "a long, shaky recording is faster than stopping at each pose" {
   }
 
   _ = bench.finish(ticks_if_stopping_at_each(bench.player.joints, bench.poses) / 2)
+}
+
+test "a live stream that's within the limits never falls behind" {
+  var bench = Bench.new([motor(500, 20)])
+  for i in 1..=300 {
+    bench.add(tick_ms, [wave(2000.0, 100, i)])
+    if i > 20 { bench.advance() }
+  }
+
+  expect bench.reasons() == [none]
+}
+
+type LongGap = Int where 1 <= it <= 50_000_000
+
+test "the rules hold for any sizes, and a robot at rest always moves on" (
+  limits: [(Rate, Rate); 2],
+  poses: [(LongGap, [Position; 2]); 4],
+) {
+  var bench =
+    Bench.new(limits.map(((speed, acceleration)) => motor(speed, acceleration, max_position)))
+  for (gap, positions) in poses { bench.add(gap, positions) }
+
+  for _ in 0..30 {
+    if bench.player.has_arrived() { break }
+    (was_at_rest, time) = (bench.player.is_at_rest(), bench.player.frame.time)
+    bench.advance()
+    expect bench.player.frame.time > time or not was_at_rest
+  }
 }
