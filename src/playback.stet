@@ -27,7 +27,9 @@ pub type Playback { pub readonly player: Player, gesture: Gesture? }
 
 // The robot hasn't moved since an earlier state, and has the same limits.
 pub spec fn Playback.is_unmoved_since(self, earlier: Playback) -> Bool {
-  @player.frame.motions == earlier.player.frame.motions and @player.joints == earlier.player.joints
+  @player.frame.motions == earlier.player.frame.motions
+    and @player.joints == earlier.player.joints
+    and @player.tick == earlier.player.tick
 }
 
 // The robot has moved by one tick since an earlier state, and the report gives its positions.
@@ -44,7 +46,8 @@ pub fn Playback.new(
   now: MonotonicTime,
 ) -> Playback {
   proved require rules.is_in_range(joints, positions)
-  claim result.player.joints == joints and result.player.path.last().positions == positions
+  claim result.player.joints == joints and result.player.tick == tick
+  claim result.player.path.last().positions == positions
   claim rules.is_at_rest_on(result.player.frame, positions)
 
   var playback = Playback { player: Player.new(joints, tick, positions), gesture: none }

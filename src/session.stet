@@ -11,7 +11,9 @@ pub type Session {
   joints: List<Joint> = [],
   playback: Playback? = none,  // from the first accepted pose on
 }
-  claim if @playback is some(playback) { playback.player.joints == @joints }
+  claim if @playback is some(playback) {
+    playback.player.joints == @joints and @tick == playback.player.tick
+  }
 
 // No command moves a robot that has been placed, or changes its limits.
 spec fn Session.is_unmoved_since(self, earlier: Session) -> Bool {
@@ -33,6 +35,7 @@ spec fn Session.is_on_last_pose(self) -> Bool {
 pub fn Session.new() -> Session { Session {} }
 
 pub fn Session.set_tick(edit self, tick: TickMs) {
+  claim succeeds == (old @tick is none)
   claim identical(@playback, old @playback)
   claim if fails { identical(self, old self) }
 
@@ -41,6 +44,10 @@ pub fn Session.set_tick(edit self, tick: TickMs) {
 }
 
 pub fn Session.add_joint(edit self, rating: Rating) {
+  claim if succeeds {
+    @tick is some(ms) and rating.per_tick(ms) is some(added) and @joints == old @joints + [added]
+  }
+
   claim identical(@playback, old @playback)
   claim if fails { identical(self, old self) }
 
