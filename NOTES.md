@@ -13,3 +13,15 @@
 4. A flush ends, and it ends at rest, exactly on the last accepted pose.
 5. A refused command changes nothing, and one client never affects another's motion.
 6. Positions come at a steady tick, and each says truthfully how far behind it is and what slowed it.
+
+## Other rules
+- The look-ahead is 2 s or 250 ticks, whichever is shorter. A joint goes no faster than it can stop from in that time, even if its top speed is higher, and that's reported as its acceleration.
+- Where a thorough search would make a tick late, as with dozens of joints at a 1 ms tick, the search is coarser. The motion keeps every rule, but switches more often between speeding up and braking.
+- If a later gesture's first pose isn't where the robot stands, the robot moves there in a straight line, and the time that takes counts as lag.
+- Once a flushed gesture reaches its last pose, its lag stops growing. One more frame may follow, to show it at rest.
+- Commands that follow a flush are answered after its `done`. A flush with no gesture gets `done 0 0`.
+- About 4,096 poses are queued for each client. Further commands wait unread until there's room, and none is lost.
+- Closing the sending side counts as a flush. A last line with no newline is dropped, since it may have been cut short.
+- A client is idle, and is disconnected, after 60 s with no command between gestures, with its robot standing and waiting for poses, or in the middle of a line.
+- Any line that doesn't begin with a command's name, even an empty one, closes the connection.
+- If a client stops reading or the machine stalls, the late frames are sent as fast as possible, and none is dropped. A frame's number says when it belongs, and LAG doesn't count such a delay.

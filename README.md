@@ -1,3 +1,85 @@
 # Gentler Robot Motion
 
-A TCP server that turns jerky streamed poses into joint positions that a robot can follow. SPEC.md describes it.
+A TCP server that turns jerky streamed poses into joint positions that a robot can follow. It looks a short way ahead, and slows all the joints together wherever one would break its limits, so the gesture keeps its shape. At each tick it sends the positions, how far playback has fallen behind, and which joint is holding it back.
+
+## Running it
+    stet build
+    tmp/main --listen 127.0.0.1:9000
+
+There's no sign-in or encryption, so listen only where you trust the callers. Nothing is saved. In another bash shell, ask two joints to make a jump in 10 ms:
+
+    exec 3<>/dev/tcp/127.0.0.1/9000
+    printf '%s\n' 'tick 10' \
+      'joint shoulder -2000 2000 10000 200000' 'joint wrist -500 500 3000 100000' \
+      'pose 0 0 0' 'pose 10 75 150' flush >&3
+    sed '/^done/q' <&3
+
+After an `ok` for each of the first five lines, it prints:
+
+    frame 0 0 - 0 0
+    frame 1 9 acceleration:wrist 5 10
+    frame 2 17 acceleration:wrist 15 30
+    frame 3 25 acceleration:wrist 30 60
+    frame 4 33 speed:wrist 45 90
+    frame 5 41 speed:wrist 60 120
+    frame 6 50 acceleration:wrist 70 140
+    frame 7 50 - 75 150
+    frame 8 50 - 75 150
+    done 9 50
+
+## The protocol
+Lines are UTF-8, of at most 2,048 bytes, and end in LF or CR LF. All numbers are whole. Each connection has a robot of its own.
+
+| Command | Meaning |
+|-|-|
+| `tick MS` | The time between frames, from 1 to 1,000 ms. Send it first, and once. |
+| `joint NAME LOW HIGH SPEED ACCELERATION` | Adds a joint, before the first pose. Its range is in encoder steps, within ±10⁹, and its limits are in steps/s and steps/s², up to 10¹². A robot has up to 64 joints, and a name has up to 64 bytes, in any script. |
+| `pose TIME POSITION…` | A target for every joint, in the order they were added. TIME is in ms, from 0 to 10⁹, and has to increase within a gesture. The connection's first pose says where the robot stands. |
+| `flush` | Plays the rest of the gesture and stops on its last accepted pose. The next pose begins a new gesture, at any TIME. |
+
+Each command gets one answer, in order: `ok`, `error REASON` or, for a flush, `done`. From 200 ms after a gesture's first pose, a frame is also sent at each tick. Poses can be streamed live or sent all at once, but keep reading while you write.
+
+| Reply | Meaning |
+|-|-|
+| `frame NUMBER LAG CAUSE POSITION…` | One tick's positions. NUMBER counts from 0 in each gesture, and LAG is how many ms playback has fallen behind the recording. |
+| `done FRAMES LAG` | The flush is over, and the robot is at rest. |
+| `error REASON` | The command changed nothing. REASON is `bad_arguments`, `tick_not_set`, `tick_already_set`, `too_many_joints`, `duplicate_joint`, `limit_below_one_step`, `joints_are_fixed`, `no_joints`, `wrong_joint_count`, `out_of_range JOINT` or `time_not_increasing`. |
+| `bye REASON` | The connection is closing. A moving robot is braked to rest first. REASON is `unknown_command`, `line_too_long`, `idle`, `full` or `shutting_down`. |
+
+| CAUSE | Meaning |
+|-|-|
+| `-` | This tick wasn't slowed. |
+| `speed:JOINT`, `acceleration:JOINT` | This limit slowed it, either now or for something just ahead. |
+| `waiting` | The robot is slowing or standing still because the next poses haven't arrived. |
+| `stopping` | The robot is braking before a `bye`. |
+
+Positions are whole steps, so limits are rounded down to whole steps a tick, and one that comes to 0 is refused. At a 10 ms tick, the least is 100 steps/s and 10,000 steps/s². A gentler joint needs a longer tick.
+
+## What's proved
+These hold for every frame that a session gives out, whatever poses arrive and whenever they do.
+- No joint leaves its range, or exceeds its speed or its acceleration, even between gestures. Rounding a limit to steps a tick never raises it.
+- After each frame there's a way to come to rest that keeps all these rules and uses only poses already received.
+- All joints show the same moment of the recording: each is less than one step from its straight line between two poses. Within a gesture, that moment never goes backward, or forward by more than a tick.
+- No pose is skipped. If one falls between two frames, each joint's move misses it by no more than its acceleration limit, counted in steps and ticks.
+- A flush is only reported as done when the robot is at rest, exactly on the last accepted pose.
+- A refused command changes nothing.
+
+## What's only tested
+- That playback makes progress, so that a flush does end, and that it isn't much slower than it has to be. A gesture that's well within the limits comes back unchanged.
+- The lag, and which joint is blamed.
+- That valid commands are accepted, reading and writing the lines, placing each pose at its TIME, the steady tick, and braking before a `bye`.
+- That clients don't affect each other's motion.
+
+Arithmetic and indexes that aren't proved safe are checked at run time, and a failed check would end only that connection.
+
+In our measurements, a 20-joint robot at a 10 ms tick took about 1% of a core. The heaviest case, 64 joints at a 1 ms tick, took about 60% of one, and a connection with a full queue held about 3 MB.
+
+## The source
+| In src/ | Job |
+|-|-|
+| rules, joint | The rules above, as the proofs state them |
+| line, path, stepping | The lines between poses, and the frames that can come one tick after another |
+| player | Looking ahead: it takes the fastest frame for which it finds a plan to stop |
+| slowdown | Naming the cause |
+| playback, session | Gestures, and a client's commands |
+| protocol, talk, main | Lines, the connection's clock, and the listener |
