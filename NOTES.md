@@ -5,6 +5,7 @@
 - **May playback catch up?** We assume not, since that would play a passage faster than the animator recorded it. Lag only grows within a gesture, and each gesture starts again from 0.
 - **Is a pose outside a joint's range refused, or pulled into the range?** It's refused, since the spec speaks of accepted poses, and moving one joint alone would change the shape.
 - **Should a shaky recording be smoothed?** We assume not. The spec only stretches time, so jitter that's too sharp for a joint slows the gesture.
+- **How closely must a joint reach a pose that falls between two ticks?** We take a thousandth of its range, and at least one step. Reaching each turn exactly would slow gentle gestures too: by 7 to 26% with 17-bit encoders, and several times over if they jitter. So give a joint its real range, since one that's far too wide leaves only its speed and acceleration in a tick to bound the miss.
 
 ## Rules that must always hold
 1. No joint is ever sent outside its range, faster than its top speed, or through a harder change of speed than its greatest acceleration.
@@ -16,6 +17,7 @@
 
 ## Other rules
 - The look-ahead is 2 s or 250 ticks, whichever is shorter. A joint goes no faster than it can stop from in that time, even if its top speed is higher, and that's reported as its acceleration.
+- A turn that would be cut short between two ticks slows playback until a frame shows it, even if the joint is strong enough for it. That's reported as the joint's acceleration.
 - Where a thorough search would make a tick late, as with dozens of joints at a 1 ms tick, the search is coarser. The motion keeps every rule, but switches more often between speeding up and braking.
 - If a later gesture's first pose isn't where the robot stands, the robot moves there in a straight line, and the time that takes counts as lag.
 - Once a flushed gesture reaches its last pose, its lag stops growing. One more frame may follow, to show it at rest.

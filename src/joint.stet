@@ -49,9 +49,16 @@ pub spec fn Joint.allows(self, before: Motion, after: Motion) -> Bool {
     and -@acceleration <= after.velocity - before.velocity <= @acceleration
 }
 
-// Whether a move goes through a position, or misses it by no more than one tick's acceleration.
+// Whether a move goes through a position, or misses it by too little to matter.
 pub spec fn Joint.passes_by(self, position: Int, before: Int, after: Int) -> Bool {
-  min(before, after) - @acceleration <= position <= max(before, after) + @acceleration
+  miss = max(position - max(before, after), min(before, after) - position)
+  miss <= 1 or (miss * 1000 <= @high - @low and miss <= @speed and miss <= @acceleration)
+}
+
+// How far short of a pose the joint may turn back. Even a gentle gesture turns between two ticks,
+// and with no tolerance each of those turns would slow it down.
+pub fn Joint.tolerance(self) -> Rate {
+  max(min((@high - @low) / 1000, min(@speed, @acceleration)), 1)
 }
 
 // Returns none if the joint is too fast to stay inside its range.

@@ -24,3 +24,11 @@ test "a joint's reach is bounded by its acceleration, its speed and its range" {
   expect elbow.reach(Motion { position: 97, velocity: 5 }) == Reach { low: 99, high: 100 }
   expect elbow.reach(Motion { position: 99, velocity: 5 }) is none
 }
+
+test "a joint may miss a pose by a thousandth of its range, however strong it is" {
+  strong = Joint { ..elbow, low: -2000, high: 2999, speed: max_rate, acceleration: max_rate }
+  expect strong.tolerance() == 4
+  expect Joint { ..strong, speed: 3 }.tolerance() == 3
+  expect Joint { ..strong, acceleration: 2 }.tolerance() == 2
+  expect elbow.tolerance() == 1
+}

@@ -103,6 +103,23 @@ test "a gentle gesture is sampled at each tick, whatever its poses' times" {
   })
 }
 
+test "a strong motor goes to the top of a spike that falls between two ticks" {
+  (tick, poses) = each(
+    (20, "pose 0 0\npose 8 1000\npose 16 0\npose 100 0\n"),
+    (10, "pose 0 0\npose 17 1000\npose 33 0\n"),
+  )
+  limits = each("2000 40000", "2000 3000000", "1000000000000 1000000000000")
+  with_server(() => {
+    expect send("a", "tick {tick}\njoint a 0 2000 {limits}\n") == "ok\nok\n"
+    frames = play("a", "{poses}flush\n").filter(line => line.starts_with("frame "))
+    top = frames.filter_map(frame => frame.words().last()?.to_int()).max() else 0
+
+    // It may turn back a thousandth of its range early.
+    expect 998 <= top <= 1000
+    expect frames.any(frame => frame.contains(":a "))
+  })
+}
+
 test "a flush ends on the last pose that was accepted" {
   with_server(() => {
     expect send("b", "pose 0 0\ntick 10\npose 0\nflush\n")

@@ -52,11 +52,15 @@ fn Bench.check_new_frame(edit self) {
     expect (c - 2 * b + a).abs() <= joint.acceleration
     expect @roundings(now.time, j).has(c)
     for pose in @poses {
-      if before.time < pose.time < now.time {
-        expect min(b, c) - joint.acceleration <= pose.positions[j] <= max(b, c) + joint.acceleration
-      }
+      if before.time < pose.time < now.time { expect_on_the_way(joint, b, pose.positions[j], c) }
     }
   }
+}
+
+fn expect_on_the_way(joint: Joint, from: Int, position: Int, to: Int) {
+  miss = (position - position.clamp(min(from, to), max(from, to))).abs()
+  expect miss <= joint.speed and miss <= joint.acceleration
+  expect miss <= 1 or miss * 1000 <= joint.high - joint.low
 }
 
 // A joint's recorded position at some time, rounded down and up.
@@ -113,6 +117,21 @@ test "a gesture that's well within the limits is played exactly as it was record
   for j in 0..2 {
     expect bench.track(j)[..200] == poses.map(pose => Int(pose[j]))
   }
+}
+
+test "turns between ticks don't slow a gentle gesture, even with a fine encoder that jitters" {
+  var rng = random.new(3)
+  (gap, jitter) = each((17, 1), (17, 100), (2, 100))
+  var bench = Bench.new(List.filled(8, motor(5000, 1000, 65_536)))
+  for i in 1..=1700 / gap {
+    bench.add(gap, List.filled_by(8, j => {
+      Position(wave(13_000.0, 850 + 90 * j, i * gap) + rng.below(jitter))
+    }))
+  }
+
+  for _ in 0..150 { bench.advance() }
+
+  expect bench.reasons() == [none]
 }
 
 fn wave(height: F64, period: Int, at: Int) -> Position {
@@ -174,6 +193,17 @@ test "a spike between two ticks is blamed on its joint" {
   while bench.slowdowns.all(slowdown => slowdown is none) { bench.advance() }
 
   expect bench.reasons() == [none, :acceleration("wrist")]
+}
+
+test "a spike that its joint could follow is blamed on it, and not on one that works harder" {
+  var bench = Bench.new([shoulder, Joint { ..motor(5000, 5000, 1000), name: "finger" }])
+  for i in 1..=100 {
+    bench.add(1, [i / 2, if i == 44 { 9 } else { 0 }])
+  }
+
+  _ = bench.finish(15)
+  expect bench.reasons() == [none, :acceleration("finger"), none]
+  expect bench.track(1).max() == 7
 }
 
 test "braking for the last pose is blamed on the wait for more, until there's a flush" {

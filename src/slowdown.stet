@@ -40,17 +40,18 @@ fn Obstacle.strain(self, joint: Joint, j: Size, path: Path) -> Strain {
   start = path.poses[segment - 1]
   target = start.line_to(path.poses[segment], j).estimate(@time - start.time)
   position = F64(@frame.motions[j].position)
-  var change = (target - position - F64(@frame.motions[j].velocity)).abs()
+  change = (target - position - F64(@frame.motions[j].velocity)).abs()
 
-  // A spike between the two ticks asks for acceleration too.
+  // A turn between the two ticks that's too sharp to leave out counts as acceleration too.
+  var miss = 0.0
   for pose in path.poses[path.segment_at(@frame.time)..segment] {
     passed = F64(pose.positions[j])
-    change = max(change, max(passed - max(position, target), min(position, target) - passed))
+    miss = max(miss, max(passed - max(position, target), min(position, target) - passed))
   }
 
   // Rounding lets a joint trail its line by almost a step.
   Strain {
     speed: (target - position).abs() / F64(joint.speed + 1),
-    acceleration: change / F64(joint.acceleration + 1),
+    acceleration: max(change / F64(joint.acceleration + 1), miss / F64(joint.tolerance() + 1)),
   }
 }

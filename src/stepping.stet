@@ -143,8 +143,8 @@ fn pass_pose(joints: [Joint], frame: Frame, pose: Pose, edit reaches: List<Reach
 
   for j, joint in joints {
     position = frame.motions[j].position
-    at_least = pose.positions[j] - joint.acceleration
-    at_most = pose.positions[j] + joint.acceleration
+    at_least = pose.positions[j] - joint.tolerance()
+    at_most = pose.positions[j] + joint.tolerance()
     low = if position < at_least { max(reaches[j].low, at_least) } else { reaches[j].low }
     high = if position > at_most { min(reaches[j].high, at_most) } else { reaches[j].high }
     if low > high { return false }
