@@ -60,7 +60,7 @@ These hold for every frame that a session gives out, whatever poses arrive and w
 - No joint leaves its range, or exceeds its speed or its acceleration, even between gestures. Rounding a limit to steps a tick never raises it.
 - After each frame there's a way to come to rest that keeps all these rules and uses only poses already received.
 - All joints show the same moment of the recording: each is less than one step from its straight line between two poses. Within a gesture, that moment never goes backward, or forward by more than a tick.
-- No pose is skipped. If one falls between two frames, each joint's move misses it by at most a thousandth of the joint's range, or one step if that's more. The miss is never more than the joint's speed or acceleration limit either, counted in steps and ticks.
+- No pose is skipped or taken out of order. If one falls between two frames, each joint's move misses it by at most a thousandth of the joint's range, or one step if that's more. The miss is never more than the joint's speed or acceleration limit either, counted in steps and ticks.
 - A flush is only reported as done when the robot is at rest, exactly on the last accepted pose.
 - A refused command changes nothing.
 

@@ -41,6 +41,15 @@ pub data Motion { position: Position, velocity: Velocity }
 // The positions that a joint can choose from for its next tick.
 pub data Reach { low: Position, high: Position } where low <= high
 
+// The lowest and the highest position that the recording has taken a joint to within one tick.
+pub data Span { low: Position, high: Position }
+
+pub fn Span.at(position: Position) -> Span { Span { low: position, high: position } }
+
+pub fn Span.including(self, position: Position) -> Span {
+  Span { low: min(@low, position), high: max(@high, position) }
+}
+
 // The limits that one tick's move must never break.
 pub spec fn Joint.allows(self, before: Motion, after: Motion) -> Bool {
   after.velocity == after.position - before.position
@@ -74,6 +83,24 @@ pub fn Joint.reach(self, motion: Motion) -> Reach? {
 
   low = max(@low, motion.position + max(motion.velocity - @acceleration, -@speed))
   high = min(@high, motion.position + min(motion.velocity + @acceleration, @speed))
+  if low <= high { Reach { low, high } } else { none }
+}
+
+// Returns the part of a reach that a move can end in, if it has to take in a position after it has
+// been all over a span. Returns none if there's no such part.
+pub fn Joint.reach_by_way_of(self, position: Position, span: Span, reach: Reach) -> Reach? {
+  proved require span.low <= span.high
+  claim every end: Position {
+    (result is some(part) and part.low <= end <= part.high)
+      == (reach.low <= end <= reach.high
+        and @passes_by(position, span.low, end)
+        and @passes_by(position, span.high, end))
+  }
+
+  at_least = position - @tolerance()
+  at_most = position + @tolerance()
+  low = if span.low < at_least { max(reach.low, at_least) } else { reach.low }
+  high = if span.high > at_most { min(reach.high, at_most) } else { reach.high }
   if low <= high { Reach { low, high } } else { none }
 }
 

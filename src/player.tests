@@ -45,14 +45,18 @@ fn Bench.check_new_frame(edit self) {
   [earlier, before, now] = @frames.last_items(3) else panic("there are two frames to begin with")
   expect 0 <= now.time - before.time <= tick_ms * units_per_ms
 
+  passed = @poses.filter(pose => before.time < pose.time < now.time)
   for j, joint in @player.joints {
     (a, b, c) = (earlier.motions[j].position, before.motions[j].position, now.motions[j].position)
     expect joint.low <= c <= joint.high
     expect (c - b).abs() <= joint.speed
     expect (c - 2 * b + a).abs() <= joint.acceleration
     expect @roundings(now.time, j).has(c)
-    for pose in @poses {
-      if before.time < pose.time < now.time { expect_on_the_way(joint, b, pose.positions[j], c) }
+    for i, pose in passed {
+      expect_on_the_way(joint, b, pose.positions[j], c)
+      for first in passed[..i] {
+        expect_on_the_way(joint, first.positions[j], pose.positions[j], c)
+      }
     }
   }
 }
@@ -144,6 +148,15 @@ test "a move across the whole range in a millisecond is stretched" {
   bench.add(1, [-1_000_000_000, 0])
   bench.add(1, [1_000_000_000, 3])
   _ = bench.finish(55)
+}
+
+test "two taps within one tick aren't played as one" {
+  var bench = Bench.new([shoulder, Joint { ..motor(5000, 5000, 1000), name: "finger" }])
+  for position in [1000, 0, 1000] { bench.add(3, [0, position]) }
+
+  _ = bench.finish(4)
+  expect bench.track(1) == [998, 2, 1000, 1000]
+  expect bench.reasons() == [:acceleration("finger"), none]
 }
 
 test "a joint goes no faster than it can stop from within the look-ahead" {

@@ -38,10 +38,15 @@ pub spec fn is_rounded(number: Int, numerator: Int, denominator: Int) -> Bool {
   (number - 1) * denominator < numerator < (number + 1) * denominator
 }
 
-// Every pose that falls between two frames is on the way from one to the other.
+// Every pose that falls between two frames is on the way from one to the other. So that they come
+// in order, it's also on the way from each earlier one of those poses.
 pub spec fn skips_no_pose(joints: [Joint], poses: [Pose], before: Frame, after: Frame) -> Bool {
   every i in 0..poses.size {
-    if before.time < poses[i].time < after.time { takes_in(joints, poses[i], before, after) }
+    if before.time < poses[i].time < after.time {
+      takes_in(joints, poses[i], before, after) and every earlier in 0..i {
+        if before.time < poses[earlier].time { follows(joints, poses[i], poses[earlier], after) }
+      }
+    }
   }
 }
 
@@ -51,6 +56,15 @@ spec fn takes_in(joints: [Joint], pose: Pose, before: Frame, after: Frame) -> Bo
     and after.motions.size == joints.size
     and every j in 0..joints.size {
       joints[j].passes_by(pose.positions[j], before.motions[j].position, after.motions[j].position)
+    }
+}
+
+spec fn follows(joints: [Joint], pose: Pose, earlier: Pose, after: Frame) -> Bool {
+  pose.positions.size == joints.size
+    and earlier.positions.size == joints.size
+    and after.motions.size == joints.size
+    and every j in 0..joints.size {
+      joints[j].passes_by(pose.positions[j], earlier.positions[j], after.motions[j].position)
     }
 }
 

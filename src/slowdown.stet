@@ -1,5 +1,5 @@
 // Names what slowed playback down. Nothing here affects the motion.
-import ./joint { Joint }
+import ./joint { Joint, Span }
 import ./path { Frame, Path, Time }
 
 // The first two cases hold a joint's name.
@@ -43,10 +43,11 @@ fn Obstacle.strain(self, joint: Joint, j: Size, path: Path) -> Strain {
   change = (target - position - F64(@frame.motions[j].velocity)).abs()
 
   // A turn between the two ticks that's too sharp to leave out counts as acceleration too.
-  var miss = 0.0
+  var miss = 0.0, span = Span.at(@frame.motions[j].position)
   for pose in path.poses[path.segment_at(@frame.time)..segment] {
     passed = F64(pose.positions[j])
-    miss = max(miss, max(passed - max(position, target), min(position, target) - passed))
+    miss = max(miss, max(passed - max(F64(span.low), target), min(F64(span.high), target) - passed))
+    span = span.including(pose.positions[j])
   }
 
   // Rounding lets a joint trail its line by almost a step.

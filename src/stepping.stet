@@ -1,5 +1,5 @@
 // Finds the frames that can come one tick after a given one.
-import ./joint { Joint, Reach }
+import ./joint { Joint, Reach, Span }
 import ./line { Offset, Window }
 import ./path { Frame, Path, Pose, Time }
 import ./rules
@@ -23,10 +23,27 @@ pub fn next_frame(
   }
 
   var reaches = try reaches_from(joints, frame), found: Frame? = none
+  var spans = frame.motions.map(motion => Span.at(motion.position))
   for segment in path.segment_at(frame.time)..path.poses.size {
-    invariant are_allowed(joints, frame, reaches)
+    invariant are_allowed(joints, frame, reaches) and spans.size == joints.size
+    invariant every j in 0..joints.size {
+      spans[j].low <= frame.motions[j].position <= spans[j].high
+    }
+
+    invariant every i in 0..segment {
+      if frame.time < path.poses[i].time { all_include(spans, path.poses[i]) }
+    }
+
     invariant every i in 0..segment {
       if frame.time < path.poses[i].time { all_pass_by(joints, path.poses[i], frame, reaches) }
+    }
+
+    invariant every i in 0..segment {
+      every earlier in 0..i {
+        if frame.time < path.poses[earlier].time {
+          all_follow(joints, path.poses[i], path.poses[earlier], reaches)
+        }
+      }
     }
 
     start = path.poses[segment - 1]
@@ -43,7 +60,7 @@ pub fn next_frame(
       found = next
     }
 
-    if end.time >= limit or not pass_pose(joints, frame, end, edit reaches) { break }
+    if end.time >= limit or not pass_pose(joints, end, edit spans, edit reaches) { break }
   }
 
   found
@@ -66,6 +83,22 @@ spec fn all_pass_by(joints: [Joint], pose: Pose, frame: Frame, reaches: [Reach])
       joints[j].passes_by(pose.positions[j], frame.motions[j].position, reaches[j].low)
         and joints[j].passes_by(pose.positions[j], frame.motions[j].position, reaches[j].high)
     }
+}
+
+// So does a move from an earlier pose.
+spec fn all_follow(joints: [Joint], pose: Pose, earlier: Pose, reaches: [Reach]) -> Bool {
+  earlier.positions.size == joints.size
+    and reaches.size == joints.size
+    and pose.positions.size == joints.size
+    and every j in 0..joints.size {
+      joints[j].passes_by(pose.positions[j], earlier.positions[j], reaches[j].low)
+        and joints[j].passes_by(pose.positions[j], earlier.positions[j], reaches[j].high)
+    }
+}
+
+spec fn all_include(spans: [Span], pose: Pose) -> Bool {
+  pose.positions.size == spans.size
+    and every j in 0..spans.size { spans[j].low <= pose.positions[j] <= spans[j].high }
 }
 
 // At this offset into the segment, each joint's line is less than a step from its reach.
@@ -131,24 +164,26 @@ fn frame_at(start: Pose, end: Pose, offset: Offset, reaches: [Reach], previous: 
 // Shrinks each reach to the positions whose move takes in a pose that falls between two ticks.
 // Otherwise a joint could stand still halfway up a spike while time jumped to its far side. Returns
 // false if some joint can't get there.
-fn pass_pose(joints: [Joint], frame: Frame, pose: Pose, edit reaches: List<Reach>) -> Bool {
-  proved require frame.motions.size == joints.size and pose.positions.size == joints.size
-  proved require reaches.size == joints.size
-  claim reaches.size == joints.size
-  claim every j in 0..joints.size {
-    (old reaches)[j].low <= reaches[j].low and reaches[j].high <= (old reaches)[j].high
+fn pass_pose(
+  joints: [Joint],
+  pose: Pose,
+  edit spans: List<Span>,
+  edit reaches: List<Reach>,
+) -> Bool {
+  proved require pose.positions.size == joints.size
+  proved require spans.size == joints.size and reaches.size == joints.size
+  proved require every span in spans { span.low <= span.high }
+  claim spans.size == joints.size and reaches.size == joints.size
+  claim if result {
+    every j in 0..joints.size {
+      joints[j].reach_by_way_of(pose.positions[j], (old spans)[j], (old reaches)[j]) == reaches[j]
+        and spans[j] == (old spans)[j].including(pose.positions[j])
+    }
   }
 
-  claim if result { all_pass_by(joints, pose, frame, reaches) }
-
   for j, joint in joints {
-    position = frame.motions[j].position
-    at_least = pose.positions[j] - joint.tolerance()
-    at_most = pose.positions[j] + joint.tolerance()
-    low = if position < at_least { max(reaches[j].low, at_least) } else { reaches[j].low }
-    high = if position > at_most { min(reaches[j].high, at_most) } else { reaches[j].high }
-    if low > high { return false }
-    reaches[j] = Reach { low, high }
+    reaches[j] = joint.reach_by_way_of(pose.positions[j], spans[j], reaches[j]) else return false
+    spans[j] = spans[j].including(pose.positions[j])
   }
 
   true
