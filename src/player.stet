@@ -17,7 +17,10 @@ const max_search_rounds = 6
 
 // A round brakes every joint through a whole plan. This many of those steps take about a third of a
 // millisecond, so the search gets coarser where it would otherwise make a tick late.
-const search_steps_per_ms = 16_000
+const full_effort = 16_000
+
+// The steps that a search may take for each millisecond of its tick.
+pub type Effort = Int where 0 <= it <= full_effort
 
 pub type Player {
   pub readonly joints: List<Joint>,
@@ -84,13 +87,13 @@ pub fn Player.has_arrived(self) -> Bool {
 
 // Moves on by one tick, as far along the path as is safe. If that's less than a tick of the
 // recording, it returns why. A flushed gesture isn't held back once its last pose is reached.
-pub fn Player.advance(edit self, is_flushed: Bool) -> Slowdown? {
+pub fn Player.advance(edit self, is_flushed: Bool, effort: Effort = full_effort) -> Slowdown? {
   claim @is_tick_after(old self)
   claim (result is none)
     == (@frame.time - old @frame.time == @tick * units_per_ms
       or (is_flushed and @frame.time == @path.end()))
 
-  Search { plan: faster, obstacle } = @search()
+  Search { plan: faster, obstacle } = @search(effort)
   if take faster is some(plan) { @plan = plan }
 
   time = @planned_time()
@@ -128,23 +131,31 @@ spec fn Player.can_use(self, search: Search) -> Bool {
 }
 
 // Tries the latest frame that the joints can reach, which is usually safe.
-fn Player.search(self) -> Search {
+fn Player.search(self, effort: Effort) -> Search {
   claim @can_use(result)
 
   fastest = @latest_frame(@tick_after(@frame))
   out_of_reach = min(fastest.time + 1, @path.end())
-  plan = @plan_from(fastest) catch obstacle { return @search_before(fastest.time, obstacle) }
+  plan = @plan_from(fastest) catch obstacle {
+    return @search_before(fastest.time, obstacle, effort)
+  }
+
   Search { plan, obstacle: Obstacle { frame: @frame, time: out_of_reach } }
 }
 
 // Bisects between the plan's next frame, which is safe, and a time that ran into an obstacle.
-fn Player.search_before(self, too_late: Time, take first_obstacle: Obstacle) -> Search {
+fn Player.search_before(
+  self,
+  too_late: Time,
+  take first_obstacle: Obstacle,
+  effort: Effort,
+) -> Search {
   proved require first_obstacle.is_on(@path) and too_late <= @tick_after(@frame)
   claim @can_use(result)
 
   var search = Search { plan: none, obstacle: first_obstacle }
   var safe = @planned_time(), unsafe = too_late
-  affordable_rounds = search_steps_per_ms * @tick / (@joints.size * @plan.size + 1)
+  affordable_rounds = effort * @tick / (@joints.size * @plan.size + 1)
   for _ in 0..min(max_search_rounds, affordable_rounds) {
     invariant @can_use(search) and safe <= @tick_after(@frame) and unsafe <= @tick_after(@frame)
 

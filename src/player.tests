@@ -13,11 +13,14 @@ type Bench {
   poses: List<Pose>,
   frames: List<Frame>,
   slowdowns: List<Slowdown?> = [],
+  effort: Effort = full_effort,
 }
 
-fn Bench.new(joints: [Joint]) -> Bench {
+fn Bench.new(joints: [Joint], tick: TickMs = tick_ms) -> Bench {
+  require joints.all(joint => joint.low <= 0 <= joint.high)
+
   start = List.filled(joints.size, Position(0))
-  player = Player.new(joints, tick_ms, start)
+  player = Player.new(joints, tick, start)
   Bench {
     player,
     poses: [Pose { time: 0, positions: start }],
@@ -33,17 +36,18 @@ fn Bench.add(edit self, after_ms: Int, positions: [Position]) {
 
 fn Bench.advance(edit self, is_flushed: Bool = false) {
   before = @player.frame.time
-  slowdown = @player.advance(is_flushed)
+  slowdown = @player.advance(is_flushed, @effort)
   @check_new_frame()
   is_over = is_flushed and @player.frame.time == @poses[@poses.size - 1].time
-  expect (slowdown is none) == (@player.frame.time == before + tick_ms * units_per_ms or is_over)
+  expect (slowdown is none)
+    == (@player.frame.time == before + @player.tick * units_per_ms or is_over)
   @slowdowns.push(slowdown)
 }
 
 fn Bench.check_new_frame(edit self) {
   @frames.push(@player.frame)
   [earlier, before, now] = @frames.last_items(3) else panic("there are two frames to begin with")
-  expect 0 <= now.time - before.time <= tick_ms * units_per_ms
+  expect 0 <= now.time - before.time <= @player.tick * units_per_ms
 
   passed = @poses.filter(pose => before.time < pose.time < now.time)
   for j, joint in @player.joints {
@@ -261,17 +265,19 @@ test "poses may arrive at any time, and the robot can always stop" (
     expect stopping.player.is_at_rest()
   }
 
-  _ = bench.finish(ticks_if_stopping_at_each(bench.player.joints, bench.poses))
+  _ = bench.finish(bench.ticks_if_stopping_at_each())
 }
 
 // An upper bound on the time that it takes to play each segment from rest to rest.
-fn ticks_if_stopping_at_each(joints: [Joint], poses: [Pose]) -> Int {
+fn Bench.ticks_if_stopping_at_each(self) -> Int {
+  look_ahead = min(2000 / @player.tick, 250)
   var total = 1
-  for i in 1..poses.size {
-    var cruise = (poses[i].time - poses[i - 1].time).ceil_div(tick_ms * units_per_ms), ramp = 0
-    for j, joint in joints {
-      distance = (poses[i].positions[j] - poses[i - 1].positions[j]).abs()
-      cruise = max(cruise, distance.ceil_div(joint.speed))
+  for i in 1..@poses.size {
+    (start, end) = (@poses[i - 1], @poses[i])
+    var cruise = (end.time - start.time).ceil_div(@player.tick * units_per_ms), ramp = 0
+    for j, joint in @player.joints {
+      distance = (end.positions[j] - start.positions[j]).abs()
+      cruise = max(cruise, distance.ceil_div(min(joint.speed, joint.acceleration * look_ahead)))
       ramp = max(ramp, distance.ceil_div(joint.acceleration).isqrt() + 1)
     }
 
@@ -291,7 +297,7 @@ test "a long, shaky recording is faster than stopping at each pose" {
     }))
   }
 
-  _ = bench.finish(ticks_if_stopping_at_each(bench.player.joints, bench.poses) / 2)
+  _ = bench.finish(bench.ticks_if_stopping_at_each() / 2)
 }
 
 test "a live stream that's within the limits never falls behind" {
@@ -320,4 +326,45 @@ test "the rules hold for any sizes, and a robot at rest always moves on" (
     bench.advance()
     expect bench.player.frame.time > time or not was_at_rest
   }
+}
+
+type JointCount = Int where 1 <= it <= 64
+
+// A number from 1 to 2^bits, of which small ones are as likely as large ones.
+fn any_size(edit rng: random.Rng, bits: Int) -> Int { 1 + rng.below(1 << rng.below(bits + 1)) }
+
+fn any_motor(edit rng: random.Rng, name: Str) -> Joint {
+  acceleration = any_size(edit rng, 20)
+  speed = max(acceleration * any_size(edit rng, 10) / 16, 1)
+  range = min(speed * 30, acceleration * 300) * any_size(edit rng, 2)
+  Joint { ..motor(speed, acceleration, min(range, max_position)), name }
+}
+
+// Moves each joint by up to this many thousandths of its range.
+fn Bench.wander(edit self, edit rng: random.Rng, after_ms: Int, stride: Int) {
+  last = @poses[@poses.size - 1].positions
+  @add(after_ms, List.filled_by(last.size, j => {
+    joint = @player.joints[j]
+    most = (joint.high * stride).ceil_div(1000)
+    Position((last[j] + rng.below(2 * most + 1) - most).clamp(joint.low, joint.high))
+  }))
+}
+
+test "any robot plays a stream to its end, at any tick and however coarse the search" (
+  seed: Int,
+  joint_count: JointCount,
+  tick: TickMs,
+) {
+  var rng = random.new(seed)
+  var bench = Bench.new(List.filled_by(joint_count, j => any_motor(edit rng, "j{j}")), tick)
+
+  // A round of the search takes a step for each joint and each frame of the plan.
+  little_effort = joint_count * any_size(edit rng, 6) / tick
+  bench.effort = each(little_effort, full_effort)
+  for _ in 0..16 {
+    bench.wander(edit rng, (tick * any_size(edit rng, 7)).ceil_div(16), any_size(edit rng, 10))
+    for _ in 0..rng.below(4) { bench.advance() }
+  }
+
+  _ = bench.finish(bench.ticks_if_stopping_at_each())
 }
