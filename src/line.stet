@@ -12,6 +12,8 @@ pub data Line { start: Position, end: Position, length: Offset } where length > 
 // The offsets from `first` to `last`, both included.
 pub data Window { first: Offset, last: Offset } where first <= last
 
+pub spec fn Window.has(self, offset: Int) -> Bool { @first <= offset <= @last }
+
 // The line's value at an offset, multiplied by its length.
 spec fn Line.scaled_value(self, offset: Int) -> Int { @start * @length + (@end - @start) * offset }
 
@@ -27,6 +29,12 @@ pub fn Line.narrow(self, window: Window, reach: Reach) -> Window? {
       and part.last <= window.last
       and @touches(part.first, reach.low, reach.high)
       and @touches(part.last, reach.low, reach.high)
+  }
+
+  claim every offset: Int {
+    if window.has(offset) and @touches(offset, reach.low, reach.high) {
+      result is some(part) and part.has(offset)
+    }
   }
 
   // A falling line is mirrored, so that `rise * offset` has to lie strictly between the two bounds.

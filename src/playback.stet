@@ -12,11 +12,16 @@ const start_delay = 200ms
 // Further poses wait in the socket. Even 1 ms apart, this many cover the player's look-ahead.
 const max_queued_poses = 4096
 
+// At the shortest tick, this many take over 100,000 years.
+type FrameCount = Int where 0 <= it <= 1 << 52
+
+pub fn too_many_frames() -> never { panic("a gesture has more frames than can be counted") }
+
 // A gesture runs from its first pose to the end of its flush.
 data Gesture {
   first_pose_ms: TimeMs,
   first_frame_due: MonotonicTime,
-  frame_count: Int = 0,
+  frame_count: FrameCount = 0,
   lag_ms: Int = 0,
   is_flushed: Bool = false,
 }
@@ -24,6 +29,8 @@ data Gesture {
 pub type Playback { pub readonly player: Player, gesture: Gesture? }
   // Between gestures, the robot is at rest on the last pose.
   claim @gesture is not none or @player.has_arrived()
+
+pub spec fn Playback.is_playing(self) -> Bool { @gesture is not none }
 
 // The robot hasn't moved since an earlier state, and has the same limits.
 pub spec fn Playback.is_unmoved_since(self, earlier: Playback) -> Bool {
@@ -45,9 +52,9 @@ pub fn Playback.new(
   positions: [Position],
   now: MonotonicTime,
 ) -> Playback {
-  proved require rules.is_in_range(joints, positions)
+  proved require joints.size > 0 and rules.is_in_range(joints, positions)
   claim result.player.joints == joints and result.player.tick == tick
-  claim result.player.path.last().positions == positions
+  claim result.is_playing() and result.player.path.last().positions == positions
   claim rules.is_at_rest_on(result.player.frame, positions)
 
   var playback = Playback { player: Player.new(joints, tick, positions), gesture: none }
@@ -58,7 +65,7 @@ pub fn Playback.new(
 pub fn Playback.add_pose(edit self, time: TimeMs, positions: [Position], now: MonotonicTime) {
   proved require rules.is_in_range(@player.joints, positions)
   claim @is_unmoved_since(old self)
-  claim if succeeds { @player.path.last().positions == positions }
+  claim if succeeds { @is_playing() and @player.path.last().positions == positions }
   claim if fails { identical(self, old self) }
 
   gesture = @gesture else return @begin_gesture(time, positions, now)
@@ -81,6 +88,7 @@ fn Playback.begin_gesture(edit self, time: TimeMs, positions: [Position], now: M
 // Returns false if there's no gesture to flush.
 pub fn Playback.flush(edit self) -> Bool {
   claim @player == old @player
+  claim result == @is_playing() and result == (old self).is_playing()
   claim if not result { @player.has_arrived() }
 
   edit gesture = @gesture else return false
@@ -103,6 +111,7 @@ pub fn Playback.next_frame_due(self) -> MonotonicTime? {
 }
 
 pub fn Playback.next_frame(edit self) -> Report {
+  proved require @is_playing()
   claim @has_released(result, old self)
 
   edit gesture = @gesture else panic("a frame is only due during a gesture")
@@ -126,7 +135,7 @@ pub fn Playback.next_braking_frame(edit self) -> Report? {
 
 // Counts the frame that the player has just moved to.
 fn Gesture.report(edit self, player: Player, take slowdown: Slowdown?) -> Report {
-  @frame_count += 1
+  @frame_count = FrameCount.of(@frame_count + 1) else too_many_frames()
   if slowdown is not none {
     @lag_ms = @frame_count * player.tick - player.frame.time.ceil_div(units_per_ms)
   }

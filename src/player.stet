@@ -29,6 +29,7 @@ pub type Player {
   pub readonly frame: Frame,  // the frame that was released last
   plan: List<Frame>,          // Once these have been played, every joint can halt.
 }
+  claim @joints.size > 0 and @plan.size <= max_look_ahead_ticks + 1
   claim @path.joint_count == @joints.size and @frame.motions.size == @joints.size
   claim every j in 0..@joints.size {
     @joints[j].low <= @frame.motions[j].position <= @joints[j].high
@@ -49,7 +50,7 @@ pub spec fn Player.is_tick_after(self, earlier: Player) -> Bool {
 
 // A player whose robot stands at these positions.
 pub fn Player.new(take joints: List<Joint>, tick: TickMs, positions: [Position]) -> Player {
-  proved require rules.is_in_range(joints, positions)
+  proved require joints.size > 0 and rules.is_in_range(joints, positions)
   claim result.joints == joints and result.tick == tick
   claim result.has_arrived() and rules.is_at_rest_on(result.frame, positions)
 
@@ -88,6 +89,8 @@ pub fn Player.has_arrived(self) -> Bool {
 // Moves on by one tick, as far along the path as is safe. If that's less than a tick of the
 // recording, it returns why. A flushed gesture isn't held back once its last pose is reached.
 pub fn Player.advance(edit self, is_flushed: Bool, effort: Effort = full_effort) -> Slowdown? {
+  claim never panics
+  claim terminates
   claim @is_tick_after(old self)
   claim (result is none)
     == (@frame.time - old @frame.time == @tick * units_per_ms
@@ -124,7 +127,8 @@ data Search { plan: List<Frame>?, obstacle: Obstacle }
 spec fn Player.can_use(self, search: Search) -> Bool {
   search.obstacle.is_on(@path)
     and if search.plan is some(plan) {
-      rules.is_way_to_stop(@joints, @tick, @path.poses, @frame, plan)
+      1 <= plan.size <= max_look_ahead_ticks + 1
+        and rules.is_way_to_stop(@joints, @tick, @path.poses, @frame, plan)
     } else {
       true
     }
@@ -150,14 +154,14 @@ fn Player.search_before(
   take first_obstacle: Obstacle,
   effort: Effort,
 ) -> Search {
-  proved require first_obstacle.is_on(@path) and too_late <= @tick_after(@frame)
+  proved require first_obstacle.is_on(@path) and @planned_time() <= too_late <= @tick_after(@frame)
   claim @can_use(result)
 
   var search = Search { plan: none, obstacle: first_obstacle }
   var safe = @planned_time(), unsafe = too_late
   affordable_rounds = effort * @tick / (@joints.size * @plan.size + 1)
   for _ in 0..min(max_search_rounds, affordable_rounds) {
-    invariant @can_use(search) and safe <= @tick_after(@frame) and unsafe <= @tick_after(@frame)
+    invariant @can_use(search) and @planned_time() <= safe <= unsafe <= @tick_after(@frame)
 
     middle = safe + (unsafe - safe) / 2
     search.plan = @plan_from(@latest_frame(middle)) catch obstacle {
@@ -173,7 +177,12 @@ fn Player.search_before(
 }
 
 fn Player.latest_frame(self, limit: Time) -> Frame {
-  claim result.time <= limit and rules.can_follow(@joints, @path.poses, @frame, result)
+  proved require @planned_time() <= limit
+  claim never panics
+  claim @planned_time() <= result.time <= limit
+    and rules.can_follow(@joints, @path.poses, @frame, result)
+
+  prove rules.can_follow(@joints, @path.poses, @frame, @plan.first() else halted(@frame))
 
   stepping.next_frame(@joints, @path, @frame, limit, :latest)
     else panic("the plan's next frame can be reached")
@@ -183,7 +192,8 @@ fn Player.latest_frame(self, limit: Time) -> Frame {
 fn Player.plan_from(self, take first: Frame) -> List<Frame> fails Obstacle {
   proved require rules.is_next_tick(@joints, @tick, @path.poses, @frame, first)
   claim if succeeds {
-    rules.is_way_to_stop(@joints, @tick, @path.poses, @frame, result)
+    1 <= result.size <= max_look_ahead_ticks + 1
+      and rules.is_way_to_stop(@joints, @tick, @path.poses, @frame, result)
   }
 
   claim if fails Obstacle(obstacle) { obstacle.is_on(@path) }
@@ -211,7 +221,8 @@ fn Player.plan_from(self, take first: Frame) -> List<Frame> fails Obstacle {
 fn Player.planned_time(self) -> Time { @plan.first()?.time else @frame.time }
 
 fn Player.can_halt(self, frame: Frame) -> Bool {
-  claim if result and frame.motions.size == @joints.size { rules.can_halt(@joints, frame) }
+  proved require frame.motions.size == @joints.size
+  claim result == rules.can_halt(@joints, frame)
 
   for j, joint in @joints {
     if not joint.can_halt(frame.motions[j]) { return false }

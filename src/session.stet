@@ -27,6 +27,10 @@ spec fn Session.has_released(self, report: Report, earlier: Session) -> Bool {
     and playback.has_released(report, before)
 }
 
+pub spec fn Session.is_playing(self) -> Bool {
+  @playback is some(playback) and playback.is_playing()
+}
+
 spec fn Session.is_on_last_pose(self) -> Bool {
   playback = @playback else return true
   rules.is_at_rest_on(playback.player.frame, playback.player.path.last().positions)
@@ -61,6 +65,7 @@ pub fn Session.add_joint(edit self, rating: Rating) {
 // The session's first pose says where the robot stands.
 pub fn Session.add_pose(edit self, time: TimeMs, positions: [Position], now: MonotonicTime) {
   claim @is_unmoved_since(old self)
+  claim @is_playing() == (succeeds or (old self).is_playing())
   claim if succeeds {
     @playback is some(playback) and playback.player.path.last().positions == positions
   }
@@ -81,6 +86,7 @@ pub fn Session.add_pose(edit self, time: TimeMs, positions: [Position], now: Mon
 // Returns a summary at once if there's nothing to play. Otherwise it follows the last frame.
 pub fn Session.flush(edit self) -> Summary? {
   claim identical(@playback?.player, old @playback?.player)
+  claim @is_playing() == (old self).is_playing() and (result is none) == @is_playing()
   claim if result is not none { @is_on_last_pose() }
 
   if edit @playback is some(playback) and playback.flush() { return none }
@@ -90,6 +96,7 @@ pub fn Session.flush(edit self) -> Summary? {
 pub fn Session.next_frame_due(self) -> MonotonicTime? { @playback?.next_frame_due() }
 
 pub fn Session.next_frame(edit self) -> Report {
+  proved require @is_playing()
   claim @has_released(result, old self)
 
   edit playback = @playback else panic("a frame is only due after a pose")

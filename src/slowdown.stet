@@ -9,13 +9,16 @@ pub type Slowdown = speed(Text) | acceleration(Text) | waiting_for_poses | stopp
 pub data Obstacle { frame: Frame, time: Time }
 
 pub spec fn Obstacle.is_on(self, path: Path) -> Bool {
-  path.covers(@frame.time) and path.covers(@time)
+  path.covers(@frame.time)
+    and path.covers(@time)
+    and @frame.time <= @time
+    and @frame.motions.size == path.joint_count
 }
 
 // Blames the limit that the obstacle would have broken by the largest factor. After a flush, the
 // end of the path is the gesture's own, so the blame goes to the joint that needs room to stop.
 pub fn Obstacle.cause(self, joints: [Joint], path: Path, is_flushed: Bool) -> Slowdown {
-  proved require @is_on(path)
+  proved require @is_on(path) and 0 < joints.size == path.joint_count
 
   if @time == path.end() and not is_flushed { return :waiting_for_poses }
 
@@ -34,7 +37,7 @@ pub fn Obstacle.cause(self, joints: [Joint], path: Path, is_flushed: Bool) -> Sl
 data Strain { speed: F64, acceleration: F64 }
 
 fn Obstacle.strain(self, joint: Joint, j: Size, path: Path) -> Strain {
-  proved require @is_on(path)
+  proved require @is_on(path) and j < path.joint_count
 
   segment = path.segment_at(@time)
   start = path.poses[segment - 1]

@@ -4,6 +4,8 @@ import ./line { Offset, Window }
 import ./path { Frame, Path, Pose, Time }
 import ./rules
 
+part proofs/stepping
+
 // Of the moments that every joint can reach, braking takes the earliest and playing the latest.
 pub type Choice = earliest | latest
 
@@ -17,31 +19,31 @@ pub fn next_frame(
   choice: Choice,
 ) -> Frame? {
   proved require path.joint_count == joints.size and frame.motions.size == joints.size
-  proved require path.covers(frame.time)
+  proved require path.covers(frame.time) and frame.time <= limit
+  claim never panics
   claim if result is some(next) {
     next.time <= limit and rules.can_follow(joints, path.poses, frame, next)
+  }
+
+  // No frame is overlooked.
+  claim every other: Frame {
+    if other.time <= limit and rules.can_follow(joints, path.poses, frame, other) {
+      result is some(next) and (choice is :earliest or other.time <= next.time)
+    }
   }
 
   var reaches = try reaches_from(joints, frame), found: Frame? = none
   var spans = frame.motions.map(motion => Span.at(motion.position))
   for segment in path.segment_at(frame.time)..path.poses.size {
-    invariant are_allowed(joints, frame, reaches) and spans.size == joints.size
-    invariant every j in 0..joints.size {
-      spans[j].low <= frame.motions[j].position <= spans[j].high
-    }
-
-    invariant every i in 0..segment {
-      if frame.time < path.poses[i].time { all_include(spans, path.poses[i]) }
-    }
-
-    invariant every i in 0..segment {
-      if frame.time < path.poses[i].time { all_pass_by(joints, path.poses[i], frame, reaches) }
-    }
-
-    invariant every i in 0..segment {
-      every earlier in 0..i {
-        if frame.time < path.poses[earlier].time {
-          all_follow(joints, path.poses[i], path.poses[earlier], reaches)
+    invariant are_allowed(joints, frame, reaches) and path.poses[segment - 1].time < limit
+    invariant are_spans_before(path.poses, segment, frame, spans)
+    invariant skip_none_before(joints, path.poses, segment, frame, reaches)
+    invariant every other: Frame {
+      if other.time <= limit and rules.can_follow(joints, path.poses, frame, other) {
+        if other.time > path.poses[segment - 1].time {
+          is_within(other, reaches)
+        } else {
+          found is some(best) and other.time <= best.time
         }
       }
     }
@@ -53,6 +55,15 @@ pub fn next_frame(
       last: min(limit, end.time) - start.time,
     }
 
+    prove every other: Frame {
+      if start.time < other.time <= min(limit, end.time)
+          and rules.can_follow(joints, path.poses, frame, other) {
+        all_touch(start, end, other.time - start.time, reaches)
+      }
+    } by {
+      reachable_frame_touches(start, end, other, reaches)
+    }
+
     if shared_window(start, end, whole, reaches) is some(window) {
       offset = if choice is :earliest { window.first } else { window.last }
       next = frame_at(start, end, offset, reaches, frame)
@@ -60,60 +71,31 @@ pub fn next_frame(
       found = next
     }
 
-    if end.time >= limit or not pass_pose(joints, end, edit spans, edit reaches) { break }
+    if end.time >= limit { break }
+    if end.time == frame.time { continue }
+
+    prove every other: Frame {
+      if end.time < other.time <= limit and rules.can_follow(joints, path.poses, frame, other) {
+        can_pass(joints, end, spans, other)
+      }
+    } by {
+      later_frame_passes(joints, path.poses, segment, frame, spans, other)
+    }
+
+    if not pass_pose(joints, end, edit spans, edit reaches) { break }
   }
 
   found
 }
 
-// Every position within each joint's reach keeps to its limits.
-spec fn are_allowed(joints: [Joint], frame: Frame, reaches: [Reach]) -> Bool {
-  frame.motions.size == joints.size and reaches.size == joints.size and every j in 0..joints.size {
-    joints[j].allows(frame.motions[j], frame.motions[j].moved_to(reaches[j].low))
-      and joints[j].allows(frame.motions[j], frame.motions[j].moved_to(reaches[j].high))
-  }
-}
-
-// A move to any position within each joint's reach takes in the pose.
-spec fn all_pass_by(joints: [Joint], pose: Pose, frame: Frame, reaches: [Reach]) -> Bool {
-  frame.motions.size == joints.size
-    and reaches.size == joints.size
-    and pose.positions.size == joints.size
-    and every j in 0..joints.size {
-      joints[j].passes_by(pose.positions[j], frame.motions[j].position, reaches[j].low)
-        and joints[j].passes_by(pose.positions[j], frame.motions[j].position, reaches[j].high)
-    }
-}
-
-// So does a move from an earlier pose.
-spec fn all_follow(joints: [Joint], pose: Pose, earlier: Pose, reaches: [Reach]) -> Bool {
-  earlier.positions.size == joints.size
-    and reaches.size == joints.size
-    and pose.positions.size == joints.size
-    and every j in 0..joints.size {
-      joints[j].passes_by(pose.positions[j], earlier.positions[j], reaches[j].low)
-        and joints[j].passes_by(pose.positions[j], earlier.positions[j], reaches[j].high)
-    }
-}
-
-spec fn all_include(spans: [Span], pose: Pose) -> Bool {
-  pose.positions.size == spans.size
-    and every j in 0..spans.size { spans[j].low <= pose.positions[j] <= spans[j].high }
-}
-
-// At this offset into the segment, each joint's line is less than a step from its reach.
-spec fn all_touch(start: Pose, end: Pose, offset: Int, reaches: [Reach]) -> Bool {
-  start.time < end.time
-    and start.positions.size == reaches.size
-    and end.positions.size == reaches.size
-    and every j in 0..reaches.size {
-      start.line_to(end, j).touches(offset, reaches[j].low, reaches[j].high)
-    }
-}
-
 fn reaches_from(joints: [Joint], frame: Frame) -> List<Reach>? {
   proved require frame.motions.size == joints.size
   claim if result is some(reaches) { are_allowed(joints, frame, reaches) }
+  claim every other: Frame {
+    if rules.obeys_limits(joints, frame, other) {
+      result is some(reaches) and is_within(other, reaches)
+    }
+  }
 
   var reaches = List<Reach>()
   reaches.reserve(joints.size)
@@ -133,11 +115,21 @@ fn shared_window(start: Pose, end: Pose, whole: Window, reaches: [Reach]) -> Win
       and all_touch(start, end, part.last, reaches)
   }
 
+  claim every offset: Int {
+    if whole.has(offset) and all_touch(start, end, offset, reaches) {
+      result is some(part) and part.has(offset)
+    }
+  }
+
   var window = whole
   for j, reach in reaches {
     invariant every done in 0..j {
       start.line_to(end, done).touches(window.first, reaches[done].low, reaches[done].high)
         and start.line_to(end, done).touches(window.last, reaches[done].low, reaches[done].high)
+    }
+
+    invariant every offset: Int {
+      if whole.has(offset) and all_touch(start, end, offset, reaches) { window.has(offset) }
     }
 
     window = try start.line_to(end, j).narrow(window, reach)
@@ -178,6 +170,12 @@ fn pass_pose(
     every j in 0..joints.size {
       joints[j].reach_by_way_of(pose.positions[j], (old spans)[j], (old reaches)[j]) == reaches[j]
         and spans[j] == (old spans)[j].including(pose.positions[j])
+    }
+  }
+
+  claim every other: Frame {
+    if is_within(other, old reaches) and can_pass(joints, pose, old spans, other) {
+      result and is_within(other, reaches)
     }
   }
 

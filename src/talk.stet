@@ -2,6 +2,7 @@
 import net
 import tasks
 import server/listener { EndReason }
+import ./playback
 import ./protocol { Command, Refusal, UnknownCommand }
 import ./session { Session }
 
@@ -20,6 +21,9 @@ pub const options: listener.Options = listener.Options {
 const never_woken = tasks.Notify.new()
 
 pub fn handle_connection(edit connection: listener.Connection) {
+  // A panic would close the connection without braking the robot.
+  claim never panics except [playback.too_many_frames]
+
   var session = Session.new()
   converse(edit connection, edit session) catch failure {
     if failure is not EndReason(:aborted) { brake(edit connection, edit session) }
@@ -68,12 +72,19 @@ fn play_gesture(edit connection: listener.Connection, edit session: Session) {
 
 // Answers commands until a frame is due. If it's late already, what has arrived is still answered.
 fn answer_until(edit connection: listener.Connection, edit session: Session, due: MonotonicTime) {
+  proved require session.is_playing()
+  claim session.is_playing()
+
   while session.takes_commands() {
+    invariant session.is_playing()
+
     if not has_line(connection) {
       _ = connection.wait_for_more_input_or(never_woken, due - Clock.monotonic(), () => false)
     }
 
     while session.takes_commands() and has_line(connection) {
+      invariant session.is_playing()
+
       answer_line(edit connection, edit session)
     }
 
@@ -92,6 +103,8 @@ fn has_line(connection: listener.Connection) -> Bool {
 }
 
 fn answer_line(edit connection: listener.Connection, edit session: Session) {
+  claim if (old session).is_playing() { session.is_playing() }
+
   line = connection.read_line(max_line_size)
   reply = run(protocol.parse(line), edit session) catch Refusal(refusal) { refusal.line() }
   connection.send(reply)
@@ -99,6 +112,8 @@ fn answer_line(edit connection: listener.Connection, edit session: Session) {
 
 // Returns the command's reply, which is empty for a flush that has frames to play first.
 fn run(command: Command, edit session: Session) -> Text {
+  claim if (old session).is_playing() { session.is_playing() }
+
   match command {
     :tick(ms) => session.set_tick(ms)
     :joint(rating) => session.add_joint(rating)
@@ -110,6 +125,8 @@ fn run(command: Command, edit session: Session) -> Text {
 }
 
 fn send_frame(edit connection: listener.Connection, edit session: Session) {
+  proved require session.is_playing()
+
   connection.send(session.next_frame().line())
   if session.finish_gesture() is some(summary) { connection.send(summary.line()) }
   connection.flush()
