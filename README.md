@@ -61,12 +61,12 @@ These hold for every frame that a session gives out, whatever poses arrive and w
 - After each frame there's a way to come to rest that keeps all these rules and uses only poses already received.
 - All joints show the same moment of the recording: each is less than one step from its straight line between two poses. Within a gesture, that moment never goes backward, or forward by more than a tick.
 - No pose is skipped or taken out of order. If one falls between two frames, each joint's move misses it by at most a thousandth of the joint's range, or one step if that's more. The miss is never more than the joint's speed or acceleration limit either, counted in steps and ticks.
-- A flush is only reported as done when the robot is at rest, exactly on the last accepted pose.
+- A flush ends after a finite number of frames, and it's reported as done when the robot is at rest, exactly on the last accepted pose, and not before.
 - A refused command changes nothing.
 - No command, and no gesture, makes a connection panic, which would cut off a moving robot. In particular, the search overlooks no frame that keeps the rules, so it always finds its plan's next frame again. The one exception is a gesture of over 2⁵² frames, which would take 100,000 years.
 
 ## What's only tested
-- That playback makes progress, so that a flush does end, and that it isn't much slower than it has to be. A gesture that's well within the limits comes back unchanged.
+- How soon a flush ends: that playback isn't much slower than it has to be. A gesture that's well within the limits comes back unchanged.
 - The lag, and which joint is blamed.
 - That valid commands are accepted, reading and writing the lines, placing each pose at its TIME, the steady tick, and braking before a `bye`.
 - That clients don't affect each other's motion.
@@ -84,4 +84,4 @@ In our measurements, a 20-joint robot at a 10 ms tick took about 1% of a core. T
 | slowdown | Naming the cause |
 | playback, session | Gestures, and a client's commands |
 | protocol, talk, main | Lines, the connection's clock, and the listener |
-| proofs/ | Lemmas, which are never run |
+| proofs/ | Lemmas, and the proof that a flush ends. None of it is run |

@@ -32,6 +32,8 @@ pub type Playback { pub readonly player: Player, gesture: Gesture? }
 
 pub spec fn Playback.is_playing(self) -> Bool { @gesture is not none }
 
+pub spec fn Playback.is_flushed(self) -> Bool { @gesture is some(gesture) and gesture.is_flushed }
+
 // The robot hasn't moved since an earlier state, and has the same limits.
 pub spec fn Playback.is_unmoved_since(self, earlier: Playback) -> Bool {
   @player.frame.motions == earlier.player.frame.motions
@@ -42,6 +44,8 @@ pub spec fn Playback.is_unmoved_since(self, earlier: Playback) -> Bool {
 // The robot has moved by one tick since an earlier state, and the report gives its positions.
 pub spec fn Playback.has_released(self, report: Report, earlier: Playback) -> Bool {
   @player.is_tick_after(earlier.player)
+    and @is_playing()
+    and @is_flushed() == earlier.is_flushed()
     and report.positions == @player.frame.motions.map(motion => motion.position)
 }
 
@@ -77,7 +81,7 @@ pub fn Playback.add_pose(edit self, time: TimeMs, positions: [Position], now: Mo
 // The first pose is due one tick after the robot's rest. If it's somewhere else, the player
 // stretches that tick like any other, so the robot never jumps between gestures.
 fn Playback.begin_gesture(edit self, time: TimeMs, positions: [Position], now: MonotonicTime) {
-  proved require @gesture is none and positions.size == @player.joints.size
+  proved require @gesture is none and rules.is_in_range(@player.joints, positions)
   claim @is_unmoved_since(old self) and @player.path.last().positions == positions
 
   @player.rewind()
@@ -89,6 +93,7 @@ fn Playback.begin_gesture(edit self, time: TimeMs, positions: [Position], now: M
 pub fn Playback.flush(edit self) -> Bool {
   claim @player == old @player
   claim result == @is_playing() and result == (old self).is_playing()
+  claim @is_flushed() == result
   claim if not result { @player.has_arrived() }
 
   edit gesture = @gesture else return false
@@ -113,6 +118,7 @@ pub fn Playback.next_frame_due(self) -> MonotonicTime? {
 pub fn Playback.next_frame(edit self) -> Report {
   proved require @is_playing()
   claim @has_released(result, old self)
+  claim @player.has_arrived() or 0 <= @player.work_left() < (old @player).work_left()
 
   edit gesture = @gesture else panic("a frame is only due during a gesture")
   slowdown = @player.advance(gesture.is_flushed)
@@ -151,8 +157,11 @@ fn Gesture.report(edit self, player: Player, take slowdown: Slowdown?) -> Report
 // Ends the gesture if it has been flushed and played to the end.
 pub fn Playback.finish(edit self) -> Summary? {
   claim @player == old @player
-  claim if result is not none {
-    rules.is_at_rest_on(@player.frame, @player.path.last().positions)
+  claim (result is not none) == ((old self).is_flushed() and @player.has_arrived())
+  claim if result is none {
+    identical(self, old self)
+  } else {
+    not @is_playing() and rules.is_at_rest_on(@player.frame, @player.path.last().positions)
   }
 
   gesture = try @gesture

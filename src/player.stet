@@ -8,9 +8,12 @@ import ./rules
 import ./slowdown { Obstacle, Slowdown }
 import ./stepping
 
+part proofs/player
+
 // How far the player looks ahead. It goes no faster than it can stop from within both limits.
 const max_look_ahead_ms = 2000
 const max_look_ahead_ticks = 250
+const max_plan_size = max_look_ahead_ticks + 1
 
 // How many times the gap between a safe frame and an unsafe one is halved.
 const max_search_rounds = 6
@@ -29,12 +32,15 @@ pub type Player {
   pub readonly frame: Frame,  // the frame that was released last
   plan: List<Frame>,          // Once these have been played, every joint can halt.
 }
-  claim @joints.size > 0 and @plan.size <= max_look_ahead_ticks + 1
+  claim @joints.size > 0 and @plan.size <= max_plan_size
   claim @path.joint_count == @joints.size and @frame.motions.size == @joints.size
   claim every j in 0..@joints.size {
     @joints[j].low <= @frame.motions[j].position <= @joints[j].high
   }
   claim rules.is_on_path(@path.poses, @frame)
+  claim every pose in @path.poses {
+    rules.is_in_range(@joints, pose.positions) and (pose.time < 0 or pose.time % units_per_ms == 0)
+  }
 
   // There's always room to stop within the poses that have been received.
   claim rules.is_way_to_stop(@joints, @tick, @path.poses, @frame, @plan)
@@ -48,6 +54,12 @@ pub spec fn Player.is_tick_after(self, earlier: Player) -> Bool {
     and @path.poses == earlier.path.poses[earlier.path.poses.size - @path.poses.size..]
 }
 
+// This is 0 or more, and each tick lowers it until the robot has arrived. A tick either gets
+// further along the path, or uses up a frame of the plan, or halts the robot.
+pub spec fn Player.work_left(self) -> Int {
+  (@path.end() - @frame.time) * (max_plan_size + 2) + @plan.size + if @is_at_rest() { 0 } else { 1 }
+}
+
 // A player whose robot stands at these positions.
 pub fn Player.new(take joints: List<Joint>, tick: TickMs, positions: [Position]) -> Player {
   proved require joints.size > 0 and rules.is_in_range(joints, positions)
@@ -59,7 +71,8 @@ pub fn Player.new(take joints: List<Joint>, tick: TickMs, positions: [Position])
 }
 
 pub fn Player.add_pose(edit self, take pose: Pose) {
-  proved require pose.time > @path.end() and pose.positions.size == @joints.size
+  proved require pose.time > @path.end() and pose.time % units_per_ms == 0
+  proved require rules.is_in_range(@joints, pose.positions)
   claim @path.poses == old @path.poses + [pose]
   claim @frame == old @frame and @joints == old @joints and @tick == old @tick
 
@@ -81,7 +94,8 @@ pub fn Player.is_at_rest(self) -> Bool { @frame.motions.all(motion => motion.vel
 
 // Whether the robot is at rest on the last pose.
 pub fn Player.has_arrived(self) -> Bool {
-  claim if result { rules.is_at_rest_on(@frame, @path.last().positions) }
+  claim result
+    == (@frame.time == @path.end() and rules.is_at_rest_on(@frame, @path.last().positions))
 
   @frame.time == @path.end() and @is_at_rest()
 }
@@ -92,17 +106,21 @@ pub fn Player.advance(edit self, is_flushed: Bool, effort: Effort = full_effort)
   claim never panics
   claim terminates
   claim @is_tick_after(old self)
+  claim @has_arrived() or 0 <= @work_left() < (old self).work_left()
   claim (result is none)
     == (@frame.time - old @frame.time == @tick * units_per_ms
       or (is_flushed and @frame.time == @path.end()))
 
   Search { plan: faster, obstacle } = @search(effort)
-  if take faster is some(plan) { @plan = plan }
+
+  // A plan that gains nothing isn't taken, or the player could put off its halt forever.
+  if take faster is some(plan) and plan[0].time > @frame.time { @plan = plan }
 
   time = @planned_time()
   is_on_time = time - @frame.time == @tick * units_per_ms or (is_flushed and time == @path.end())
   slowdown: Slowdown? = if is_on_time { none } else { obstacle.cause(@joints, @path, is_flushed) }
   @follow_plan()
+  prove @path.end() == (old @path).end()
   slowdown
 }
 
@@ -111,7 +129,11 @@ pub fn Player.follow_plan(edit self) {
   claim @is_tick_after(old self) and @frame.time == (old self).planned_time()
 
   // Doing this again and again brings the robot to rest.
-  claim if (old @plan).is_empty() { @is_at_rest() } else { @plan.size < (old @plan).size }
+  claim if (old @plan).is_empty() {
+    @is_at_rest() and @plan.is_empty()
+  } else {
+    @plan.size < (old @plan).size
+  }
 
   @frame = if @plan.is_empty() { halted(@frame) } else { @plan.remove(0) }
   @path.forget_before(@frame.time)
@@ -127,7 +149,7 @@ data Search { plan: List<Frame>?, obstacle: Obstacle }
 spec fn Player.can_use(self, search: Search) -> Bool {
   search.obstacle.is_on(@path)
     and if search.plan is some(plan) {
-      1 <= plan.size <= max_look_ahead_ticks + 1
+      1 <= plan.size <= max_plan_size
         and rules.is_way_to_stop(@joints, @tick, @path.poses, @frame, plan)
     } else {
       true
@@ -138,6 +160,12 @@ spec fn Player.can_use(self, search: Search) -> Bool {
 fn Player.search(self, effort: Effort) -> Search {
   claim @can_use(result)
 
+  // A robot at rest always gets going again.
+  claim if @is_at_rest() and @frame.time < @path.end() {
+    result.plan is some(plan) and plan[0].time > @frame.time
+  }
+
+  proof can_get_going(self)
   fastest = @latest_frame(@tick_after(@frame))
   out_of_reach = min(fastest.time + 1, @path.end())
   plan = @plan_from(fastest) catch obstacle {
@@ -181,6 +209,11 @@ fn Player.latest_frame(self, limit: Time) -> Frame {
   claim never panics
   claim @planned_time() <= result.time <= limit
     and rules.can_follow(@joints, @path.poses, @frame, result)
+  claim every other: Frame {
+    if other.time <= limit and rules.can_follow(@joints, @path.poses, @frame, other) {
+      other.time <= result.time
+    }
+  }
 
   prove rules.can_follow(@joints, @path.poses, @frame, @plan.first() else halted(@frame))
 
@@ -192,10 +225,11 @@ fn Player.latest_frame(self, limit: Time) -> Frame {
 fn Player.plan_from(self, take first: Frame) -> List<Frame> fails Obstacle {
   proved require rules.is_next_tick(@joints, @tick, @path.poses, @frame, first)
   claim if succeeds {
-    1 <= result.size <= max_look_ahead_ticks + 1
+    1 <= result.size <= max_plan_size
       and rules.is_way_to_stop(@joints, @tick, @path.poses, @frame, result)
   }
 
+  claim if rules.can_halt(@joints, old first) { succeeds and result[0].time == (old first).time }
   claim if fails Obstacle(obstacle) { obstacle.is_on(@path) }
 
   look_ahead = min(max_look_ahead_ms / @tick, max_look_ahead_ticks)

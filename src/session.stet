@@ -4,6 +4,8 @@ import ./playback { Playback }
 import ./protocol { Refusal, Report, Summary, TimeMs }
 import ./rules
 
+part proofs/session
+
 const max_joints = 64
 
 pub type Session {

@@ -1,0 +1,25 @@
+// Rules about a whole run of a session's calls.
+part of session
+
+// A flush ends, whatever came before it. This makes the calls that a connection does for a flush,
+// and is only here to be proved.
+pub fn Session.flush_to_the_end(edit self) -> Summary {
+  claim terminates
+  claim never panics except [playback.too_many_frames]
+  claim @is_on_last_pose() and not @is_playing()
+
+  if @flush() is some(summary) { return summary }
+  _ = @next_frame()
+  loop {
+    invariant @playback is some(playback) and playback.is_flushed()
+    decreases @work_left()
+
+    if @finish_gesture() is some(summary) { return summary }
+    _ = @next_frame()
+  }
+}
+
+spec fn Session.work_left(self) -> Int {
+  playback = @playback else return 0
+  if playback.player.has_arrived() { 0 } else { playback.player.work_left() + 1 }
+}
