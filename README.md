@@ -57,6 +57,7 @@ Positions are whole steps, so limits are rounded down to whole steps a tick, and
 
 ## What's proved
 These hold for every frame that a session gives out, whatever poses arrive and whenever they do.
+- A `tick`, a `joint` or a `pose` is accepted exactly when the table above allows it. Every pose that's accepted stays in its gesture's recording, at its TIME, and the rules below are about that recording.
 - No joint leaves its range, or exceeds its speed or its acceleration, even between gestures. Rounding a limit to steps a tick never raises it.
 - After each frame there's a way to come to rest that keeps all these rules and uses only poses already received.
 - All joints show the same moment of the recording: each is less than one step from its straight line between two poses. Within a gesture, that moment never goes backward, or forward by more than a tick.
@@ -68,7 +69,7 @@ These hold for every frame that a session gives out, whatever poses arrive and w
 ## What's only tested
 - How soon a flush ends: that playback isn't much slower than it has to be. A gesture that's well within the limits comes back unchanged.
 - The lag, and which joint is blamed.
-- That valid commands are accepted, reading and writing the lines, placing each pose at its TIME, the steady tick, and braking before a `bye`.
+- Reading and writing the lines, the steady tick, and braking before a `bye`.
 - That clients don't affect each other's motion.
 
 The proofs assume that a connection stays within its limits of memory and processor time, which are checked at run time. One that didn't would be closed without braking.

@@ -34,6 +34,47 @@ pub spec fn Playback.is_playing(self) -> Bool { @gesture is not none }
 
 pub spec fn Playback.is_flushed(self) -> Bool { @gesture is some(gesture) and gesture.is_flushed }
 
+// Where a time on the client's clock falls in the recording. Its first pose is one tick in.
+pub spec fn Playback.moment_of(self, time_ms: Int) -> Int {
+  (time_ms - (@gesture?.first_pose_ms else 0) + @player.tick) * units_per_ms
+}
+
+pub spec fn Playback.ends_with(self, time: TimeMs, positions: [Position]) -> Bool {
+  @player.recording.last() is some(pose)
+    and pose.time == @moment_of(time)
+    and pose.positions == positions
+}
+
+// A gesture has just begun. Its recording leads from where the robot stands to this pose.
+pub spec fn Playback.begins_with(self, time: TimeMs, positions: [Position]) -> Bool {
+  @gesture is some(Gesture { first_pose_ms, frame_count: 0, lag_ms: 0, is_flushed: false, .. })
+    and first_pose_ms == time
+    and @player.frame.time == 0
+    and @player.recording.size == 3
+    and @player.recording[1].time == 0
+    and rules.is_at_rest_on(@player.frame, @player.recording[1].positions)
+    and @ends_with(time, positions)
+}
+
+// This pose has been added since an earlier state, and the gesture's other poses are as they were.
+pub spec fn Playback.has_recorded(
+  self,
+  time: TimeMs,
+  positions: [Position],
+  earlier: Playback,
+) -> Bool {
+  if not earlier.is_playing() { return @begins_with(time, positions) }
+  @gesture == earlier.gesture
+    and @player.frame == earlier.player.frame
+    and @ends_with(time, positions)
+    and @player.recording[..@player.recording.size - 1] == earlier.player.recording
+}
+
+// A pose at this time would begin a gesture, or come after all of this one's poses.
+pub spec fn Playback.has_room_at(self, time: TimeMs) -> Bool {
+  not @is_playing() or (@player.recording.last() is some(last) and last.time < @moment_of(time))
+}
+
 // The robot hasn't moved since an earlier state, and has the same limits.
 pub spec fn Playback.is_unmoved_since(self, earlier: Playback) -> Bool {
   @player.frame.motions == earlier.player.frame.motions
@@ -46,6 +87,7 @@ pub spec fn Playback.has_released(self, report: Report, earlier: Playback) -> Bo
   @player.is_tick_after(earlier.player)
     and @is_playing()
     and @is_flushed() == earlier.is_flushed()
+    and @gesture?.first_pose_ms == earlier.gesture?.first_pose_ms
     and report.positions == @player.frame.motions.map(motion => motion.position)
 }
 
@@ -58,7 +100,7 @@ pub fn Playback.new(
 ) -> Playback {
   proved require joints.size > 0 and rules.is_in_range(joints, positions)
   claim result.player.joints == joints and result.player.tick == tick
-  claim result.is_playing() and result.player.path.last().positions == positions
+  claim result.begins_with(time, positions)
   claim rules.is_at_rest_on(result.player.frame, positions)
 
   var playback = Playback { player: Player.new(joints, tick, positions), gesture: none }
@@ -69,7 +111,8 @@ pub fn Playback.new(
 pub fn Playback.add_pose(edit self, time: TimeMs, positions: [Position], now: MonotonicTime) {
   proved require rules.is_in_range(@player.joints, positions)
   claim @is_unmoved_since(old self)
-  claim if succeeds { @is_playing() and @player.path.last().positions == positions }
+  claim succeeds == (old self).has_room_at(time)
+  claim if succeeds { @has_recorded(time, positions, old self) }
   claim if fails { identical(self, old self) }
 
   gesture = @gesture else return @begin_gesture(time, positions, now)
@@ -82,7 +125,7 @@ pub fn Playback.add_pose(edit self, time: TimeMs, positions: [Position], now: Mo
 // stretches that tick like any other, so the robot never jumps between gestures.
 fn Playback.begin_gesture(edit self, time: TimeMs, positions: [Position], now: MonotonicTime) {
   proved require @gesture is none and rules.is_in_range(@player.joints, positions)
-  claim @is_unmoved_since(old self) and @player.path.last().positions == positions
+  claim @is_unmoved_since(old self) and @begins_with(time, positions)
 
   @player.rewind()
   @player.add_pose(Pose { time: @player.tick * units_per_ms, positions })
@@ -94,6 +137,7 @@ pub fn Playback.flush(edit self) -> Bool {
   claim @player == old @player
   claim result == @is_playing() and result == (old self).is_playing()
   claim @is_flushed() == result
+  claim if (old @gesture) is some(gesture) { @gesture == Gesture { ..gesture, is_flushed: true } }
   claim if not result { @player.has_arrived() }
 
   edit gesture = @gesture else return false

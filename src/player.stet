@@ -31,7 +31,11 @@ pub type Player {
   pub readonly path: Path,
   pub readonly frame: Frame,  // the frame that was released last
   plan: List<Frame>,          // Once these have been played, every joint can halt.
+
+  // The path as it would be if no pose had been forgotten since the last rewind.
+  pub readonly recording: ProofOnly<List<Pose>>,
 }
+  claim is_rest_of(@path.poses, @recording)
   claim @joints.size > 0 and @plan.size <= max_plan_size
   claim @path.joint_count == @joints.size and @frame.motions.size == @joints.size
   claim every j in 0..@joints.size {
@@ -45,13 +49,29 @@ pub type Player {
   // There's always room to stop within the poses that have been received.
   claim rules.is_way_to_stop(@joints, @tick, @path.poses, @frame, @plan)
 
-// This player is one tick on from an earlier one, and has forgotten only poses that it has passed.
+// The poses are the end of the recording, and the rest of it came before them.
+spec fn is_rest_of(poses: [Pose], recording: [Pose]) -> Bool {
+  forgotten = recording.size - poses.size
+  0 <= forgotten < recording.size
+    and poses == recording[forgotten..]
+    and every i in 0..forgotten { recording[i].time < poses[0].time }
+}
+
+// This player is one tick on from an earlier one, by the rules for the whole recording.
 pub spec fn Player.is_tick_after(self, earlier: Player) -> Bool {
-  rules.is_next_tick(earlier.joints, earlier.tick, earlier.path.poses, earlier.frame, @frame)
+  rules.is_next_tick(earlier.joints, earlier.tick, earlier.recording, earlier.frame, @frame)
     and @joints == earlier.joints
     and @tick == earlier.tick
-    and @path.poses.size <= earlier.path.poses.size
-    and @path.poses == earlier.path.poses[earlier.path.poses.size - @path.poses.size..]
+    and @recording == earlier.recording
+    and @path.last() == earlier.path.last()
+}
+
+// The recording only has the robot standing where it is, up to time 0.
+pub spec fn Player.is_rewound(self) -> Bool {
+  @frame.time == 0
+    and @recording.size == 2
+    and @recording[1].time == 0
+    and every pose in @recording { rules.is_at_rest_on(@frame, pose.positions) }
 }
 
 // This is 0 or more, and each tick lowers it until the robot has arrived. A tick either gets
@@ -67,25 +87,28 @@ pub fn Player.new(take joints: List<Joint>, tick: TickMs, positions: [Position])
   claim result.has_arrived() and rules.is_at_rest_on(result.frame, positions)
 
   frame = Frame { time: 0, motions: positions.map(position => Motion { position, velocity: 0 }) }
-  Player { joints, tick, path: Path.new(positions), frame, plan: [] }
+  path = Path.new(positions)
+  Player { joints, tick, frame, plan: [], recording: proof_only(path.poses), path }
 }
 
 pub fn Player.add_pose(edit self, take pose: Pose) {
   proved require pose.time > @path.end() and pose.time % units_per_ms == 0
   proved require rules.is_in_range(@joints, pose.positions)
-  claim @path.poses == old @path.poses + [pose]
+  claim @recording == old @recording + [pose] and @path.last() == pose
   claim @frame == old @frame and @joints == old @joints and @tick == old @tick
 
+  @recording = proof_only(@recording + [pose])
   @path.push(pose)
 }
 
 // Sets the clock back to 0 for a new gesture, and leaves the robot where it is.
 pub fn Player.rewind(edit self) {
   proved require @has_arrived()
-  claim @path.end() == 0 and @frame.time == 0
+  claim @is_rewound()
   claim @frame.motions == old @frame.motions and @joints == old @joints and @tick == old @tick
 
   @path = Path.new(@path.last().positions)
+  @recording = proof_only(@path.poses)
   @frame.time = 0
   @plan = []
 }
@@ -120,7 +143,13 @@ pub fn Player.advance(edit self, is_flushed: Bool, effort: Effort = full_effort)
   is_on_time = time - @frame.time == @tick * units_per_ms or (is_flushed and time == @path.end())
   slowdown: Slowdown? = if is_on_time { none } else { obstacle.cause(@joints, @path, is_flushed) }
   @follow_plan()
+
+  // These are the three ways in which the work that's left gets less.
   prove @path.end() == (old @path).end()
+  prove @frame.time > old @frame.time
+    or (old self).has_arrived() and @has_arrived()
+    or not (old self).is_at_rest()
+      and (@plan.size < (old @plan).size or @is_at_rest() and @plan.is_empty())
   slowdown
 }
 
@@ -136,6 +165,7 @@ pub fn Player.follow_plan(edit self) {
   }
 
   @frame = if @plan.is_empty() { halted(@frame) } else { @plan.remove(0) }
+  proof holds_for_recording(@joints, @path.poses, @recording, old @frame, @frame)
   @path.forget_before(@frame.time)
 }
 

@@ -1,5 +1,6 @@
 // What one client has set up, and the rules for its commands. Nothing here waits.
 import ./joint { Joint, Position, Rating, TickMs }
+import ./path { Pose }
 import ./playback { Playback }
 import ./protocol { Refusal, Report, Summary, TimeMs }
 import ./rules
@@ -23,6 +24,27 @@ spec fn Session.is_unmoved_since(self, earlier: Session) -> Bool {
   @playback is some(playback) and playback.is_unmoved_since(before)
 }
 
+spec fn Session.accepts_joint(self, rating: Rating) -> Bool {
+  @tick is some(tick)
+    and rating.per_tick(tick) is not none
+    and @playback is none
+    and @joints.size < 64
+    and every joint in @joints { joint.name != rating.name }
+}
+
+spec fn Session.accepts_pose(self, time: TimeMs, positions: [Position]) -> Bool {
+  @tick is not none
+    and @joints.size > 0
+    and rules.is_in_range(@joints, positions)
+    and if @playback is some(playback) { playback.has_room_at(time) } else { true }
+}
+
+spec fn Session.has_recorded(self, time: TimeMs, positions: [Position], earlier: Session) -> Bool {
+  playback = @playback else return false
+  if earlier.playback is some(before) { return playback.has_recorded(time, positions, before) }
+  playback.begins_with(time, positions) and rules.is_at_rest_on(playback.player.frame, positions)
+}
+
 spec fn Session.has_released(self, report: Report, earlier: Session) -> Bool {
   earlier.playback is some(before)
     and @playback is some(playback)
@@ -35,13 +57,15 @@ pub spec fn Session.is_playing(self) -> Bool {
 
 spec fn Session.is_on_last_pose(self) -> Bool {
   playback = @playback else return true
-  rules.is_at_rest_on(playback.player.frame, playback.player.path.last().positions)
+  playback.player.recording.last() is some(pose)
+    and rules.is_at_rest_on(playback.player.frame, pose.positions)
 }
 
 pub fn Session.new() -> Session { Session {} }
 
 pub fn Session.set_tick(edit self, tick: TickMs) {
   claim succeeds == (old @tick is none)
+  claim if succeeds { @tick == tick and @joints == old @joints }
   claim identical(@playback, old @playback)
   claim if fails { identical(self, old self) }
 
@@ -50,6 +74,8 @@ pub fn Session.set_tick(edit self, tick: TickMs) {
 }
 
 pub fn Session.add_joint(edit self, rating: Rating) {
+  claim succeeds == (old self).accepts_joint(rating)
+  claim @tick == old @tick
   claim if succeeds {
     @tick is some(ms) and rating.per_tick(ms) is some(added) and @joints == old @joints + [added]
   }
@@ -66,11 +92,10 @@ pub fn Session.add_joint(edit self, rating: Rating) {
 
 // The session's first pose says where the robot stands.
 pub fn Session.add_pose(edit self, time: TimeMs, positions: [Position], now: MonotonicTime) {
-  claim @is_unmoved_since(old self)
+  claim @is_unmoved_since(old self) and @joints == old @joints and @tick == old @tick
   claim @is_playing() == (succeeds or (old self).is_playing())
-  claim if succeeds {
-    @playback is some(playback) and playback.player.path.last().positions == positions
-  }
+  claim succeeds == (old self).accepts_pose(time, positions)
+  claim if succeeds { @has_recorded(time, positions, old self) }
 
   claim if fails { identical(self, old self) }
 

@@ -1,6 +1,23 @@
-// Why a robot at rest can always move on: in one unit of time, no joint's line moves a whole step.
+// The lemmas that the player's proofs use.
 part of player
 
+// The poses that were forgotten make no difference to the rules.
+proof fn holds_for_recording(
+  joints: [Joint],
+  poses: [Pose],
+  recording: [Pose],
+  before: Frame,
+  after: Frame,
+) {
+  require is_rest_of(poses, recording) and poses[0].time < before.time
+  require rules.can_follow(joints, poses, before, after)
+  claim rules.can_follow(joints, recording, before, after)
+
+  forgotten = recording.size - poses.size
+  prove every i in forgotten..recording.size { recording[i] == poses[i - forgotten] }
+}
+
+// A robot at rest can always move on, since no joint's line moves a whole step in one unit of time.
 proof fn can_get_going(player: Player) {
   claim if player.is_at_rest() and player.frame.time < player.path.end() {
     any next: Frame {

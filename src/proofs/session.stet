@@ -7,16 +7,23 @@ pub fn Session.flush_to_the_end(edit self) -> Summary {
   claim terminates
   claim never panics except [playback.too_many_frames]
   claim @is_on_last_pose() and not @is_playing()
+  claim @recording() == (old self).recording()
 
   if @flush() is some(summary) { return summary }
   _ = @next_frame()
   loop {
     invariant @playback is some(playback) and playback.is_flushed()
+    invariant @recording() == (old self).recording()
     decreases @work_left()
 
     if @finish_gesture() is some(summary) { return summary }
     _ = @next_frame()
   }
+}
+
+spec fn Session.recording(self) -> [Pose] {
+  playback = @playback else return []
+  playback.player.recording
 }
 
 spec fn Session.work_left(self) -> Int {
