@@ -292,6 +292,17 @@ test "a shutdown brings the robot to rest first" {
   })
 }
 
+test "braking on a flushed gesture's last pose adds no lag" {
+  with_server(() => {
+    expect send("a", "tick 500\njoint neck 0 100 100 100\n") == "ok\nok\n"
+    expect send("a", "pose 0 0\npose 500 20\nflush\n") == "ok\nok\n"
+    for frame in ["0 0 - 0", "1 0 - 20"] { expect send("a", "") == "frame {frame}\n" }
+
+    (_, lines) = tasks.all(send_sigterm, () => play("a", ""))
+    expect lines == ["frame 2 0 stopping 20", "bye shutting_down"]
+  })
+}
+
 test "a client that vanishes in the middle of a gesture leaves the server running" {
   with_server(() => {
     start_cruising("a")

@@ -29,6 +29,43 @@ data Gesture {
 pub type Playback { pub readonly player: Player, gesture: Gesture? }
   // Between gestures, the robot is at rest on the last pose.
   claim @gesture is not none or @player.has_arrived()
+  claim @has_true_lag()
+
+// The last frame shows the moment at which it was due, less the lag, which is rounded down to a
+// millisecond. A flushed gesture stays on its last pose once that moment is past it.
+pub spec fn Playback.has_true_lag(self) -> Bool {
+  gesture = @gesture else return true
+  shown =
+    @moment_of(gesture.first_pose_ms + (gesture.frame_count - 1) * @player.tick - gesture.lag_ms)
+  shown - units_per_ms < @player.frame.time <= shown
+    or (@has_played_out() and @player.frame.time <= shown)
+}
+
+spec fn Playback.has_played_out(self) -> Bool {
+  @is_flushed() and @player.recording.last()?.time == @player.frame.time
+}
+
+// The report has the next number and the true lag, which only grows in a tick that was slowed.
+spec fn Playback.has_counted(self, report: Report, earlier: Playback) -> Bool {
+  @gesture is some(gesture)
+    and earlier.gesture is some(before)
+    and gesture.first_pose_ms == before.first_pose_ms
+    and gesture.is_flushed == before.is_flushed
+    and report.number == before.frame_count == gesture.frame_count - 1
+    and report.lag_ms == gesture.lag_ms >= before.lag_ms
+    and @has_true_lag()
+    and if report.slowdown is none or @has_played_out() {
+      report.lag_ms == before.lag_ms
+    } else {
+      true
+    }
+}
+
+pub spec fn Playback.is_summed_up_by(self, summary: Summary) -> Bool {
+  @gesture is some(gesture)
+    and summary.frame_count == gesture.frame_count
+    and summary.lag_ms == gesture.lag_ms
+}
 
 pub spec fn Playback.is_playing(self) -> Bool { @gesture is not none }
 
@@ -85,9 +122,7 @@ pub spec fn Playback.is_unmoved_since(self, earlier: Playback) -> Bool {
 // The robot has moved by one tick since an earlier state, and the report gives its positions.
 pub spec fn Playback.has_released(self, report: Report, earlier: Playback) -> Bool {
   @player.is_tick_after(earlier.player)
-    and @is_playing()
-    and @is_flushed() == earlier.is_flushed()
-    and @gesture?.first_pose_ms == earlier.gesture?.first_pose_ms
+    and @has_counted(report, earlier)
     and report.positions == @player.frame.motions.map(motion => motion.position)
 }
 
@@ -109,7 +144,7 @@ pub fn Playback.new(
 }
 
 pub fn Playback.add_pose(edit self, time: TimeMs, positions: [Position], now: MonotonicTime) {
-  proved require rules.is_in_range(@player.joints, positions)
+  proved require rules.is_in_range(@player.joints, positions) and not @is_flushed()
   claim @is_unmoved_since(old self)
   claim succeeds == (old self).has_room_at(time)
   claim if succeeds { @has_recorded(time, positions, old self) }
@@ -186,7 +221,7 @@ pub fn Playback.next_braking_frame(edit self) -> Report? {
 // Counts the frame that the player has just moved to.
 fn Gesture.report(edit self, player: Player, take slowdown: Slowdown?) -> Report {
   @frame_count = FrameCount.of(@frame_count + 1) else too_many_frames()
-  if slowdown is not none {
+  if not @is_flushed or player.frame.time < player.path.end() {
     @lag_ms = @frame_count * player.tick - player.frame.time.ceil_div(units_per_ms)
   }
 
@@ -201,6 +236,7 @@ fn Gesture.report(edit self, player: Player, take slowdown: Slowdown?) -> Report
 // Ends the gesture if it has been flushed and played to the end.
 pub fn Playback.finish(edit self) -> Summary? {
   claim @player == old @player
+  claim if result is some(summary) { (old self).is_summed_up_by(summary) }
   claim (result is not none) == ((old self).is_flushed() and @player.has_arrived())
   claim if result is none {
     identical(self, old self)

@@ -55,6 +55,10 @@ pub spec fn Session.is_playing(self) -> Bool {
   @playback is some(playback) and playback.is_playing()
 }
 
+pub spec fn Session.is_flushed(self) -> Bool {
+  @playback is some(playback) and playback.is_flushed()
+}
+
 spec fn Session.is_on_last_pose(self) -> Bool {
   playback = @playback else return true
   playback.player.recording.last() is some(pose)
@@ -92,6 +96,7 @@ pub fn Session.add_joint(edit self, rating: Rating) {
 
 // The session's first pose says where the robot stands.
 pub fn Session.add_pose(edit self, time: TimeMs, positions: [Position], now: MonotonicTime) {
+  proved require not @is_flushed()
   claim @is_unmoved_since(old self) and @joints == old @joints and @tick == old @tick
   claim @is_playing() == (succeeds or (old self).is_playing())
   claim succeeds == (old self).accepts_pose(time, positions)
@@ -143,7 +148,9 @@ pub fn Session.next_braking_frame(edit self) -> Report? {
 
 pub fn Session.finish_gesture(edit self) -> Summary? {
   claim identical(@playback?.player, old @playback?.player)
-  claim if result is not none { @is_on_last_pose() }
+  claim if result is some(summary) {
+    @is_on_last_pose() and (old @playback) is some(playback) and playback.is_summed_up_by(summary)
+  }
 
   edit playback = @playback else return none
   playback.finish()

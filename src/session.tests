@@ -58,3 +58,112 @@ test "the limits hold across gestures and refused poses" (steps: List<Step>) {
     expect (c - 2 * b + a).abs() * 1_000_000 <= 25_000 * tick * tick
   }
 }
+
+// A client that keeps the poses it had accepted, and finds each frame among them by its LAG.
+type Watcher {
+  session: Session,
+  tick: TickMs,
+  poses: List<(Int, List<Int>)> = [],  // this gesture's, after the place that it starts from
+  frame_count: Int = 0,
+  lag_ms: Int = 0,
+  is_flushed: Bool = false,
+}
+
+fn Watcher.add_pose(edit self, time: TimeMs, positions: [Position]) {
+  is_first = @session.next_frame_due() is none
+  is_later = is_first or time > @poses[@poses.size - 1].0
+  @session.add_pose(time, positions, Clock.monotonic()) catch refusal {
+    expect refusal is :time_not_increasing and not is_later
+    return
+  }
+
+  expect is_later
+  targets = positions.map(position => Int(position))
+  if is_first { @poses = [(time - @tick, @poses.last()?.1 else targets)] }
+  @poses.push((time, targets))
+}
+
+// A joint's recorded position at some time, rounded down and up. It stays on the last pose.
+fn Watcher.roundings(self, time: Int, j: Size) -> (Int, Int) {
+  at = @poses.find_where(((pose_time, _)) => pose_time >= time) else @poses.size - 1
+  (end_time, end) = @poses[at]
+  if at == 0 or time >= end_time { return (end[j], end[j]) }
+  (start_time, start) = @poses[at - 1]
+  weighted = start[j] * (end_time - time) + end[j] * (time - start_time)
+  (weighted.floor_div(end_time - start_time), weighted.ceil_div(end_time - start_time))
+}
+
+fn Watcher.check(edit self, report: Report) {
+  words = report.line().words().map(word => "{word}")
+  numbers = words.filter_map(word => word.to_int())
+  (number, lag_ms, cause) = (numbers[0], numbers[1], words[3])
+  expect number == @frame_count and lag_ms >= @lag_ms and (cause != "-" or lag_ms == @lag_ms)
+  expect cause != "waiting" or not @is_flushed
+
+  // LAG is rounded down, so the frame shows a moment in the millisecond up to this one.
+  (first_time, last_time) = (@poses[1].0, @poses[@poses.size - 1].0)
+  shown = first_time + number * @tick - lag_ms
+  expect shown <= last_time or @is_flushed
+  for j, position in numbers[2..] {
+    (from, to) = (@roundings(shown - 1, j), @roundings(shown, j))
+    expect min(from.0, to.0) <= position <= max(from.1, to.1)
+  }
+
+  // Once the frame before this one was past a flushed gesture's end, there's nothing to lag behind.
+  if first_time + (number - 1) * @tick - @lag_ms > last_time { expect lag_ms == @lag_ms }
+  @frame_count += 1
+  @lag_ms = lag_ms
+}
+
+fn Watcher.take_frames(edit self, count: Int) {
+  for _ in 0..count {
+    if @session.next_frame_due() is none { return }
+    @check(@session.next_frame())
+    summary = @session.finish_gesture() else continue
+    expect @is_flushed and summary.line() == "done {@frame_count} {@lag_ms}\n"
+    self = Watcher { session: @session, tick: @tick, poses: @poses }
+  }
+}
+
+type Count = Int where 1 <= it <= 12
+type Event = pose(Gap, [Target; 3]) | frames(Count) | flush
+
+test "each frame shows the accepted poses at the moment that its LAG gives" (
+  limits: [(Count, Count); 3],
+  events: List<Event>,
+  is_cut_short: Bool,
+) {
+  (tick, scale) = each((1, 1), (10, 1), (10, 100), (25, 1000))
+  var watcher = Watcher { session: Session.new(), tick }, time = 1000
+  watcher.session.set_tick(tick)
+  for j, (speed, acceleration) in limits {
+    watcher.session.add_joint(Rating {
+      name: "j{j}",
+      low: -45 * scale,
+      high: 45 * scale,
+      speed: 3 * speed * scale * 1000 / tick,
+      acceleration: acceleration * scale * 1_000_000 / (tick * tick),
+    })
+  }
+
+  for event in events {
+    match event {
+      :pose(gap, targets) => {
+        while not watcher.session.takes_commands() { watcher.take_frames(1) }
+
+        time += gap
+        watcher.add_pose(time, targets.map(target => Position(target * scale)))
+      }
+      :frames(count) => watcher.take_frames(count)
+      :flush => watcher.is_flushed = watcher.session.flush() is none
+    }
+  }
+
+  if is_cut_short {
+    while watcher.session.next_braking_frame() is some(report) { watcher.check(report) }
+  } else {
+    watcher.is_flushed = watcher.session.flush() is none
+    watcher.take_frames(10_000)
+    expect watcher.session.next_frame_due() is none
+  }
+}

@@ -44,7 +44,11 @@ fn brake(edit connection: listener.Connection, edit session: Session) {
 }
 
 fn converse(edit connection: listener.Connection, edit session: Session) {
+  proved require not session.is_playing()
+
   loop {
+    invariant not session.is_playing()
+
     connection.mark_idle()
     answer_line(edit connection, edit session)
     play_gesture(edit connection, edit session)
@@ -53,6 +57,8 @@ fn converse(edit connection: listener.Connection, edit session: Session) {
 
 // Returns when the current gesture is over, or at once if there isn't one.
 fn play_gesture(edit connection: listener.Connection, edit session: Session) {
+  claim if succeeds { not session.is_playing() }
+
   var last_busy = Clock.monotonic()
   while session.next_frame_due() is some(due) {
     // A client that has closed its sending side may still be listening, so that counts as a flush.
@@ -103,6 +109,7 @@ fn has_line(connection: listener.Connection) -> Bool {
 }
 
 fn answer_line(edit connection: listener.Connection, edit session: Session) {
+  proved require not session.is_flushed()
   claim if (old session).is_playing() { session.is_playing() }
 
   line = connection.read_line(max_line_size)
@@ -112,6 +119,7 @@ fn answer_line(edit connection: listener.Connection, edit session: Session) {
 
 // Returns the command's reply, which is empty for a flush that has frames to play first.
 fn run(command: Command, edit session: Session) -> Text {
+  proved require not session.is_flushed()
   claim if (old session).is_playing() { session.is_playing() }
 
   match command {

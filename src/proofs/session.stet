@@ -12,7 +12,7 @@ pub fn Session.flush_to_the_end(edit self) -> Summary {
   if @flush() is some(summary) { return summary }
   _ = @next_frame()
   loop {
-    invariant @playback is some(playback) and playback.is_flushed()
+    invariant @is_flushed()
     invariant @recording() == (old self).recording()
     decreases @work_left()
 
