@@ -64,12 +64,13 @@ These hold for every frame that a session gives out, whatever poses arrive and w
 - No pose is skipped or taken out of order. If one falls between two frames, each joint's move misses it by at most a thousandth of the joint's range, or one step if that's more. The miss is never more than the joint's speed or acceleration limit either, counted in steps and ticks.
 - A flush ends after a finite number of frames, and it's reported as done when the robot is at rest, exactly on the last accepted pose, and not before.
 - A frame's LAG is true: its positions are those of the first pose's TIME + NUMBER × the tick − LAG, or of a moment less than 1 ms before that. After a flush, any later moment shows the last pose. LAG never falls within a gesture, and doesn't grow in a frame whose CAUSE is `-`. `done` gives the count of frames and the last LAG.
+- Until the robot brakes for a `bye`, a frame has a CAUSE exactly when its tick was slowed. That names one of the robot's joints, or is `waiting`, which never comes after a flush.
 - A refused command changes nothing.
 - No command, and no gesture, makes a connection panic, which would cut off a moving robot. In particular, the search overlooks no frame that keeps the rules, so it always finds its plan's next frame again. The one exception is a gesture of over 2⁵² frames, which would take 100,000 years.
 
 ## What's only tested
 - How soon a flush ends: that playback isn't much slower than it has to be. A gesture that's well within the limits comes back unchanged.
-- Which joint is blamed.
+- Which joint and which limit are blamed.
 - Reading and writing the lines, the steady tick, and braking before a `bye`.
 - That clients don't affect each other's motion.
 

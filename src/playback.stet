@@ -126,6 +126,14 @@ pub spec fn Playback.has_released(self, report: Report, earlier: Playback) -> Bo
     and report.positions == @player.frame.motions.map(motion => motion.position)
 }
 
+// The report has a cause just when the tick was slowed.
+pub spec fn Playback.has_explained(self, report: Report, earlier: Playback) -> Bool {
+  is_on_time = @player.frame.time - earlier.player.frame.time == @player.tick * units_per_ms
+    or @has_played_out()
+  slowdown = report.slowdown else return is_on_time
+  not is_on_time and slowdown.fits(@player.joints, @is_flushed())
+}
+
 pub fn Playback.new(
   joints: [Joint],
   tick: TickMs,
@@ -196,7 +204,7 @@ pub fn Playback.next_frame_due(self) -> MonotonicTime? {
 
 pub fn Playback.next_frame(edit self) -> Report {
   proved require @is_playing()
-  claim @has_released(result, old self)
+  claim @has_released(result, old self) and @has_explained(result, old self)
   claim @player.has_arrived() or 0 <= @player.work_left() < (old @player).work_left()
 
   edit gesture = @gesture else panic("a frame is only due during a gesture")

@@ -130,6 +130,7 @@ pub fn Player.advance(edit self, is_flushed: Bool, effort: Effort = full_effort)
   claim terminates
   claim @is_tick_after(old self)
   claim @has_arrived() or 0 <= @work_left() < (old self).work_left()
+  claim if result is some(slowdown) { slowdown.fits(@joints, is_flushed) }
   claim (result is none)
     == (@frame.time - old @frame.time == @tick * units_per_ms
       or (is_flushed and @frame.time == @path.end()))

@@ -1,5 +1,5 @@
 import random
-import ./joint { Rate, max_position }
+import ./joint { Rate, max_position, max_rate }
 
 const tick_ms = 10
 
@@ -367,4 +367,106 @@ test "any robot plays a stream to its end, at any tick and however coarse the se
   }
 
   _ = bench.finish(bench.ticks_if_stopping_at_each())
+}
+
+type Place = Int where 0 <= it <= 3
+type Stops = List<(Gap, [Target; 4])> where it.size <= 12
+
+// Three joints that could follow anything, and so are never to blame, and one more.
+fn bench_with_one(weak: Joint, place: Place) -> Bench {
+  var joints = List.filled(3, Joint { ..motor(max_rate, max_rate, max_position), name: "strong" })
+  joints.insert(place, Joint { ..weak, name: "weak" })
+  Bench.new(joints)
+}
+
+test "the only limit that could slow a gesture gets all the blame" (
+  limit: Limit,
+  place: Place,
+  stops: Stops,
+) {
+  (weak, cause) = each(
+    (motor(limit, max_rate), Slowdown.speed("weak")),
+    (motor(max_rate, limit), Slowdown.acceleration("weak")),
+  )
+  var bench = bench_with_one(weak, place)
+  for (gap, targets) in stops {
+    bench.add(gap, List.filled_by(4, j => Position(targets[j] * if j == place { 1 } else { 1000 })))
+  }
+
+  _ = bench.finish(bench.ticks_if_stopping_at_each())
+  for slowdown in bench.slowdowns { expect slowdown is none or slowdown == cause }
+}
+
+test "a limit is only blamed if the poses just ahead call on it" (
+  seed: Int,
+  tick: TickMs,
+  is_flushed: Bool,
+) {
+  var rng = random.new(seed)
+  var bench = Bench.new(List.filled_by(6, j => any_motor(edit rng, "{j}")), tick)
+  for _ in 0..12 {
+    bench.wander(edit rng, (tick * any_size(edit rng, 7)).ceil_div(16), any_size(edit rng, 10))
+  }
+
+  while not bench.player.has_arrived() {
+    before = bench.player.frame
+    bench.advance(is_flushed)
+    match bench.slowdowns[bench.slowdowns.size - 1] {
+      none => {}
+      some(:speed(name)) => {
+        j = name.to_int() else panic("not a joint's name")
+        expect bench.steepest_after(before.time, j) > bench.player.joints[j].speed
+      }
+      some(:acceleration(name)) => {
+        j = name.to_int() else panic("not a joint's name")
+        expect 2 * max(bench.steepest_after(before.time, j), before.motions[j].velocity.abs())
+          >= bench.player.joints[j].tolerance()
+      }
+      some(:waiting_for_poses) => expect not is_flushed and bench.is_near_the_end(before)
+      some(:stopping) => panic("nothing has asked for a stop")
+    }
+  }
+}
+
+// The most steps a tick that the recording asks of a joint from this time on, rounded up.
+fn Bench.steepest_after(self, time: Time, j: Size) -> Int {
+  var steepest = 0
+  for i in 1..@poses.size {
+    (start, end) = (@poses[i - 1], @poses[i])
+    distance = (end.positions[j] - start.positions[j]).abs()
+    ms = (end.time - start.time) / units_per_ms
+    if end.time > time {
+      steepest = max(steepest, (distance * @player.tick).ceil_div(ms))
+    }
+  }
+
+  steepest
+}
+
+// Whether the poses could run out in the ticks that it takes to speed up once and then stop.
+fn Bench.is_near_the_end(self, frame: Frame) -> Bool {
+  var ticks = 0
+  for j, joint in @player.joints {
+    ticks = max(ticks, frame.motions[j].velocity.abs() / joint.acceleration + 3)
+  }
+
+  @player.path.end() - frame.time <= ticks * @player.tick * units_per_ms
+}
+
+test "a gentle stream that runs dry only ever blames the wait" (
+  limits: [(Limit, Limit); 3],
+  count: Gap,
+) {
+  joints = limits.map(((speed, acceleration)) => motor(50 * speed, 4 * acceleration))
+  var bench = Bench.new(joints)
+  for i in 1..=count {
+    bench.add(
+      tick_ms,
+      limits.map(((speed, acceleration)) => Position(min(speed, acceleration) * i * i / 2)),
+    )
+  }
+
+  for _ in 0..60 { bench.advance() }
+
+  expect bench.reasons().filter(reason => reason is not none) == [:waiting_for_poses]
 }

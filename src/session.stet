@@ -130,6 +130,9 @@ pub fn Session.next_frame_due(self) -> MonotonicTime? { @playback?.next_frame_du
 pub fn Session.next_frame(edit self) -> Report {
   proved require @is_playing()
   claim @has_released(result, old self)
+  claim @playback is some(playback)
+    and (old @playback) is some(before)
+    and playback.has_explained(result, before)
 
   edit playback = @playback else panic("a frame is only due after a pose")
   playback.next_frame()

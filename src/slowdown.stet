@@ -5,6 +5,16 @@ import ./path { Frame, Path, Time }
 // The first two cases hold a joint's name.
 pub type Slowdown = speed(Text) | acceleration(Text) | waiting_for_poses | stopping
 
+// While a gesture plays, the blame goes to one of the robot's joints, or to a wait before the
+// flush.
+pub spec fn Slowdown.fits(self, joints: [Joint], is_flushed: Bool) -> Bool {
+  match self {
+    :speed(name) | :acceleration(name) => any joint in joints { joint.name == name }
+    :waiting_for_poses => not is_flushed
+    :stopping => false
+  }
+}
+
 // What kept playback from going faster: it would have had to get from `frame` to `time` in a tick.
 pub data Obstacle { frame: Frame, time: Time }
 
@@ -19,6 +29,7 @@ pub spec fn Obstacle.is_on(self, path: Path) -> Bool {
 // end of the path is the gesture's own, so the blame goes to the joint that needs room to stop.
 pub fn Obstacle.cause(self, joints: [Joint], path: Path, is_flushed: Bool) -> Slowdown {
   proved require @is_on(path) and 0 < joints.size == path.joint_count
+  claim result.fits(joints, is_flushed)
 
   if @time == path.end() and not is_flushed { return :waiting_for_poses }
 
@@ -45,7 +56,8 @@ fn Obstacle.strain(self, joint: Joint, j: Size, path: Path) -> Strain {
   position = F64(@frame.motions[j].position)
   change = (target - position - F64(@frame.motions[j].velocity)).abs()
 
-  // A turn between the two ticks that's too sharp to leave out counts as acceleration too.
+  // A turn between the two ticks may be too sharp to leave out. That counts as acceleration, unless
+  // it's the joint's speed that sets its tolerance.
   var miss = 0.0, span = Span.at(@frame.motions[j].position)
   for pose in path.poses[path.segment_at(@frame.time)..segment] {
     passed = F64(pose.positions[j])
@@ -55,7 +67,7 @@ fn Obstacle.strain(self, joint: Joint, j: Size, path: Path) -> Strain {
 
   // Rounding lets a joint trail its line by almost a step.
   Strain {
-    speed: (target - position).abs() / F64(joint.speed + 1),
+    speed: max((target - position).abs(), miss) / F64(joint.speed + 1),
     acceleration: max(change / F64(joint.acceleration + 1), miss / F64(joint.tolerance() + 1)),
   }
 }
