@@ -72,6 +72,7 @@ These hold for every frame that a session gives out, whatever poses arrive and w
 - How soon a flush ends: that playback isn't much slower than it has to be. A gesture that's well within the limits comes back unchanged.
 - Which joint and which limit are blamed.
 - Reading and writing the lines, the steady tick, and braking before a `bye`.
+- That a client that stops reading, or a machine that stalls, loses no frame and adds no lag.
 - That clients don't affect each other's motion.
 
 The proofs assume that a connection stays within its limits of memory and processor time, which are checked at run time. One that didn't would be closed without braking.

@@ -229,6 +229,51 @@ test "a client that sends more than the queue holds is made to wait, and loses n
   })
 }
 
+// Starts a gentle gesture for a robot with long frames, of which a socket holds about 4 s.
+fn start_large_robot(connection: Str, commands: Str) -> List<Text> {
+  joints = List.filled_by(32, j => "joint j{j} 0 1000000000 100000 10000000\n").join("")
+  expect send(connection, "tick 20\n{joints}") == "ok\n".repeat(33)
+  without_oks(play(connection, large_pose(0) + commands, 100ms))
+}
+
+fn large_positions(i: Int) -> Text { " {900_000_000 + i}".repeat(32) }
+
+fn large_pose(i: Int) -> Text { "pose {20 * i}{large_positions(i)}\n" }
+
+// What that robot is sent if it's never slowed, and its gesture ends on this pose.
+fn large_replies(last: Int) -> List<Text> {
+  List.filled_by(last + 2, i => "frame {i} 0 -{large_positions(min(i, last))}")
+    + ["done {last + 2} 0"]
+}
+
+test "a client that stops reading gets every frame when it goes on, and the tick doesn't slip" {
+  pause = each(10s, 55s)
+  with_server(() => {
+    early = start_large_robot("a", large_pose(3000) + "flush\n")
+    start = checkpoint().at
+    wait(pause)
+
+    // Another client isn't held up meanwhile.
+    set_up("b")
+    expect play("b", "pose 0 0 0\npose 10 75 150\nflush\n", 500ms).last() == "done 9 50"
+
+    expect early + play("a", "") == large_replies(3000)
+
+    // The scene's own reads take up to 200 ms.
+    expect 60_000 <= checkpoint().at - start <= 60_300
+  })
+}
+
+test "a client that reads nothing for a minute is disconnected, and no frame is skipped before that" {
+  with_server(() => {
+    early = start_large_robot("a", large_pose(5000) + "flush\n")
+    wait(70s)
+    reply = write_bytes("a", "", 1s)
+    expect reply.is_closed()
+    expect large_replies(5000)[early.size..].join("\n").bytes.starts_with(reply.bytes())
+  })
+}
+
 test "a client may be silent while its gesture plays, but not for a minute after that" {
   with_server(() => {
     expect send("a", "tick 1000\njoint neck 0 5000 1000 1000\n") == "ok\nok\n"

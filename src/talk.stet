@@ -12,6 +12,7 @@ const idle_timeout = 60s
 pub const options: listener.Options = listener.Options {
   shutdown_timeout: 5s,  // long enough for any robot to brake
   idle_timeout,
+  write_timeout: idle_timeout,
   files_per_connection: 0,
   memory_per_connection: 4 << 20,  // a full queue of poses for the largest robot
   limits: tasks.Limits { cpu: :per_slice(10s), memory: 16 << 20 },

@@ -60,6 +60,8 @@ fn main() {
   Log.line("the largest gesture drifted by {drift}")
   check(drift.ms() > -1000, "frames came early")
 
+  if Process.system() is not :windows { check_stall(server, port) }
+
   // On Windows, :term is a kill.
   stopped = exec.stop(server, :term, 10s)
   if stopped is not :exited(0) and Process.system() is not :windows {
@@ -124,6 +126,33 @@ fn check_replies(take connection: listener.Connection, load: Load) -> Duration {
 
   check(before == load.pose(load.poses - 1) and earlier == before, "not at rest on the last pose")
   Clock.monotonic() - first_at - Duration.from_ms((count - 1) * load.tick_ms)
+}
+
+// Stalls the server for longer than the poses that it holds, while more of them wait in its socket.
+// It has to read those as it sends the late frames, or it would report a wait and a lag.
+fn check_stall(server: exec.Child, port: net.Port) {
+  socket = net.connect("127.0.0.1", port)
+  var connection = listener.wrap_outgoing(socket.id(), 30s)
+  connection.send("tick 10\njoint a 0 4000 10000 1000000\npose 0 0\npose 2000 2000\n")
+  for _ in 0..4 {
+    check(connection.read_line(4096) == "ok", "a command was refused")
+  }
+
+  check(Exec.signal(server, :stop, false) is :done, "the server wasn't stalled")
+  _ = tasks.sleep(100ms)
+  connection.send(List.filled_by(2000, i => "pose {2001 + i} {2001 + i}\n").join("") + "flush\n")
+  connection.flush()
+  _ = tasks.sleep(4s)
+  check(Exec.signal(server, :cont, false) is :done, "the server wasn't resumed")
+
+  var count = 0
+  loop {
+    line = connection.read_line(4096).utf8_lossy()
+    if line == "ok" { continue }
+    if line == "done 402 0" and count == 402 { return }
+    check(line == "frame {count} 0 - {min(10 * count, 4000)}", "after a stall: {line}")
+    count += 1
+  }
 }
 
 fn check(holds: Bool, problem: Str) {
