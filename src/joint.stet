@@ -97,6 +97,9 @@ pub fn Joint.reach_by_way_of(self, position: Position, span: Span, reach: Reach)
         and @passes_by(position, span.high, end))
   }
 
+  // Most poses are right on the way.
+  if span.high <= position <= reach.low or reach.high <= position <= span.low { return reach }
+
   at_least = position - @tolerance()
   at_most = position + @tolerance()
   low = if span.low < at_least { max(reach.low, at_least) } else { reach.low }
