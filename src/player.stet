@@ -266,6 +266,7 @@ fn Player.plan_from(self, take first: Frame) -> List<Frame> fails Obstacle {
   look_ahead = min(max_look_ahead_ms / @tick, max_look_ahead_ticks)
   var plan = List<Frame>(), pace = first.time - @frame.time, last = first
   while not @can_halt(last) {
+    // The plan and then `last` lead on from the player's frame, a tick at a time.
     invariant rules.is_next_tick(@joints, @tick, @path.poses, plan.last() else @frame, last)
     invariant plan.size == 0 or rules.is_next_tick(@joints, @tick, @path.poses, @frame, plan[0])
     invariant every i in 1..plan.size {

@@ -48,8 +48,6 @@ fn converse(edit connection: listener.Connection, edit session: Session) {
   proved require not session.is_playing()
 
   loop {
-    invariant not session.is_playing()
-
     connection.mark_idle()
     answer_line(edit connection, edit session)
     play_gesture(edit connection, edit session)
@@ -90,8 +88,6 @@ fn answer_until(edit connection: listener.Connection, edit session: Session, due
     }
 
     while session.takes_commands() and has_line(connection) {
-      invariant session.is_playing()
-
       answer_line(edit connection, edit session)
     }
 

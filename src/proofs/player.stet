@@ -12,9 +12,6 @@ proof fn holds_for_recording(
   require is_rest_of(poses, recording) and poses[0].time < before.time
   require rules.can_follow(joints, poses, before, after)
   claim rules.can_follow(joints, recording, before, after)
-
-  forgotten = recording.size - poses.size
-  prove every i in forgotten..recording.size { recording[i] == poses[i - forgotten] }
 }
 
 // A robot at rest can always move on, since no joint's line moves a whole step in one unit of time.
@@ -30,12 +27,8 @@ proof fn can_get_going(player: Player) {
   segment = player.path.segment_at(player.frame.time + 1)
   start = player.path.poses[segment - 1]
   end = player.path.poses[segment]
-  prove end.time - start.time >= units_per_ms
   prove rules.is_between(start, end, player.frame)
-  next = creep(start, end, player.frame)
   creeping_is_allowed(player.joints, start, end, player.frame)
-  prove rules.is_on_path(player.path.poses, next)
-  prove rules.can_follow(player.joints, player.path.poses, player.frame, next)
 }
 
 proof fn creeping_is_allowed(joints: [Joint], start: Pose, end: Pose, frame: Frame) {
@@ -48,14 +41,6 @@ proof fn creeping_is_allowed(joints: [Joint], start: Pose, end: Pose, frame: Fra
 
   prove every j in 0..joints.size {
     is_good_step(
-      start.positions[j],
-      end.positions[j],
-      frame.time - start.time,
-      end.time - start.time,
-      frame.motions[j].position,
-    )
-  } by {
-    step_is_good(
       start.positions[j],
       end.positions[j],
       frame.time - start.time,
@@ -97,10 +82,4 @@ spec fn is_good_step(from: Int, to: Int, offset: Int, length: Int, position: Int
   next = position + step(from, to, offset, length, position)
   min(from, to) <= next <= max(from, to)
     and rules.is_rounded(next, from * (length - offset - 1) + to * (offset + 1), length)
-}
-
-proof fn step_is_good(from: Int, to: Int, offset: Int, length: Int, position: Int) {
-  require 0 <= offset < length and -length <= to - from <= length
-  require rules.is_rounded(position, from * (length - offset) + to * offset, length)
-  claim is_good_step(from, to, offset, length, position)
 }
