@@ -223,6 +223,21 @@ test "a spike that its joint could follow is blamed on it, and not on one that w
   expect bench.track(1).max() == 7
 }
 
+test "so is a dip on a joint's way up, within one tick" {
+  var bench = Bench.new([shoulder, Joint { ..motor(5000, 5000, 1000), name: "finger" }])
+  for (i, position) in [(1, 600), (2, 400), (3, 1000)] { bench.add(3, [3 * i, position]) }
+
+  _ = bench.finish(4)
+  expect bench.reasons() == [:acceleration("finger"), none]
+}
+
+test "a joint that the look-ahead holds back is blamed for its acceleration" {
+  var bench = Bench.new([Joint { ..motor(101, 50), name: "near_its_top_speed" }, motor(1000, 1)])
+  bench.add(10, [30_000, 60_000])
+  _ = bench.finish(510)
+  expect bench.reasons() == [:acceleration("joint"), none]
+}
+
 test "braking for the last pose is blamed on the wait for more, until there's a flush" {
   is_flushed = each(false, true)
   var bench = Bench.new([shoulder, wrist])
