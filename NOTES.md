@@ -6,11 +6,12 @@
 - **Is a pose outside a joint's range refused, or pulled into the range?** It's refused, since the spec speaks of accepted poses, and moving one joint alone would change the shape.
 - **Should a shaky recording be smoothed?** We assume not. The spec only stretches time, so jitter that's too sharp for a joint slows the gesture.
 - **How closely must a joint reach a pose that falls between two ticks?** We take a thousandth of its range, and at least one step. Reaching each turn exactly would slow gentle gestures too: by 7 to 26% with 17-bit encoders, and several times over if they jitter. So give a joint its real range, since one that's far too wide leaves only its speed and acceleration in a tick to bound the miss.
+- **May a client stop reading for good?** We assume not. Once its socket has been full for 60 s, it's taken to be gone, and is disconnected with no braking and no `bye`.
 
 ## Rules that must always hold
 1. No joint is ever sent outside its range, faster than its top speed, or through a harder change of speed than its greatest acceleration.
 2. The robot can always stop: whenever a position is released, there's a way to come to rest within the poses already received.
-3. The gesture keeps its shape. All joints are at the same moment of the recording, which never runs backward or faster than it was recorded, and no pose is skipped.
+3. The gesture keeps its shape. All joints are at the same moment of the recording, which never runs backward or faster than it was recorded, and no pose is skipped or taken out of order.
 4. A flush ends, and it ends at rest, exactly on the last accepted pose.
 5. A refused command changes nothing, and one client never affects another's motion.
 6. Positions come at a steady tick, and each says truthfully how far behind it is and what slowed it.
@@ -27,4 +28,3 @@
 - A client is idle, and is disconnected, after 60 s with no command between gestures, with its robot standing and waiting for poses, or in the middle of a line.
 - Any line that doesn't begin with a command's name, even an empty one, closes the connection.
 - If a client stops reading or the machine stalls, the late frames are sent as fast as possible, and none is dropped. A frame's number says when it belongs, and LAG doesn't count such a delay. No commands are read while the socket is full, so a client whose own writes then block may find the robot `waiting` for those poses.
-- A client whose socket stays full for 60 s is taken to be gone, and is disconnected with no braking and no `bye`.

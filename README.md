@@ -56,26 +56,26 @@ Each command gets one answer, in order: `ok`, `error REASON` or, for a flush, `d
 Positions are whole steps, so limits are rounded down to whole steps a tick, and one that comes to 0 is refused. At a 10 ms tick, the least is 100 steps/s and 10,000 steps/s². A gentler joint needs a longer tick.
 
 ## What's proved
-These hold for every frame that a session gives out, whatever poses arrive and whenever they do.
-- A `tick`, a `joint` or a `pose` is accepted exactly when the table above allows it. Every pose that's accepted stays in its gesture's recording, at its TIME, and the rules below are about that recording.
+These hold for every frame that a session gives out, whatever poses arrive and whenever they do. The proofs begin with a command that has been read, and end with a frame's numbers, before they're written as a line.
+- A `tick`, a `joint` or a `pose` with well-formed arguments is accepted exactly when the protocol allows it, and a refused command changes nothing.
+- Every accepted pose stays in its gesture's recording, at its TIME. The rules below are about that recording.
 - No joint leaves its range, or exceeds its speed or its acceleration, even between gestures. Rounding a limit to steps a tick never raises it.
 - After each frame there's a way to come to rest that keeps all these rules and uses only poses already received.
 - All joints show the same moment of the recording: each is less than one step from its straight line between two poses. Within a gesture, that moment never goes backward, or forward by more than a tick.
-- No pose is skipped or taken out of order. If one falls between two frames, each joint's move misses it by at most a thousandth of the joint's range, or one step if that's more. The miss is never more than the joint's speed or acceleration limit either, counted in steps and ticks.
-- A flush ends after a finite number of frames, and it's reported as done when the robot is at rest, exactly on the last accepted pose, and not before.
-- A frame's LAG is true: its positions are those of the first pose's TIME + NUMBER × the tick − LAG, or of a moment less than 1 ms before that. After a flush, any later moment shows the last pose. LAG never falls within a gesture, and doesn't grow in a frame whose CAUSE is `-`. `done` gives the count of frames and the last LAG.
-- Until the robot brakes for a `bye`, a frame has a CAUSE exactly when its tick was slowed. That names one of the robot's joints, or is `waiting`, which never comes after a flush.
-- A refused command changes nothing.
-- No command, and no gesture, makes a connection panic, which would cut off a moving robot. In particular, the search overlooks no frame that keeps the rules, so it always finds its plan's next frame again. The one exception is a gesture of over 2⁵² frames, which would take 100,000 years.
+- No pose is skipped or taken out of order, within a tolerance. If one falls between two frames, each joint's move misses it by at most a thousandth of the joint's range, or one step if that's more. The miss is never more than the joint's speed or acceleration limit either, counted in steps and ticks.
+- A flush ends after a finite number of frames. It's only reported as done when the robot is at rest, exactly on the last accepted pose.
+- LAG is true. A frame shows the recording at the first pose's TIME + NUMBER × the tick − LAG, or less than 1 ms before that. If that's past a flushed gesture's end, it shows the last pose. Within a gesture LAG never falls, and it doesn't grow in a frame whose CAUSE is `-`. `done` gives the gesture's count of frames and its last LAG.
+- Until the robot brakes for a `bye`, a frame has a CAUSE exactly when it gains less than a tick of the recording, unless it shows a flushed gesture's last pose. The CAUSE names one of the robot's joints, or is `waiting`, which never comes after a flush.
+- Nothing that a client sends makes its connection panic, which would cut off a moving robot. That includes the search, which always finds its plan's next frame again. The one exception is a gesture of over 2⁵² frames, which would take 100,000 years.
 
 ## What's only tested
-- How soon a flush ends: that playback isn't much slower than it has to be. A gesture that's well within the limits comes back unchanged.
-- Which joint and which limit are blamed.
-- Reading and writing the lines, the steady tick, and braking before a `bye`.
-- That a client that stops reading, or a machine that stalls, loses no frame and adds no lag.
+- How soon a flush ends, since the proof gives no useful bound. Drawn gestures take no longer than stopping at each pose would, and a smooth one that's well within the limits comes back unchanged.
+- Which joint and which limit are blamed, and that `waiting` is only given when the poses are running out.
+- Reading and writing the lines, handing each command to the session, sending its frames at a steady tick, and braking before a `bye`.
+- That no frame is lost when a client stops reading for a while, or the machine stalls.
 - That clients don't affect each other's motion.
 
-The proofs assume that a connection stays within its limits of memory and processor time, which are checked at run time. One that didn't would be closed without braking.
+A connection's limits on memory and processor time are checked at run time, and one that broke them would be closed without braking.
 
 In our measurements, a 20-joint robot at a 10 ms tick took about 1% of a core. The heaviest case, 64 joints at a 1 ms tick, took about 60% of one, and a connection with a full queue held about 3 MB.
 
