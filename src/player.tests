@@ -224,8 +224,10 @@ test "a spike that its joint could follow is blamed on it, and not on one that w
 }
 
 test "so is a dip on a joint's way up, within one tick" {
+  // No pose of the second is too far from where the joint starts. Only their order is at fault.
+  positions = each([600, 400, 1000], [2, -2, 9])
   var bench = Bench.new([shoulder, Joint { ..motor(5000, 5000, 1000), name: "finger" }])
-  for (i, position) in [(1, 600), (2, 400), (3, 1000)] { bench.add(3, [3 * i, position]) }
+  for i, position in positions { bench.add(3, [4 * (i + 1), position]) }
 
   _ = bench.finish(4)
   expect bench.reasons() == [:acceleration("finger"), none]
