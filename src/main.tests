@@ -171,6 +171,19 @@ test "the next gesture starts from where the last one ended" {
   })
 }
 
+test "the next gesture's first frame is a whole tick after the last one" {
+  with_server(() => {
+    expect send("a", "tick 1000\njoint neck 0 1000 100 100\n") == "ok\nok\n"
+    expect play("a", "pose 0 0\nflush\npose 0 100\nflush\n")
+      == ["ok", "frame 0 0 - 0", "done 1 0", "ok"]
+    at_rest = checkpoint().at
+
+    // At its top speed, the neck needs a second for this. The scene's own reads vary by 1 ms.
+    expect send("a", "") == "frame 0 0 - 100\n"
+    expect (checkpoint().at - at_rest - 1000).abs() <= 1
+  })
+}
+
 test "frames come at a steady tick, even while a line is only half sent" {
   with_server(() => {
     expect send("a", "tick 500\njoint neck 0 100 100 100\n") == "ok\nok\n"
