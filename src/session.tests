@@ -167,3 +167,64 @@ test "each frame shows the accepted poses at the moment that its LAG gives" (
     expect watcher.session.next_frame_due() is none
   }
 }
+
+// A client with a clock, which takes each frame when it's due.
+type Timekeeper {
+  session: Session,
+  tick: Duration,
+  now: MonotonicTime,
+  begun_at: MonotonicTime,  // when this gesture's first pose was sent
+  last_due: MonotonicTime = MonotonicTime.distant_past(),
+}
+
+fn Timekeeper.take_frame(edit self) {
+  due = @session.next_frame_due() else return
+  is_first = @session.next_frame().number == 0
+  expect due - @last_due >= @tick
+  expect due - @begun_at >= 200ms
+  expect due - @last_due == @tick or (is_first and due - @begun_at == 200ms)
+  @last_due = due
+  @now = max(@now, due)
+  _ = @session.finish_gesture()
+}
+
+type Pause = Int where 0 <= it <= 1500
+type Turn = pose(Target) | frame | flush | pause(Pause)
+
+// The limits are kept in steps a frame, which is only safe if the frames are a tick apart.
+test "frames are never due less than a tick apart, and only a gesture's start waits for longer" (
+  tick: TickMs,
+  turns: List<Turn>,
+) {
+  now = Clock.monotonic()
+  var client = Timekeeper {
+    session: Session.new(),
+    tick: Duration.from_ms(tick),
+    now,
+    begun_at: now,
+  }
+
+  client.session.set_tick(tick)
+  client.session.add_joint(Rating {
+    name: "neck",
+    low: -45,
+    high: 45,
+    speed: 20_000,
+    acceleration: 5_000_000,
+  })
+
+  for i, turn in turns + [:flush] {
+    match turn {
+      :pose(target) => {
+        if client.session.next_frame_due() is none { client.begun_at = client.now }
+        client.session.add_pose(i * tick, [target], client.now)
+      }
+      :frame => client.take_frame()
+      :flush => {
+        _ = client.session.flush()
+        while client.session.next_frame_due() is not none { client.take_frame() }
+      }
+      :pause(ms) => client.now += Duration.from_ms(ms)
+    }
+  }
+}
