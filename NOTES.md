@@ -14,7 +14,7 @@
 3. The gesture keeps its shape. All joints are at the same moment of the recording, which never runs backward or faster than it was recorded, and no pose is skipped or taken out of order.
 4. A flush ends, and it ends at rest, exactly on the last accepted pose.
 5. A refused command changes nothing, and one client never affects another's motion.
-6. Positions come at a steady tick, and each says truthfully how far behind it is and what slowed it.
+6. Positions come at a steady tick, and no faster from one gesture to the next. Each says truthfully how far behind it is and what slowed it.
 
 ## Other rules
 - The look-ahead is 2 s or 250 ticks, whichever is shorter. A joint goes no faster than it can stop from in that time, even if its top speed is higher, and that's reported as its acceleration.

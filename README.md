@@ -37,7 +37,7 @@ Lines are UTF-8, of at most 2,048 bytes, and end in LF or CR LF. All numbers are
 | `pose TIME POSITION…` | A target for every joint, in the order they were added. TIME is in ms, from 0 to 10⁹, and has to increase within a gesture. The connection's first pose says where the robot stands. |
 | `flush` | Plays the rest of the gesture and stops on its last accepted pose. The next pose begins a new gesture, at any TIME. |
 
-Each command gets one answer, in order: `ok`, `error REASON` or, for a flush, `done`. From 200 ms after a gesture's first pose, a frame is also sent at each tick. Poses can be streamed live or sent all at once, but keep reading while you write.
+Each command gets one answer, in order: `ok`, `error REASON` or, for a flush, `done`. From 200 ms after a gesture's first pose, a frame is also sent at each tick. The first one waits longer if it would be less than a tick after the previous gesture's last. Poses can be streamed live or sent all at once, but keep reading while you write.
 
 | Reply | Meaning |
 |-|-|
@@ -60,6 +60,7 @@ These hold for every frame that a session gives out, whatever poses arrive and w
 - A `tick`, a `joint` or a `pose` with well-formed arguments is accepted exactly when the protocol allows it, and a refused command changes nothing.
 - Every accepted pose stays in its gesture's recording, at its TIME. The rules below are about that recording.
 - No joint leaves its range, or exceeds its speed or its acceleration, even between gestures. Rounding a limit to steps a tick never raises it.
+- Within a gesture, each frame is due exactly a tick after the one before. A new gesture's first frame is never due sooner than that.
 - After each frame there's a way to come to rest that keeps all these rules and uses only poses already received.
 - All joints show the same moment of the recording: each is less than one step from its straight line between two poses. Within a gesture, that moment never goes backward, or forward by more than a tick.
 - No pose is skipped or taken out of order, within a tolerance. If one falls between two frames, each joint's move misses it by at most a thousandth of the joint's range, or one step if that's more. The miss is never more than the joint's speed or acceleration limit either, counted in steps and ticks.
@@ -71,7 +72,7 @@ These hold for every frame that a session gives out, whatever poses arrive and w
 ## What's only tested
 - How soon a flush ends, since the proof gives no useful bound. Drawn gestures take no longer than stopping at each pose would, and a smooth one that's well within the limits comes back unchanged.
 - Which joint and which limit are blamed, and that `waiting` is only given when the poses are running out.
-- Reading and writing the lines, handing each command to the session, sending its frames at a steady tick, and braking before a `bye`.
+- Reading and writing the lines, handing each command to the session, sending its frames when they're due, and braking before a `bye`.
 - That no frame is lost when a client stops reading for a while, or the machine stalls.
 - That clients don't affect each other's motion.
 

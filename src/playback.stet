@@ -20,13 +20,16 @@ pub fn too_many_frames() -> never { panic("a gesture has more frames than can be
 // A gesture runs from its first pose to the end of its flush.
 data Gesture {
   first_pose_ms: TimeMs,
-  first_frame_due: MonotonicTime,
   frame_count: FrameCount = 0,
   lag_ms: Int = 0,
   is_flushed: Bool = false,
 }
 
-pub type Playback { pub readonly player: Player, gesture: Gesture? }
+pub type Playback {
+  pub readonly player: Player,
+  gesture: Gesture?,
+  pub readonly next_tick: MonotonicTime,  // Even a new gesture's first frame waits for this.
+}
   // Between gestures, the robot is at rest on the last pose.
   claim @gesture is not none or @player.has_arrived()
   claim @has_true_lag()
@@ -102,6 +105,7 @@ pub spec fn Playback.has_recorded(
 ) -> Bool {
   if not earlier.is_playing() { return @begins_with(time, positions) }
   @gesture == earlier.gesture
+    and @next_tick == earlier.next_tick
     and @player.frame == earlier.player.frame
     and @ends_with(time, positions)
     and @player.recording[..@player.recording.size - 1] == earlier.player.recording
@@ -112,16 +116,18 @@ pub spec fn Playback.has_room_at(self, time: TimeMs) -> Bool {
   not @is_playing() or (@player.recording.last() is some(last) and last.time < @moment_of(time))
 }
 
-// The robot hasn't moved since an earlier state, and has the same limits.
+// The robot hasn't moved since an earlier state, has the same limits, and won't move any sooner.
 pub spec fn Playback.is_unmoved_since(self, earlier: Playback) -> Bool {
   @player.frame.motions == earlier.player.frame.motions
     and @player.joints == earlier.player.joints
     and @player.tick == earlier.player.tick
+    and @next_tick >= earlier.next_tick
 }
 
 // The robot has moved by one tick since an earlier state, and the report gives its positions.
 pub spec fn Playback.has_released(self, report: Report, earlier: Playback) -> Bool {
   @player.is_tick_after(earlier.player)
+    and @next_tick == earlier.next_tick + Duration.from_ms(@player.tick)
     and @has_counted(report, earlier)
     and report.positions == @player.frame.motions.map(motion => motion.position)
 }
@@ -146,7 +152,12 @@ pub fn Playback.new(
   claim result.begins_with(time, positions)
   claim rules.is_at_rest_on(result.player.frame, positions)
 
-  var playback = Playback { player: Player.new(joints, tick, positions), gesture: none }
+  var playback = Playback {
+    player: Player.new(joints, tick, positions),
+    gesture: none,
+    next_tick: now,
+  }
+
   playback.begin_gesture(time, positions, now)
   playback
 }
@@ -172,12 +183,13 @@ fn Playback.begin_gesture(edit self, time: TimeMs, positions: [Position], now: M
 
   @player.rewind()
   @player.add_pose(Pose { time: @player.tick * units_per_ms, positions })
-  @gesture = Gesture { first_pose_ms: time, first_frame_due: now + start_delay }
+  @gesture = Gesture { first_pose_ms: time }
+  @next_tick = max(@next_tick, now + start_delay)
 }
 
 // Returns false if there's no gesture to flush.
 pub fn Playback.flush(edit self) -> Bool {
-  claim @player == old @player
+  claim @player == old @player and @next_tick == old @next_tick
   claim result == @is_playing() and result == (old self).is_playing()
   claim @is_flushed() == result
   claim if (old @gesture) is some(gesture) { @gesture == Gesture { ..gesture, is_flushed: true } }
@@ -196,10 +208,11 @@ pub fn Playback.takes_commands(self) -> Bool {
 // Whether the robot stands still because it has played every pose, and there has been no flush.
 pub fn Playback.is_starved(self) -> Bool { @takes_commands() and @player.has_arrived() }
 
-// Returns none between gestures. Each frame's time comes from the first's, so delays don't add up.
+// Returns none between gestures.
 pub fn Playback.next_frame_due(self) -> MonotonicTime? {
-  gesture = try @gesture
-  gesture.first_frame_due + Duration.from_ms(@player.tick) * gesture.frame_count
+  claim if @is_playing() { result == @next_tick } else { result is none }
+
+  if @gesture is none { none } else { @next_tick }
 }
 
 pub fn Playback.next_frame(edit self) -> Report {
@@ -209,6 +222,7 @@ pub fn Playback.next_frame(edit self) -> Report {
 
   edit gesture = @gesture else panic("a frame is only due during a gesture")
   slowdown = @player.advance(gesture.is_flushed)
+  @next_tick += Duration.from_ms(@player.tick)
   gesture.report(@player, slowdown)
 }
 
@@ -223,6 +237,7 @@ pub fn Playback.next_braking_frame(edit self) -> Report? {
   if @player.is_at_rest() { return none }
   edit gesture = @gesture else panic("the robot only moves during a gesture")
   @player.follow_plan()
+  @next_tick += Duration.from_ms(@player.tick)
   gesture.report(@player, :stopping)
 }
 
@@ -243,7 +258,7 @@ fn Gesture.report(edit self, player: Player, take slowdown: Slowdown?) -> Report
 
 // Ends the gesture if it has been flushed and played to the end.
 pub fn Playback.finish(edit self) -> Summary? {
-  claim @player == old @player
+  claim @player == old @player and @next_tick == old @next_tick
   claim if result is some(summary) { (old self).is_summed_up_by(summary) }
   claim (result is not none) == ((old self).is_flushed() and @player.has_arrived())
   claim if result is none {

@@ -118,6 +118,7 @@ pub fn Session.add_pose(edit self, time: TimeMs, positions: [Position], now: Mon
 // Returns a summary at once if there's nothing to play. Otherwise it follows the last frame.
 pub fn Session.flush(edit self) -> Summary? {
   claim identical(@playback?.player, old @playback?.player)
+  claim @playback?.next_tick == old @playback?.next_tick
   claim @is_playing() == (old self).is_playing() and (result is none) == @is_playing()
   claim if result is not none { @is_on_last_pose() }
 
@@ -125,7 +126,11 @@ pub fn Session.flush(edit self) -> Summary? {
   Summary { frame_count: 0, lag_ms: 0 }
 }
 
-pub fn Session.next_frame_due(self) -> MonotonicTime? { @playback?.next_frame_due() }
+pub fn Session.next_frame_due(self) -> MonotonicTime? {
+  claim if @is_playing() { result == @playback?.next_tick } else { result is none }
+
+  @playback?.next_frame_due()
+}
 
 pub fn Session.next_frame(edit self) -> Report {
   proved require @is_playing()
@@ -151,6 +156,7 @@ pub fn Session.next_braking_frame(edit self) -> Report? {
 
 pub fn Session.finish_gesture(edit self) -> Summary? {
   claim identical(@playback?.player, old @playback?.player)
+  claim @playback?.next_tick == old @playback?.next_tick
   claim if result is some(summary) {
     @is_on_last_pose() and (old @playback) is some(playback) and playback.is_summed_up_by(summary)
   }
