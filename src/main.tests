@@ -1,6 +1,8 @@
 // These tests run the real main on a simulated network and clock.
 import tasks
-import server/scenarios { checkpoint, close, send_sigterm, wait, write_bytes, write_bytes_until }
+import server/scenarios {
+  checkpoint, close, main_host, send_sigterm, wait, write_bytes, write_bytes_until,
+}
 
 with scenarios
 
@@ -274,6 +276,18 @@ test "a client that stops reading gets every frame when it goes on, and the tick
 
     // The scene's own reads take up to 200 ms.
     expect 60_000 <= checkpoint().at - start <= 60_300
+  })
+}
+
+test "poses that arrive while the machine stalls aren't reported as late" {
+  with_server(() => {
+    joints = List.filled_by(32, j => "joint j{j} 0 1000000000 100000 10000000\n").join("")
+    expect send("a", "tick 1000\n{joints}{large_pose(0)}") == "ok\n".repeat(34)
+
+    main_host().pause(5s)
+    poses = List.filled_by(150, i => large_pose(i + 1)).join("")
+    expect without_oks(play("a", "{poses}flush\n"))
+      == List.filled_by(5, i => "frame {i} 0 -{large_positions(min(50 * i, 150))}") + ["done 5 0"]
   })
 }
 
