@@ -1,4 +1,5 @@
 // These tests run the real main on a simulated network and clock.
+import random
 import tasks
 import server/scenarios {
   checkpoint, close, main_host, send_sigterm, wait, write_bytes, write_bytes_until,
@@ -288,6 +289,42 @@ test "poses that arrive while the machine stalls aren't reported as late" {
     poses = List.filled_by(150, i => large_pose(i + 1)).join("")
     expect without_oks(play("a", "{poses}flush\n"))
       == List.filled_by(5, i => "frame {i} 0 -{large_positions(min(50 * i, 150))}") + ["done 5 0"]
+  })
+}
+
+type Tick = Int where 1 <= it <= 1000
+type JointCount = Int where 1 <= it <= 64
+
+// The commands for a gesture that speeds up until the robot needs its look-ahead to stop, and that
+// fits in a socket. Some of its poses are refused.
+fn hurried_gesture(edit rng: random.Rng, tick: Tick, joint_count: JointCount) -> List<Text> {
+  count = min(4000 / joint_count, 200)
+  gap = (tick * (1 + rng.below(40))).ceil_div(count)
+  List.filled_by(count, i => {
+    position = 900_000_000 + (i * gap).pow(2) * 500 / (tick * tick)
+    is_refused = i > 0 and rng.below(10) == 0
+    "pose {i * gap}{" {if is_refused { -1 } else { position }}".repeat(joint_count)}\n"
+  }) + ["flush\n"]
+}
+
+test "a stall changes nothing but when the frames are sent" (
+  seed: Int,
+  tick: Tick,
+  joint_count: JointCount,
+) {
+  var rng = random.new(seed)
+  commands = hurried_gesture(edit rng, tick, joint_count)
+  stall = Duration.from_ms(200 + rng.below(50 * tick))
+  limits = "0 1000000000 1000000000000 {1_000_000_000 / (tick * tick)}"
+  joints = List.filled_by(joint_count, j => "joint j{j} {limits}\n").join("")
+  with_server(() => {
+    replies = [0s, stall].map(pause => {
+      expect send("{pause}", "tick {tick}\n{joints}{commands[0]}") == "ok\n".repeat(joint_count + 2)
+      main_host().pause(pause)
+      play("{pause}", commands[1..].join("")).filter(line => line.starts_with("frame "))
+    })
+
+    expect replies[0].size > 0 and replies[1] == replies[0]
   })
 }
 
