@@ -27,4 +27,4 @@
 - Closing the sending side counts as a flush. A last line with no newline is dropped, since it may have been cut short.
 - A client is idle, and is disconnected, after 60 s with no command between gestures, with its robot standing and waiting for poses, or in the middle of a line.
 - Any line that doesn't begin with a command's name, even an empty one, closes the connection.
-- If a client stops reading or the machine stalls, the late frames are sent as fast as possible, and none is dropped. A frame's number says when it belongs, and LAG doesn't count such a delay. No commands are read while the socket is full, so a client whose own writes then block may find the robot `waiting` for those poses.
+- If a client stops reading or the machine stalls, the late frames are sent as fast as possible, and none is dropped. A frame's number says when it belongs, and LAG doesn't count such a delay: a late frame first reads the poses that have arrived, unless they're behind thousands of refused commands. No commands are read while the socket is full, so a client whose own writes then block may find the robot `waiting` for those poses.

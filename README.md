@@ -73,7 +73,7 @@ These hold for every frame that a session gives out, whatever poses arrive and w
 - How soon a flush ends, since the proof gives no useful bound. Drawn gestures take no longer than stopping at each pose would, and a smooth one that's well within the limits comes back unchanged.
 - Which joint and which limit are blamed, and that `waiting` is only given when the poses are running out.
 - Reading and writing the lines, handing each command to the session, sending its frames when they're due, and braking before a `bye`.
-- That no frame is lost when a client stops reading for a while, or the machine stalls.
+- That no frame is lost when a client stops reading for a while, and that a stall of the machine changes none.
 - That clients don't affect each other's motion.
 
 A connection's limits on memory and processor time are checked at run time, and one that broke them would be closed without braking.

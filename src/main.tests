@@ -24,6 +24,8 @@ fn play(connection: Str, text: Str, limit: Duration = 10m) -> List<Text> {
 
 fn without_oks(lines: [Text]) -> List<Text> { lines.filter(line => line != "ok") }
 
+fn frames_in(lines: [Text]) -> List<Text> { lines.filter(line => line.starts_with("frame ")) }
+
 // At this tick, the shoulder may move 100 steps a tick and change that by 20. The wrist's limits
 // are 30 and 10.
 fn set_up(connection: Str) {
@@ -114,7 +116,7 @@ test "a strong motor goes to the top of a spike that falls between two ticks" {
   limits = each("2000 40000", "2000 3000000", "1000000000000 1000000000000")
   with_server(() => {
     expect send("a", "tick {tick}\njoint a 0 2000 {limits}\n") == "ok\nok\n"
-    frames = play("a", "{poses}flush\n").filter(line => line.starts_with("frame "))
+    frames = frames_in(play("a", "{poses}flush\n"))
     top = frames.filter_map(frame => frame.words().last()?.to_int()).max() else 0
 
     // It may turn back a thousandth of its range early.
@@ -317,14 +319,20 @@ test "a stall changes nothing but when the frames are sent" (
   stall = Duration.from_ms(200 + rng.below(50 * tick))
   limits = "0 1000000000 1000000000000 {1_000_000_000 / (tick * tick)}"
   joints = List.filled_by(joint_count, j => "joint j{j} {limits}\n").join("")
+  opening = "tick {tick}\n{joints}{commands[0]}"
+  rest = commands[1..].join("")
   with_server(() => {
-    replies = [0s, stall].map(pause => {
-      expect send("{pause}", "tick {tick}\n{joints}{commands[0]}") == "ok\n".repeat(joint_count + 2)
-      main_host().pause(pause)
-      play("{pause}", commands[1..].join("")).filter(line => line.starts_with("frame "))
-    })
+    steady = frames_in(play("steady", opening + rest))
 
-    expect replies[0].size > 0 and replies[1] == replies[0]
+    // The stall begins between frames 0 and 1, or before both if they're too close to aim between.
+    start = checkpoint().at
+    expect send("stalled", opening) == "ok\n".repeat(joint_count + 2)
+    if tick >= 10 {
+      wait(Duration.from_ms(start + 200 + tick / 2 - checkpoint().at))
+    }
+
+    main_host().pause(stall)
+    expect steady.size > 0 and frames_in(play("stalled", rest)) == steady
   })
 }
 

@@ -123,6 +123,11 @@ pub fn Player.has_arrived(self) -> Bool {
   @frame.time == @path.end() and @is_at_rest()
 }
 
+// Whether the next frame's plan could reach the last pose, so that more poses could change it.
+pub fn Player.sees_last_pose(self) -> Bool {
+  @path.end() - @frame.time <= (@look_ahead_ticks() + 1) * @tick * units_per_ms
+}
+
 // Moves on by one tick, as far along the path as is safe. If that's less than a tick of the
 // recording, it returns why. A flushed gesture isn't held back once its last pose is reached.
 pub fn Player.advance(edit self, is_flushed: Bool, effort: Effort = full_effort) -> Slowdown? {
@@ -263,7 +268,7 @@ fn Player.plan_from(self, take first: Frame) -> List<Frame> fails Obstacle {
   claim if rules.can_halt(@joints, old first) { succeeds and result[0].time == (old first).time }
   claim if fails Obstacle(obstacle) { obstacle.is_on(@path) }
 
-  look_ahead = min(max_look_ahead_ms / @tick, max_look_ahead_ticks)
+  look_ahead = @look_ahead_ticks()
   var plan = List<Frame>(), pace = first.time - @frame.time, last = first
   while not @can_halt(last) {
     // The plan and then `last` lead on from the player's frame, a tick at a time.
@@ -283,6 +288,8 @@ fn Player.plan_from(self, take first: Frame) -> List<Frame> fails Obstacle {
   plan.push(last)
   plan
 }
+
+fn Player.look_ahead_ticks(self) -> Int { min(max_look_ahead_ms / @tick, max_look_ahead_ticks) }
 
 fn Player.planned_time(self) -> Time { @plan.first()?.time else @frame.time }
 

@@ -386,6 +386,27 @@ test "any robot plays a stream to its end, at any tick and however coarse the se
   _ = bench.finish(bench.ticks_if_stopping_at_each())
 }
 
+test "until the player sees the last pose, neither another pose nor a flush changes its frame" (
+  seed: Int,
+  tick: TickMs,
+) {
+  var rng = random.new(seed)
+  var bench = Bench.new(List.filled_by(2, j => any_motor(edit rng, "j{j}")), tick)
+  for _ in 0..8 {
+    bench.wander(edit rng, (tick * any_size(edit rng, 9)).ceil_div(16), any_size(edit rng, 10))
+  }
+
+  var longer = copy bench
+  longer.wander(edit rng, tick, 1000)
+  while not bench.player.sees_last_pose() {
+    bench.advance()
+    longer.advance(is_flushed: true)
+    expect bench.player.frame == longer.player.frame
+  }
+
+  expect bench.slowdowns == longer.slowdowns
+}
+
 type Place = Int where 0 <= it <= 3
 type Stops = List<(Gap, [Target; 4])> where it.size <= 12
 

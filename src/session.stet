@@ -167,4 +167,7 @@ pub fn Session.finish_gesture(edit self) -> Summary? {
 
 pub fn Session.takes_commands(self) -> Bool { @playback?.takes_commands() else true }
 
+// Whether a further pose or a flush could change the next frame.
+pub fn Session.is_short_of_poses(self) -> Bool { @playback?.player.sees_last_pose() else false }
+
 pub fn Session.is_starved(self) -> Bool { @playback?.is_starved() else false }

@@ -75,23 +75,30 @@ fn play_gesture(edit connection: listener.Connection, edit session: Session) {
   }
 }
 
-// Answers commands until a frame is due. If it's late already, what has arrived is still answered.
+// Answers commands until a frame is due. After a stall, the poses that it needs may be waiting in
+// the socket, so those are read even though it's late.
 fn answer_until(edit connection: listener.Connection, edit session: Session, due: MonotonicTime) {
   proved require session.is_playing()
   claim session.is_playing()
 
+  var lines_left = playback.max_queued_poses  // so that refused commands can't put a frame off
   while session.takes_commands() {
     invariant session.is_playing()
 
     if not has_line(connection) {
-      _ = connection.wait_for_more_input_or(never_woken, due - Clock.monotonic(), () => false)
+      time_left = due - Clock.monotonic()
+      waited = connection.wait_for_more_input_or(never_woken, time_left, () => false)
+
+      // A wait that was stalled may time out without seeing what has arrived.
+      if waited is :timed_out and time_left <= 0s { return }
     }
 
     while session.takes_commands() and has_line(connection) {
       answer_line(edit connection, edit session)
+      if lines_left > 0 { lines_left -= 1 }
     }
 
-    if Clock.monotonic() >= due { return }
+    if Clock.monotonic() >= due and (lines_left == 0 or not session.is_short_of_poses()) { return }
   }
 }
 

@@ -60,7 +60,10 @@ fn main() {
   Log.line("the largest gesture drifted by {drift}")
   check(drift.ms() > -1000, "frames came early")
 
-  if Process.system() is not :windows { check_stall(server, port) }
+  if Process.system() is not :windows {
+    check_stall(server, port)
+    check_flood(server, port)
+  }
 
   // On Windows, :term is a kill.
   stopped = exec.stop(server, :term, 10s)
@@ -153,6 +156,41 @@ fn check_stall(server: exec.Child, port: net.Port) {
     check(line == "frame {count} 0 - {min(10 * count, 4000)}", "after a stall: {line}")
     count += 1
   }
+}
+
+// A late frame looks for its poses, but mustn't wait for a flood of refused commands to end.
+fn check_flood(server: exec.Child, port: net.Port) {
+  socket = net.connect("127.0.0.1", port)
+  var connection = listener.wrap_outgoing(socket.id(), 30s)
+  connection.send("tick 10\njoint a 0 4000 10000 1000000\npose 0 0\n")
+  for _ in 0..3 {
+    check(connection.read_line(4096) == "ok", "a command was refused")
+  }
+
+  check(Exec.signal(server, :stop, false) is :done, "the server wasn't stalled")
+  flood = "pose\n".repeat(200_000) + "flush\n"
+  _ = tasks.all(
+    () => {
+      _ = tasks.sleep(1s)
+      check(Exec.signal(server, :cont, false) is :done, "the server wasn't resumed")
+      var refusals = 0, in_a_row = 0
+      loop {
+        line = connection.read_line(4096).utf8_lossy()
+        if line.starts_with("done ") { break }
+        if line.starts_with("frame ") {
+          in_a_row = 0
+          continue
+        }
+
+        refusals += 1
+        in_a_row += 1
+        check(in_a_row <= 100_000, "a flood held up a frame")
+      }
+
+      check(refusals == 200_000, "a command in a flood wasn't answered")
+    },
+    () => check(Net.write(socket, flood) is :sent, "the flood wasn't sent"),
+  )
 }
 
 fn check(holds: Bool, problem: Str) {
