@@ -240,6 +240,19 @@ test "a joint that the look-ahead holds back is blamed for its acceleration" {
   expect bench.reasons() == [:acceleration("joint"), none]
 }
 
+test "a joint with a coarse encoder keeps the blame from a fine one that has a fifth to spare" {
+  joints = [
+    Joint { ..motor(10_000, 1), name: "coarse" },
+    Joint { ..motor(1_000_000, 100, max_position), name: "fine" },
+  ]
+  var bench = Bench.new(joints)
+  bench.add(10, [100_000, 8_012_345])
+  _ = bench.finish(700)
+
+  // Within a few steps of rest, the coarse joint's rounding can leave the fine one as the limit.
+  for slowdown in bench.slowdowns[5..690] { expect slowdown == :acceleration("coarse") }
+}
+
 test "braking for the last pose is blamed on the wait for more, until there's a flush" {
   is_flushed = each(false, true)
   var bench = Bench.new([shoulder, wrist])
