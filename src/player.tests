@@ -448,6 +448,36 @@ test "the only limit that could slow a gesture gets all the blame" (
   for slowdown in bench.slowdowns { expect slowdown is none or slowdown == cause }
 }
 
+type Percent = Int where 0 <= it <= 85
+type Distance = Int where 100 <= it <= 60_000
+type CoarseLimit = Int where 1 <= it <= 4
+type FineLimit = Int where 10 <= it <= 1000
+
+// On a straight move, the joints' speeds keep their ratio, so one has the least to spare
+// throughout.
+test "the joint with the least to spare gets the blame, however much finer another's steps are" (
+  coarse: CoarseLimit,
+  fine: FineLimit,
+  share: Percent,
+  distance: Distance,
+  comes_back: Bool,
+) {
+  var bench = Bench.new([
+    Joint { ..motor(max_rate, fine, max_position), name: "fine" },
+    Joint { ..motor(max_rate, coarse, max_position), name: "coarse" },
+  ])
+  bench.add(10, [-fine * distance * share / 100, coarse * distance])
+  if comes_back { bench.add(10, [0, 0]) }
+
+  _ = bench.finish(bench.ticks_if_stopping_at_each())
+  for i, slowdown in bench.slowdowns {
+    // Near rest, the coarse joint's rounding can leave the fine one as the limit.
+    if bench.frames[i + 2].motions[1].velocity.abs() > 5 * coarse {
+      expect slowdown == :acceleration("coarse")
+    }
+  }
+}
+
 test "a limit is only blamed if the poses just ahead call on it" (
   seed: Int,
   tick: TickMs,
