@@ -19,6 +19,7 @@
 ## Other rules
 - The look-ahead is 2 s or 250 ticks, whichever is shorter. A joint goes no faster than it can stop from in that time, even if its top speed is higher, and that's reported as its acceleration.
 - A turn that would be cut short between two ticks slows playback until a frame shows it, even if the joint is strong enough for it. That's reported as the joint's acceleration, or as its speed if the turn is more than it can move in a tick.
+- Where several limits are too tight, the one with the least to spare is blamed. If a joint's limit is only a step or two a tick, its rounding matters too, so a few frames may name another joint.
 - Where a thorough search would make a tick late, as with dozens of joints at a 1 ms tick, the search is coarser. The motion keeps every rule, but switches more often between speeding up and braking.
 - If a later gesture's first pose isn't where the robot stands, the robot moves there in a straight line, and the time that takes counts as lag.
 - Once a flushed gesture reaches its last pose, its lag stops growing. One more frame may follow, to show it at rest.

@@ -1,5 +1,5 @@
 // Names what slowed playback down. Nothing here affects the motion.
-import ./joint { Joint, Span }
+import ./joint { Joint, Rate, Span }
 import ./path { Frame, Path, Time }
 
 // The first two cases hold a joint's name.
@@ -65,9 +65,12 @@ fn Obstacle.strain(self, joint: Joint, j: Size, path: Path) -> Strain {
     span = span.including(pose.positions[j])
   }
 
-  // Rounding lets a joint trail its line by almost a step.
   Strain {
-    speed: max((target - position).abs(), miss) / F64(joint.speed + 1),
-    acceleration: max(change / F64(joint.acceleration + 1), miss / F64(joint.tolerance() + 1)),
+    speed: share_of(joint.speed, max((target - position).abs(), miss)),
+    acceleration: max(share_of(joint.acceleration, change), share_of(joint.tolerance(), miss)),
   }
 }
+
+// Rounding lets a joint trail its line by almost a step. That comes off what's asked of it, since
+// adding it to a limit of a step or two would make the joint look up to twice as strong as it is.
+fn share_of(limit: Rate, steps: F64) -> F64 { (steps - 1.0) / F64(limit) }
