@@ -65,6 +65,7 @@ These hold for every frame that a session gives out, whatever poses arrive and w
 - All joints show the same moment of the recording: each is less than one step from its straight line between two poses. Within a gesture, that moment never goes backward, or forward by more than a tick.
 - No pose is skipped or taken out of order, within a tolerance. If one falls between two frames, each joint's move misses it by at most a thousandth of the joint's range, or one step if that's more. The miss is never more than the joint's speed or acceleration limit either, counted in steps and ticks.
 - A flush ends after a finite number of frames. It's only reported as done when the robot is at rest, exactly on the last accepted pose.
+- Braking for a `bye` only ends with the robot at rest, unless the connection fails first.
 - LAG is true. A frame shows the recording at the first pose's TIME + NUMBER × the tick − LAG, or less than 1 ms before that. If that's past a flushed gesture's end, it shows the last pose. Within a gesture LAG never falls, and it doesn't grow in a frame whose CAUSE is `-`. `done` gives the gesture's count of frames and its last LAG.
 - Until the robot brakes for a `bye`, a frame has a CAUSE exactly when it gains less than a tick of the recording, unless it shows a flushed gesture's last pose. The CAUSE names one of the robot's joints, or is `waiting`, which never comes after a flush.
 - Nothing that a client sends makes its connection panic, which would cut off a moving robot. That includes the search, which always finds its plan's next frame again. The one exception is a gesture of over 2⁵² frames, which would take 100,000 years.
@@ -72,7 +73,7 @@ These hold for every frame that a session gives out, whatever poses arrive and w
 ## What's only tested
 - How soon a flush ends, since the proof gives no useful bound. Drawn gestures take no longer than stopping at each pose would, and a smooth one that's well within the limits comes back unchanged.
 - Which joint and which limit are blamed, and that `waiting` is only given when the poses are running out.
-- Reading and writing the lines, handing each command to the session, sending its frames when they're due, and braking before a `bye`.
+- Reading and writing the lines, handing each command to the session, sending its frames when they're due, and that braking comes before each `bye` and fits in a shutdown.
 - That no frame is lost when a client stops reading for a while, and that a stall of the machine changes none.
 - That clients don't affect each other's motion.
 

@@ -23,7 +23,8 @@ pub fn Rating.per_tick(self, tick: TickMs) -> Joint? {
 
   // Each limit is the largest whole number that's within the rating.
   claim if result is some(joint) {
-    joint.low == @low
+    joint.name == @name
+      and joint.low == @low
       and joint.high == @high
       and joint.speed * 1000 <= @speed * tick < (joint.speed + 1) * 1000
       and joint.acceleration * 1_000_000 <= @acceleration * tick * tick

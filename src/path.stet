@@ -44,7 +44,7 @@ pub fn Path.push(edit self, take pose: Pose) {
 // Drops the poses that playback no longer needs once it has reached this time.
 pub fn Path.forget_before(edit self, time: Time) {
   proved require @covers(time)
-  claim @covers(time) and @joint_count == old @joint_count
+  claim @poses[0].time < time <= @poses[1].time and @joint_count == old @joint_count
   claim @poses.size <= (old @poses).size
     and @poses == (old @poses)[(old @poses).size - @poses.size..]
 

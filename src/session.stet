@@ -59,6 +59,11 @@ pub spec fn Session.is_flushed(self) -> Bool {
   @playback is some(playback) and playback.is_flushed()
 }
 
+pub spec fn Session.is_at_rest(self) -> Bool {
+  playback = @playback else return true
+  every motion in playback.player.frame.motions { motion.velocity == 0 }
+}
+
 spec fn Session.is_on_last_pose(self) -> Bool {
   playback = @playback else return true
   playback.player.recording.last() is some(pose)
@@ -128,6 +133,7 @@ pub fn Session.flush(edit self) -> Summary? {
 
 pub fn Session.next_frame_due(self) -> MonotonicTime? {
   claim if @is_playing() { result == @playback?.next_tick } else { result is none }
+  claim result is not none or @is_at_rest()
 
   @playback?.next_frame_due()
 }
@@ -147,7 +153,7 @@ pub fn Session.next_braking_frame(edit self) -> Report? {
   claim if result is some(report) {
     @has_released(report, old self)
   } else {
-    identical(self, old self)
+    @is_at_rest() and identical(self, old self)
   }
 
   edit playback = @playback else return none

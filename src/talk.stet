@@ -38,6 +38,8 @@ pub fn handle_connection(edit connection: listener.Connection) {
 
 // Brings a moving robot to rest before its connection is closed.
 fn brake(edit connection: listener.Connection, edit session: Session) {
+  claim if succeeds { session.is_at_rest() }
+
   while session.next_frame_due() is some(due) and session.next_braking_frame() is some(report) {
     sleep_until(edit connection, due)
     connection.send(report.line())
