@@ -62,6 +62,15 @@ test "a line that isn't a command closes the connection" {
   })
 }
 
+test "a line may have 2,048 bytes and no more" {
+  ending = each("\n", "\r\n")
+  with_server(() => {
+    expect send("a", "tick 1000\njoint neck 0 100 100 100\n") == "ok\nok\n"
+    expect send("a", "pose 0 0".pad_end(2048) + ending) == "ok\n"
+    expect play("a", "pose 1 0".pad_end(2049) + ending).last() == "bye line_too_long"
+  })
+}
+
 test "a shutdown doesn't wait for an idle client" {
   with_server(() => {
     expect send("a", "tick 10\n") == "ok\n"
@@ -405,6 +414,30 @@ test "a shutdown brings the robot to rest first" {
       () => play("a", last_command),
     )
     expect lines == braking + ["bye shutting_down"]
+    expect since.exit_codes() == [0]
+  })
+}
+
+test "the longest braking keeps its tick, and fits in a shutdown" {
+  with_server(() => {
+    // The neck speeds up until it needs the whole look-ahead to stop.
+    expect send("a", "tick 1000\njoint neck 0 9000 1000 10\n") == "ok\nok\n"
+    expect send("a", "pose 0 0\npose 1000 9000\n") == "ok\nok\n"
+    for position in [0, 10, 30, 60, 90] { expect send("a", "").ends_with(" {position}\n") }
+
+    since = checkpoint()
+    _ = tasks.all(send_sigterm, () => {
+      // A read lingers for 100 ms after each frame, but not after the connection has closed.
+      for (ending, after_ms) in [
+        (" stopping 110\n", 1000),
+        (" stopping 120\n", 2000),
+        (" stopping 120\nbye shutting_down\n", 2900),
+      ] {
+        expect send("a", "").ends_with(ending)
+        expect (checkpoint().at - since.at - after_ms).abs() <= 1
+      }
+    })
+
     expect since.exit_codes() == [0]
   })
 }
