@@ -37,7 +37,7 @@ Lines are UTF-8, of at most 2,048 bytes, and end in LF or CR LF. All numbers are
 | `pose TIME POSITION…` | A target for every joint, in the order they were added. TIME is in ms, from 0 to 10⁹, and has to increase within a gesture. The connection's first pose says where the robot stands. |
 | `flush` | Plays the rest of the gesture and stops on its last accepted pose. The next pose begins a new gesture, at any TIME. |
 
-Each command gets one answer, in order: `ok`, `error REASON` or, for a flush, `done`. From 200 ms after a gesture's first pose, a frame is also sent at each tick. The first one waits longer if it would be less than a tick after the previous gesture's last. Poses can be streamed live or sent all at once, but keep reading while you write.
+Each command gets one answer, in order: `ok`, `error REASON` or, for a flush, `done`. From 200 ms after a gesture's first pose, a frame is also sent at each tick. The first one waits longer if it would be less than a tick after the previous gesture's last. Poses can be streamed live or sent all at once, but keep reading while you write. They're joined by straight lines, so send about one for each tick, or the corners will slow the gesture.
 
 | Reply | Meaning |
 |-|-|
@@ -71,11 +71,11 @@ These hold for every frame that a session gives out, whatever poses arrive and w
 - Nothing that a client sends makes its connection panic, which would cut off a moving robot. That includes the search, which always finds its plan's next frame again. The one exception is a gesture of over 2⁵² frames, which would take 100,000 years.
 
 ## What's only tested
-- How soon a flush ends, since the proof gives no useful bound. Drawn gestures take no longer than stopping at each pose would, and a smooth one that's well within the limits comes back unchanged.
+- How soon a flush ends, since the proof gives no useful bound. Drawn gestures take no longer than stopping at each pose would, and a smooth one with a pose at each tick comes back unchanged, if it's well within the limits and could always stop within the look-ahead.
 - Which joint and which limit are blamed, and that `waiting` is only given when the poses are running out.
 - Reading and writing the lines, handing each command to the session, sending its frames when they're due, and that braking comes before each `bye` and fits in a shutdown.
 - That no frame is lost when a client stops reading for a while, and that a stall of the machine changes none.
-- That clients don't affect each other's motion.
+- That clients don't affect each other's positions. They do share the processor, so on an overloaded machine frames come late.
 
 A connection's limits on memory and processor time are checked at run time, and one that broke them would be closed without braking.
 
