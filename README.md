@@ -32,8 +32,8 @@ Lines are UTF-8, of at most 2,048 bytes, and end in LF or CR LF. All numbers are
 
 | Command | Meaning |
 |-|-|
-| `tick MS` | The time between frames, from 1 to 1,000 ms. Send it first, and once. |
-| `joint NAME LOW HIGH SPEED ACCELERATION` | Adds a joint, before the first pose. Its range is in encoder steps, within ±10⁹, and its limits are in steps/s and steps/s², up to 10¹². A robot has up to 64 joints, and a name has up to 64 bytes, in any script. |
+| `tick MS` | The time between frames, from 1 to 1,000 ms. Send it first, and once. **A very short tick shortens the look-ahead,** which is 2 s or 250 ticks, whichever is less. At a 1 ms tick that's 250 ms, and a joint that needs longer to stop is held below its top speed, even in a gesture that breaks no limit. |
+| `joint NAME LOW HIGH SPEED ACCELERATION` | Adds a joint, before the first pose. Its range is in encoder steps, within ±10⁹, and its limits are in steps/s and steps/s², up to 10¹². A robot has up to 64 joints, and a name has up to 64 bytes, in any script. **Give each joint its real range,** since it may miss a pose between two ticks by a thousandth of that. With a range of ±10⁹, a strong joint can skip a 1,000-step spike altogether, with no CAUSE. |
 | `pose TIME POSITION…` | A target for every joint, in the order they were added. TIME is in ms, from 0 to 10⁹, and has to increase within a gesture. The connection's first pose says where the robot stands. |
 | `flush` | Plays the rest of the gesture and stops on its last accepted pose. The next pose begins a new gesture, at any TIME. |
 
