@@ -2,7 +2,8 @@
 import random
 import tasks
 import server/scenarios {
-  checkpoint, close, main_host, send_sigterm, wait, write_bytes, write_bytes_until,
+  HostProcess, checkpoint, close, main_host, send_sigterm, start_command, wait, write_bytes,
+  write_bytes_until,
 }
 
 with scenarios
@@ -415,6 +416,25 @@ test "a shutdown brings the robot to rest first" {
     )
     expect lines == braking + ["bye shutting_down"]
     expect since.exit_codes() == [0]
+  })
+}
+
+// For a scenario that sends the server other signals than SIGTERM, or needs it to stay down.
+fn with_process(scenario: fn(HostProcess)) {
+  scenarios.run(main, autostart: false, () => {
+    server = start_command("--listen 127.0.0.1:8090")
+    wait(1s)
+    scenario(server)
+  })
+}
+
+test "a closed terminal brings the robot to rest first" {
+  with_process(server => {
+    start_cruising("a")
+    server.close_output()
+    server.signal(:hup)
+    expect play("a", "") == braking + ["bye shutting_down"]
+    expect server.wait_for_exit(5s) == 0
   })
 }
 
