@@ -1,6 +1,7 @@
 // These tests run the real main on a simulated network and clock.
 import random
 import tasks
+import unix
 import server/scenarios {
   HostProcess, checkpoint, close, main_host, send_sigterm, start_command, wait, write_bytes,
   write_bytes_until,
@@ -434,6 +435,56 @@ test "a closed terminal brings the robot to rest first" {
     server.close_output()
     server.signal(:hup)
     expect play("a", "") == braking + ["bye shutting_down"]
+    expect server.wait_for_exit(5s) == 0
+  })
+}
+
+// A one-joint robot's frames keep to this acceleration, end at rest, and are followed by a `bye`.
+fn expect_braked(lines: [Text], acceleration: Int, reason: Str) {
+  expect lines.last() == "bye {reason}"
+  track = [0, 0] + frames_in(lines).filter_map(frame => frame.words().last()?.to_int())
+  for i in 2..track.size {
+    expect (track[i] - 2 * track[i - 1] + track[i - 2]).abs() <= acceleration
+  }
+
+  expect track[track.size - 1] == track[track.size - 2]
+}
+
+type RobotCount = Int where 1 <= it <= 3
+type Repeats = List<Bool> where it.size <= 3
+
+test "however and whenever the server is told to stop, every robot is brought to rest" (
+  seed: Int,
+  robot_count: RobotCount,
+  repeats_are_hangups: Repeats,
+) {
+  signal = each(unix.SignalKind.term, :hup, :int)
+  var rng = random.new(seed)
+  robots = List.filled_by(robot_count, _ => {
+    tick = [20, 100, 250, 1000][rng.below(4)]
+    acceleration = 1 + rng.below(9)
+    joint = "joint a 0 1000000 1000000 {acceleration * 1_000_000 / (tick * tick)}"
+    ending = ["", "flush\n", "pose 20"][rng.below(3)]
+    ("tick {tick}\n{joint}\npose 0 0\npose 10 1000000\n{ending}", acceleration)
+  })
+
+  delay = Duration.from_ms(100 + rng.below(4000))
+  repeats = repeats_are_hangups.map(is_hangup => (is_hangup, Duration.from_ms(rng.below(1000))))
+  with_process(server => {
+    (_, replies) = tasks.all(
+      () => {
+        wait(delay)
+        server.close_output()
+        server.signal(signal)
+        for (is_hangup, gap) in repeats {
+          wait(gap)
+          server.signal(if is_hangup { :hup } else { :term })
+        }
+      },
+      () => tasks.map_index(robot_count, i => play("robot-{i}", robots[i].0, 20s)),
+    )
+    for i, lines in replies { expect_braked(lines, robots[i].1, "shutting_down") }
+
     expect server.wait_for_exit(5s) == 0
   })
 }
