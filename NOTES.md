@@ -10,6 +10,7 @@ None.
 4. A flush ends, and it ends at rest, exactly on the last accepted pose.
 5. A refused command changes nothing, and one client never affects another's motion.
 6. Positions come at a steady tick, and no faster from one gesture to the next. Each says truthfully how far behind it is and what slowed it.
+7. Whenever the server sends a `bye`, or is stopped by SIGTERM, SIGHUP or one Ctrl-C, a robot whose client is still reading is first brought to rest within its limits.
 
 ## Other rules
 - Frames come in real time, by the server's clock, even if a whole gesture is sent at once.
@@ -28,7 +29,7 @@ None.
 - Closing the sending side counts as a flush. A last line with no newline is dropped, since it may have been cut short.
 - A client is idle, and is disconnected, after 60 s with no command between gestures, with its robot standing and waiting for poses, or in the middle of a line.
 - Any line that doesn't begin with a command's name, even an empty one, closes the connection. So does one that isn't UTF-8, such as a joint's name in Shift JIS, or that begins with a byte order mark.
-- SIGTERM and Ctrl-C brake every robot before the server exits. SIGHUP, as from a closed terminal, or a second Ctrl-C ends it at once.
+- A further SIGTERM or SIGHUP doesn't cut a shutdown short. A Ctrl-C that follows a SIGTERM or another Ctrl-C ends the server at once, with no braking.
 - If a client stops reading or the machine stalls, the late frames are sent as fast as possible, and none is dropped. A frame's number says when it belongs, and LAG doesn't count such a delay: a late frame first reads the poses that have arrived, unless they're behind thousands of refused commands. No commands are read while the socket is full, so a client whose own writes then block may find the robot `waiting` for those poses.
 - A client whose socket has been full for 60 s is taken to be gone, and is dropped with no braking and no `bye`. That includes one that writes a very long gesture before it reads anything.
 - Nobody is turned away for load. If a core has more work than it can do, frames have the right numbers but come late.

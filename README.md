@@ -27,6 +27,8 @@ After an `ok` for each of the first five lines, it prints:
     frame 8 50 - 75 150
     done 9 50
 
+To stop the server, press Ctrl-C once, close its terminal, or send it SIGTERM or SIGHUP. It brakes every robot, sends `bye shutting_down` and exits with 0. Under nohup, it ignores SIGHUP and goes on serving.
+
 ## The protocol
 Lines are UTF-8, of at most 2,048 bytes, and end in LF or CR LF. All numbers are whole. Each connection has a robot of its own.
 
@@ -73,7 +75,7 @@ These hold for every frame that a session gives out, whatever poses arrive and w
 ## What's only tested
 - How soon a flush ends, since the proof gives no useful bound. Drawn gestures take no longer than stopping at each pose would, and a smooth one with a pose at each tick comes back unchanged, if it's well within the limits and could always stop within the look-ahead.
 - Which joint and which limit are blamed, and that `waiting` is only given when the poses are running out.
-- Reading and writing the lines, handing each command to the session, sending its frames when they're due, and that braking comes before each `bye` and fits in a shutdown.
+- Reading and writing the lines, handing each command to the session, sending its frames when they're due, and that braking comes before each `bye` and fits in a shutdown, whichever signal began it.
 - That no frame is lost when a client stops reading for a while, and that a stall of the machine changes none.
 - That clients don't affect each other's positions. They do share the processor, so on an overloaded machine frames come late.
 
@@ -90,4 +92,5 @@ In our measurements, a 20-joint robot at a 10 ms tick took about 1% of a core. T
 | slowdown | Naming the cause |
 | playback, session | Gestures, and a client's commands |
 | protocol, talk, main | Lines, the connection's clock, and the listener |
+| hangup | Stopping at SIGHUP as at SIGTERM |
 | proofs/ | Lemmas, and the proof that a flush ends. None of it is run |

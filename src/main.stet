@@ -7,6 +7,7 @@ import cores
 import net
 import tasks
 import server/listener
+import ./hangup { Hangup, HangupState, TermOrHangup }
 import ./talk
 
 data Options is cli.Cli {
@@ -16,6 +17,12 @@ data Options is cli.Cli {
 // The exit code is 2 for a bad option, and 1 for any other failure.
 fn main() {
   Options { listen: address } = cli.read<Options>("gentler")
+  with Hangup = HangupState {}, Signal = TermOrHangup {} {
+    hangup.watch_during(() => serve(address))
+  }
+}
+
+fn serve(address: net.Address) {
   cores.each(cores.count(), _ => {
     has_listened = listener.serve(
       address.host,
