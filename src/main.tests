@@ -136,6 +136,25 @@ test "a strong motor goes to the top of a spike that falls between two ticks" {
   })
 }
 
+test "a spike that its joint could follow is blamed on the turn, however strong the motor" {
+  acceleration = each(1_000_000_000, 1_000_000_000_000)
+  with_server(() => {
+    expect send("a", "tick 20\njoint a 0 2000 1000000000 {acceleration}\n") == "ok\nok\n"
+    expect without_oks(play("a", "pose 0 0\npose 5 0\npose 10 1000\npose 15 0\npose 40 0\nflush\n"))
+      == ["frame 0 0 - 0", "frame 1 9 turn:a 998", "frame 2 9 - 0", "frame 3 9 - 0", "done 4 9"]
+  })
+}
+
+test "a spike that its joint is too weak for is blamed on the limit" {
+  with_server(() => {
+    expect send("a", "tick 20\njoint a 0 1000000 1000000000 25000\n") == "ok\nok\n"
+    lines = play("a", "pose 0 0\npose 5 0\npose 10 500\npose 15 0\npose 40 0\nflush\n")
+    for frame in frames_in(lines)[1..=27] { expect frame.contains(" acceleration:a ") }
+
+    expect lines.last() == "done 30 525"
+  })
+}
+
 test "a flush ends on the last pose that was accepted" {
   with_server(() => {
     expect send("b", "pose 0 0\ntick 10\npose 0\nflush\n")
