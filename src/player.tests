@@ -478,6 +478,32 @@ test "the joint with the least to spare gets the blame, however much finer anoth
   }
 }
 
+test "a limit that's far beyond what the gesture asks is never blamed" (seed: Int, tick: TickMs) {
+  var rng = random.new(seed)
+  var joints = List.filled_by(4, j => any_motor(edit rng, "j{j}")), blameless = List<Slowdown>()
+  for edit joint in joints {
+    // No move is longer than the range, and no change of speed is more than two such moves.
+    ample = 20 * (joint.high - joint.low)
+    if rng.below(2) == 0 {
+      joint.speed = ample
+      blameless.push(:speed(joint.name))
+    }
+
+    if rng.below(2) == 0 {
+      joint.acceleration = ample
+      blameless.push(:acceleration(joint.name))
+    }
+  }
+
+  var bench = Bench.new(joints, tick)
+  for _ in 0..12 {
+    bench.wander(edit rng, (tick * any_size(edit rng, 7)).ceil_div(16), any_size(edit rng, 10))
+  }
+
+  _ = bench.finish(bench.ticks_if_stopping_at_each())
+  for cause in blameless { expect not bench.slowdowns.has(cause) }
+}
+
 test "a limit is only blamed if the poses just ahead call on it" (
   seed: Int,
   tick: TickMs,
@@ -501,7 +527,7 @@ test "a limit is only blamed if the poses just ahead call on it" (
       some(:acceleration(name)) => {
         j = name.to_int() else panic("not a joint's name")
         expect 2 * max(bench.steepest_after(before.time, j), before.motions[j].velocity.abs())
-          >= bench.player.joints[j].tolerance()
+          >= bench.player.joints[j].acceleration
       }
       some(:waiting_for_poses) => expect not is_flushed and bench.is_near_the_end(before)
       some(:stopping) => panic("nothing has asked for a stop")
