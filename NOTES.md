@@ -1,7 +1,7 @@
 # Notes
 
 ## Open questions
-None.
+- **When a weak joint and a strong one reverse together, which has the least to spare?** Each is measured by the factor by which the faster move would break its bound, and a turn's bound can be as little as a step. So some frames of the weak joint's braking say `turn` for the strong one, though only a higher acceleration for the weak one would shorten them.
 
 ## Rules that must always hold
 1. No joint is ever sent outside its range, faster than its top speed, or through a harder change of speed than its greatest acceleration.
@@ -11,6 +11,7 @@ None.
 5. A refused command changes nothing, and one client never affects another's motion.
 6. Positions come at a steady tick, and no faster from one gesture to the next. Each says truthfully how far behind it is and what slowed it.
 7. Whenever the server sends a `bye`, or is stopped by SIGTERM, SIGHUP or one Ctrl-C, a robot whose client is still reading is first brought to rest within its limits.
+8. A joint whose limits are far beyond anything that the gesture asks is never blamed for its speed or its acceleration.
 
 ## Other rules
 - Frames come in real time, by the server's clock, even if a whole gesture is sent at once.
@@ -19,8 +20,9 @@ None.
 - Poses are played as sent, unsmoothed and joined by straight lines. So jitter that's too sharp for a joint slows the gesture, and so do the corners of poses that are much further apart than the tick.
 - The look-ahead is 2 s or 250 ticks, whichever is shorter. A joint goes no faster than it can stop from in that time, even if its top speed is higher, and that's reported as its acceleration.
 - A joint may miss a pose that falls between two ticks by a thousandth of its range, and by one step at least.
-- A turn that would be cut short between two ticks slows playback until a frame shows it, even if the joint is strong enough for it. That's reported as the joint's acceleration, or as its speed if the turn is more than it can move in a tick.
-- Where several limits are too tight, the one with the least to spare is blamed. If a joint's limit is only a step or two a tick, its rounding matters too, so a few frames may name another joint.
+- A turn that would be cut short between two ticks slows playback until a frame shows it, even if the joint is strong enough for it. If a limit allows just the same miss as the range does, in whole steps, that's still reported as `turn`.
+- A joint that has to brake because it would overshoot a reversal is blamed for its acceleration, since that tick would be slowed even if no frame had to show the turn.
+- Where several limits or turns are too tight, the one with the least to spare is blamed. If a joint's limit is only a step or two a tick, its rounding matters too, so a few frames may name another joint.
 - Where a thorough search would make a tick late, as with dozens of joints at a 1 ms tick, the search is coarser. The motion keeps every rule, but switches more often between speeding up and braking.
 - If a later gesture's first pose isn't where the robot stands, the robot moves there in a straight line, and the time that takes counts as lag.
 - Once a flushed gesture reaches its last pose, its lag stops growing. One more frame may follow, to show it at rest.

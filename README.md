@@ -52,6 +52,7 @@ Each command gets one answer, in order: `ok`, `error REASON` or, for a flush, `d
 |-|-|
 | `-` | This tick wasn't slowed. |
 | `speed:JOINT`, `acceleration:JOINT` | This limit slowed it, either now or for something just ahead. |
+| `turn:JOINT` | The joint turns back between two ticks, now or just ahead, and playback slowed so that a frame shows it. Mend the recording, since a stronger motor would still have to show the turn. But if the joint's speed or acceleration, in steps and ticks, allows a smaller miss than its range does, that limit is named instead. |
 | `waiting` | The robot is slowing or standing still because the next poses haven't arrived. |
 | `stopping` | The robot is braking before a `bye`. |
 
@@ -74,7 +75,7 @@ These hold for every frame that a session gives out, whatever poses arrive and w
 
 ## What's only tested
 - How soon a flush ends, since the proof gives no useful bound. Drawn gestures take no longer than stopping at each pose would, and a smooth one with a pose at each tick comes back unchanged, if it's well within the limits and could always stop within the look-ahead.
-- Which joint and which limit are blamed, and that `waiting` is only given when the poses are running out.
+- Which joint is blamed, and whether for a limit or a turn. That includes never blaming a limit that's far beyond what the gesture asks, and only giving `waiting` when the poses are running out.
 - Reading and writing the lines, handing each command to the session, sending its frames when they're due, and that braking comes before each `bye` and fits in a shutdown, whichever signal began it.
 - That no frame is lost when a client stops reading for a while, and that a stall of the machine changes none.
 - That clients don't affect each other's positions. They do share the processor, so on an overloaded machine frames come late.

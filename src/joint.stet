@@ -67,9 +67,10 @@ pub spec fn Joint.passes_by(self, position: Int, before: Int, after: Int) -> Boo
 
 // How far short of a pose the joint may turn back. Even a gentle gesture turns between two ticks,
 // and with no tolerance each of those turns would slow it down.
-pub fn Joint.tolerance(self) -> Rate {
-  max(min((@high - @low) / 1000, min(@speed, @acceleration)), 1)
-}
+pub fn Joint.tolerance(self) -> Rate { min(@range_tolerance(), min(@speed, @acceleration)) }
+
+// The most that its tolerance can be, however strong its motor is.
+pub fn Joint.range_tolerance(self) -> Rate { max((@high - @low) / 1000, 1) }
 
 // Returns none if the joint is too fast to stay inside its range.
 pub fn Joint.reach(self, motion: Motion) -> Reach? {

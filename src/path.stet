@@ -58,6 +58,15 @@ pub fn Path.segment_at(self, time: Time) -> Size {
   @poses.partition_point(pose => pose.time < time)
 }
 
+// About where the recording has a joint at some time, which is only good for reports.
+pub fn Path.estimate(self, time: Time, joint: Size) -> F64 {
+  proved require @covers(time) and joint < @joint_count
+
+  segment = @segment_at(time)
+  start = @poses[segment - 1]
+  start.line_to(@poses[segment], joint).estimate(time - start.time)
+}
+
 // One joint's line from a pose to a later one.
 pub fn Pose.line_to(self, next: Pose, joint: Size) -> Line {
   Line { start: @positions[joint], end: next.positions[joint], length: next.time - @time }

@@ -147,7 +147,12 @@ pub fn Player.advance(edit self, is_flushed: Bool, effort: Effort = full_effort)
 
   time = @planned_time()
   is_on_time = time - @frame.time == @tick * units_per_ms or (is_flushed and time == @path.end())
-  slowdown: Slowdown? = if is_on_time { none } else { obstacle.cause(@joints, @path, is_flushed) }
+  slowdown: Slowdown? = if is_on_time {
+    none
+  } else {
+    obstacle.cause(@joints, @path, @tick_after(obstacle.frame), is_flushed)
+  }
+
   @follow_plan()
 
   // These are the three ways in which the work that's left gets less.

@@ -160,7 +160,7 @@ test "two taps within one tick aren't played as one" {
 
   _ = bench.finish(4)
   expect bench.track(1) == [998, 2, 1000, 1000]
-  expect bench.reasons() == [:acceleration("finger"), none]
+  expect bench.reasons() == [:turn("finger"), none]
 }
 
 test "a joint goes no faster than it can stop from within the look-ahead" {
@@ -212,14 +212,14 @@ test "a spike between two ticks is blamed on its joint" {
   expect bench.reasons() == [none, :acceleration("wrist")]
 }
 
-test "a spike that its joint could follow is blamed on it, and not on one that works harder" {
+test "a spike that its joint could follow is blamed on its turn, and not on a harder worker" {
   var bench = Bench.new([shoulder, Joint { ..motor(5000, 5000, 1000), name: "finger" }])
   for i in 1..=100 {
     bench.add(1, [i / 2, if i == 44 { 9 } else { 0 }])
   }
 
   _ = bench.finish(15)
-  expect bench.reasons() == [none, :acceleration("finger"), none]
+  expect bench.reasons() == [none, :turn("finger"), none]
   expect bench.track(1).max() == 7
 }
 
@@ -230,7 +230,29 @@ test "so is a dip on a joint's way up, within one tick" {
   for i, position in positions { bench.add(3, [4 * (i + 1), position]) }
 
   _ = bench.finish(4)
-  expect bench.reasons() == [:acceleration("finger"), none]
+  expect bench.reasons() == [:turn("finger"), none]
+}
+
+test "a turn and another joint's speed are each blamed while they have the least to spare" {
+  var bench = Bench.new([
+    Joint { ..motor(10, 5000), name: "slow" },
+    Joint { ..motor(5000, 5000, 1000), name: "finger" },
+  ])
+  for i in 1..=40 {
+    bench.add(1, [2 * i, if i == 22 { 900 } else { 0 }])
+  }
+
+  _ = bench.finish(12)
+  expect bench.reasons() == [:speed("slow"), :turn("finger"), :speed("slow"), none]
+}
+
+test "braking for a reversal is blamed on the acceleration, though the range allows no miss" {
+  direction = each(1, -1)
+  var bench = Bench.new([motor(10_000, each(1, 3, 10, 30), 999)])
+  for position in [900 * direction, 0] { bench.add(60, [position]) }
+
+  _ = bench.finish(130)
+  expect bench.slowdowns.has(:acceleration("joint")) and not bench.slowdowns.has(:turn("joint"))
 }
 
 test "a joint that the look-ahead holds back is blamed for its acceleration" {
@@ -448,6 +470,32 @@ test "the only limit that could slow a gesture gets all the blame" (
   for slowdown in bench.slowdowns { expect slowdown is none or slowdown == cause }
 }
 
+type Miss = Int where 2 <= it <= 5
+type SpareSteps = Int where 0 <= it <= 999
+
+test "a spike is blamed on its turn, unless a limit allows a smaller miss than the range does" (
+  by_range: Miss,
+  spare: SpareSteps,
+  speed: Miss,
+  acceleration: Miss,
+) {
+  var bench =
+    Bench.new([Joint { name: "a", low: 0, high: 1000 * by_range + spare, speed, acceleration }])
+
+  // The joint can get halfway up, which is just near enough.
+  for position in [2 * min(by_range, min(speed, acceleration)), 0] { bench.add(3, [position]) }
+
+  bench.advance(is_flushed: true)
+  expect bench.slowdowns[0]
+    == if speed >= by_range and acceleration >= by_range {
+      Slowdown.turn("a")
+    } else if speed <= acceleration {
+      Slowdown.speed("a")
+    } else {
+      Slowdown.acceleration("a")
+    }
+}
+
 type Percent = Int where 0 <= it <= 85
 type Distance = Int where 100 <= it <= 60_000
 type CoarseLimit = Int where 1 <= it <= 4
@@ -529,6 +577,11 @@ test "a limit is only blamed if the poses just ahead call on it" (
         expect 2 * max(bench.steepest_after(before.time, j), before.motions[j].velocity.abs())
           >= bench.player.joints[j].acceleration
       }
+      some(:turn(name)) => {
+        j = name.to_int() else panic("not a joint's name")
+        Joint { low, high, speed, acceleration, .. } = bench.player.joints[j]
+        expect min(speed, acceleration) >= (high - low) / 1000 and bench.turns_after(before.time, j)
+      }
       some(:waiting_for_poses) => expect not is_flushed and bench.is_near_the_end(before)
       some(:stopping) => panic("nothing has asked for a stop")
     }
@@ -548,6 +601,18 @@ fn Bench.steepest_after(self, time: Time, j: Size) -> Int {
   }
 
   steepest
+}
+
+// Whether the recording moves a joint both up and down from this time on.
+fn Bench.turns_after(self, time: Time, j: Size) -> Bool {
+  var directions = Set<Int>()
+  for i in 1..@poses.size {
+    if @poses[i].time > time {
+      directions.add((@poses[i].positions[j] - @poses[i - 1].positions[j]).sign())
+    }
+  }
+
+  directions.has(1) and directions.has(-1)
 }
 
 // Whether the poses could run out in the ticks that it takes to speed up once and then stop.

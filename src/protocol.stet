@@ -52,6 +52,7 @@ pub fn Report.line(self) -> Text {
     none => "-"
     some(:speed(joint)) => "speed:{joint}"
     some(:acceleration(joint)) => "acceleration:{joint}"
+    some(:turn(joint)) => "turn:{joint}"
     some(:waiting_for_poses) => "waiting"
     some(:stopping) => "stopping"
   }

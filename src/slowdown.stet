@@ -1,15 +1,15 @@
 // Names what slowed playback down. Nothing here affects the motion.
-import ./joint { Joint, Rate, Span }
+import ./joint { Joint, Motion, Rate, Span }
 import ./path { Frame, Path, Time }
 
-// The first two cases hold a joint's name.
-pub type Slowdown = speed(Text) | acceleration(Text) | waiting_for_poses | stopping
+// The first three cases hold a joint's name.
+pub type Slowdown = speed(Text) | acceleration(Text) | turn(Text) | waiting_for_poses | stopping
 
 // While a gesture plays, the blame goes to one of the robot's joints, or to a wait before the
 // flush.
 pub spec fn Slowdown.fits(self, joints: [Joint], is_flushed: Bool) -> Bool {
   match self {
-    :speed(name) | :acceleration(name) => any joint in joints { joint.name == name }
+    :speed(name) | :acceleration(name) | :turn(name) => any joint in joints { joint.name == name }
     :waiting_for_poses => not is_flushed
     :stopping => false
   }
@@ -27,17 +27,34 @@ pub spec fn Obstacle.is_on(self, path: Path) -> Bool {
 
 // Blames the limit that the obstacle would have broken by the largest factor. After a flush, the
 // end of the path is the gesture's own, so the blame goes to the joint that needs room to stop.
-pub fn Obstacle.cause(self, joints: [Joint], path: Path, is_flushed: Bool) -> Slowdown {
+// `tick_end` is the furthest that a tick could have got from the obstacle's frame.
+pub fn Obstacle.cause(
+  self,
+  joints: [Joint],
+  path: Path,
+  tick_end: Time,
+  is_flushed: Bool,
+) -> Slowdown {
   proved require @is_on(path) and 0 < joints.size == path.joint_count
+  proved require @frame.time <= tick_end <= path.end()
   claim result.fits(joints, is_flushed)
 
   if @time == path.end() and not is_flushed { return :waiting_for_poses }
 
   strains = List.filled_by(joints.size, j => @strain(joints[j], j, path))
-  worst = strains.find_max_by(strain => max(strain.speed, strain.acceleration))
+  worst = strains.find_max_by(strain => max(strain.turn, strain.of_motor()))
     else panic("a robot has at least one joint")
   name = joints[worst].name
-  if strains[worst].speed >= strains[worst].acceleration {
+  strain = strains[worst]
+
+  // The turn wins a tie, since a stronger motor would then be no help.
+  if strain.turn >= strain.of_motor() {
+    if @overshoots(joints[worst], worst, path, tick_end) {
+      :acceleration(name)
+    } else {
+      :turn(name)
+    }
+  } else if strain.speed >= strain.acceleration {
     :speed(name)
   } else {
     :acceleration(name)
@@ -45,21 +62,21 @@ pub fn Obstacle.cause(self, joints: [Joint], path: Path, is_flushed: Bool) -> Sl
 }
 
 // How much of each limit a move would take, where 1 or more is too much.
-data Strain { speed: F64, acceleration: F64 }
+data Strain { speed: F64, acceleration: F64, turn: F64 }
+
+fn Strain.of_motor(self) -> F64 { max(@speed, @acceleration) }
 
 fn Obstacle.strain(self, joint: Joint, j: Size, path: Path) -> Strain {
   proved require @is_on(path) and j < path.joint_count
 
-  segment = path.segment_at(@time)
-  start = path.poses[segment - 1]
-  target = start.line_to(path.poses[segment], j).estimate(@time - start.time)
+  target = path.estimate(@time, j)
   position = F64(@frame.motions[j].position)
   change = (target - position - F64(@frame.motions[j].velocity)).abs()
 
-  // A turn between the two ticks may be too sharp to leave out. That counts as acceleration, unless
-  // it's the joint's speed that sets its tolerance.
+  // A turn between the two ticks may be too sharp to leave out. The joint's range, speed and
+  // acceleration each bound the miss, so it counts against all three.
   var miss = 0.0, span = Span.at(@frame.motions[j].position)
-  for pose in path.poses[path.segment_at(@frame.time)..segment] {
+  for pose in path.poses[path.segment_at(@frame.time)..path.segment_at(@time)] {
     passed = F64(pose.positions[j])
     miss = max(miss, max(passed - max(F64(span.low), target), min(F64(span.high), target) - passed))
     span = span.including(pose.positions[j])
@@ -67,8 +84,24 @@ fn Obstacle.strain(self, joint: Joint, j: Size, path: Path) -> Strain {
 
   Strain {
     speed: share_of(joint.speed, max((target - position).abs(), miss)),
-    acceleration: max(share_of(joint.acceleration, change), share_of(joint.tolerance(), miss)),
+    acceleration: share_of(joint.acceleration, max(change, miss)),
+    turn: share_of(joint.range_tolerance(), miss),
   }
+}
+
+// Whether even its hardest braking would carry a joint past all that the recording does in the
+// tick. Then it's too fast for the turn, whether or not a frame has to show that.
+fn Obstacle.overshoots(self, joint: Joint, j: Size, path: Path, tick_end: Time) -> Bool {
+  proved require @is_on(path) and j < path.joint_count and @frame.time <= tick_end <= path.end()
+
+  Motion { position, velocity } = @frame.motions[j]
+  var furthest = (path.estimate(tick_end, j) - F64(position)) * F64(velocity.sign())
+  for pose in path.poses[path.segment_at(@frame.time)..path.segment_at(tick_end)] {
+    furthest = max(furthest, F64((pose.positions[j] - position) * velocity.sign()))
+  }
+
+  not joint.can_halt(@frame.motions[j])
+    and furthest + 1.0 <= F64(velocity.abs() - joint.acceleration)
 }
 
 // Rounding lets a joint trail its line by almost a step. That comes off what's asked of it, since
