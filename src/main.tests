@@ -14,12 +14,12 @@ fn with_server(scenario: fn()) {
 }
 
 // Sends text on the named connection, which stays open, and returns what arrives within a second.
-fn send(connection: Str, text: Str) -> Text {
+fn send(connection: Str, text: [u8]) -> Text {
   write_bytes(connection, text, 1s).bytes().utf8_lossy()
 }
 
 // Sends text, and returns the lines that arrive until `done`, the connection's end or the limit.
-fn play(connection: Str, text: Str, limit: Duration = 10m) -> List<Text> {
+fn play(connection: Str, text: [u8], limit: Duration = 10m) -> List<Text> {
   reply = write_bytes_until(connection, text, limit, so_far => so_far.bytes().contains("done "))
   reply.bytes().utf8_lossy().lines().map(line => "{line}")
 }
@@ -61,6 +61,28 @@ test "a line that isn't a command closes the connection" {
     expect reply.bytes() == "bye unknown_command\n"
     expect reply.is_closed()
     expect send("b", "tick {"0".repeat(3000)}1\n") == "bye line_too_long\n"
+  })
+}
+
+const mark = "\u{feff}"
+
+// `joint 首 0 10 1000 100000` in Shift JIS.
+const shift_jis_line: List<u8> = concat(["joint ", [0x8e, 0xf1], " 0 10 1000 100000\n"])
+
+test "a byte order mark is skipped at the start of a connection, and not after that" {
+  bytes_sent_alone = each(0..=3)
+  with_server(() => {
+    for byte in mark.bytes[..bytes_sent_alone] { expect send("a", [byte]) == "" }
+
+    expect send("a", concat([mark.bytes[bytes_sent_alone..], "tick 10\r\n"])) == "ok\n"
+    expect send("a", "{mark}joint a 0 10 1000 100000\n") == "bye unknown_command\n"
+  })
+}
+
+test "a line in Shift JIS is said not to be UTF-8" {
+  with_server(() => {
+    expect send("a", "tick 10\n") == "ok\n"
+    expect send("a", shift_jis_line) == "bye not_utf8\n"
   })
 }
 
@@ -402,7 +424,11 @@ const braking: List<Text> = [
 ]
 
 test "a bad line brings the robot to rest before the connection is closed" {
-  (line, reason) = each(("dance\n", "unknown_command"), ("pose".repeat(1000), "line_too_long"))
+  (line, reason) = each(
+    (concat(["dance\n"]), "unknown_command"),
+    (concat(["pose".repeat(1000)]), "line_too_long"),
+    (shift_jis_line, "not_utf8"),
+  )
   with_server(() => {
     start_cruising("a")
     expect play("a", line) == braking + ["bye {reason}"]
