@@ -86,6 +86,39 @@ test "a line in Shift JIS is said not to be UTF-8" {
   })
 }
 
+type Piece = whole_mark | start_of_mark | command | longest_command | kanji | shift_jis | utf16_mark
+type Pieces = List<Piece> where it.size <= 4
+type WriteSize = Int where 1 <= it <= 5
+
+fn Piece.bytes(self) -> List<u8> {
+  match self {
+    :whole_mark => concat([mark])
+    :start_of_mark => [0xef, 0xbb]
+    :command => concat(["tick 10 "])
+    :longest_command => concat(["tick 10".pad_end(2048)])
+    :kanji => concat(["首"])
+    :shift_jis => [0x8e, 0xf1]
+    :utf16_mark => [0xff, 0xfe]
+  }
+}
+
+test "a first line is read as any other is, less one mark, and only bad text is called not UTF-8" (
+  pieces: Pieces,
+  write_size: WriteSize,
+) {
+  line = pieces.flat_map(piece => piece.bytes())
+  text = line.strip_prefix(mark) else line[..]
+  with_server(() => {
+    expect send("later", "flush\n") == "done 0 0\n"
+    reply = send("later", concat([text, "\n"]))
+    expect (reply == "bye not_utf8\n") == (text.utf8() is none and text.size <= 2048)
+
+    start = line.first_items(6)
+    early = start.chunks(write_size).map(bytes => send("first", bytes)).join("")
+    expect early + send("first", concat([line[start.size..], "\n"])) == reply
+  })
+}
+
 test "a line may have 2,048 bytes and no more" {
   ending = each("\n", "\r\n")
   with_server(() => {
@@ -96,8 +129,9 @@ test "a line may have 2,048 bytes and no more" {
 }
 
 test "a shutdown doesn't wait for an idle client" {
+  (sent, reply) = each(("tick 10\n", "ok\n"), ("", ""), (mark, ""))
   with_server(() => {
-    expect send("a", "tick 10\n") == "ok\n"
+    expect send("a", sent) == reply
     since = checkpoint()
     send_sigterm()
     expect since.exit_codes() == [0]
