@@ -30,7 +30,8 @@
 - About 4,096 poses are queued for each client. Further commands wait unread until there's room, and none is lost.
 - Closing the sending side counts as a flush. A last line with no newline is dropped, since it may have been cut short.
 - A client is idle, and is disconnected, after 60 s with no command between gestures, with its robot standing and waiting for poses, or in the middle of a line.
-- Any line that doesn't begin with a command's name, even an empty one, closes the connection. So does one that isn't UTF-8, such as a joint's name in Shift JIS, or that begins with a byte order mark.
+- Any line that doesn't begin with a command's name, even an empty one, closes the connection. That includes one that begins with a byte order mark, apart from the one mark that's skipped at the start of a connection. That mark doesn't count toward the line's length.
+- A line that isn't UTF-8, such as a joint's name in Shift JIS, gets `bye not_utf8` whatever it begins with, unless it's also too long.
 - A further SIGTERM or SIGHUP doesn't cut a shutdown short. A Ctrl-C that follows a SIGTERM or another Ctrl-C ends the server at once, with no braking.
 - If a client stops reading or the machine stalls, the late frames are sent as fast as possible, and none is dropped. A frame's number says when it belongs, and LAG doesn't count such a delay: a late frame first reads the poses that have arrived, unless they're behind thousands of refused commands. No commands are read while the socket is full, so a client whose own writes then block may find the robot `waiting` for those poses.
 - A client whose socket has been full for 60 s is taken to be gone, and is dropped with no braking and no `bye`. That includes one that writes a very long gesture before it reads anything.

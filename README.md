@@ -30,7 +30,7 @@ After an `ok` for each of the first five lines, it prints:
 To stop the server, press Ctrl-C once, close its terminal, or send it SIGTERM or SIGHUP. It brakes every robot, sends `bye shutting_down` and exits with 0. Under nohup, it ignores SIGHUP and goes on serving.
 
 ## The protocol
-Lines are UTF-8, of at most 2,048 bytes, and end in LF or CR LF. All numbers are whole. Each connection has a robot of its own.
+Lines are UTF-8, of at most 2,048 bytes, and end in LF or CR LF. One byte order mark at the very start of a connection is skipped. All numbers are whole. Each connection has a robot of its own.
 
 | Command | Meaning |
 |-|-|
@@ -46,7 +46,7 @@ Each command gets one answer, in order: `ok`, `error REASON` or, for a flush, `d
 | `frame NUMBER LAG CAUSE POSITION…` | One tick's positions. NUMBER counts from 0 in each gesture, and LAG is how many ms playback has fallen behind the recording. |
 | `done FRAMES LAG` | The flush is over, and the robot is at rest. |
 | `error REASON` | The command changed nothing. REASON is `bad_arguments`, `tick_not_set`, `tick_already_set`, `too_many_joints`, `duplicate_joint`, `limit_below_one_step`, `joints_are_fixed`, `no_joints`, `wrong_joint_count`, `out_of_range JOINT` or `time_not_increasing`. |
-| `bye REASON` | The connection is closing. A moving robot is braked to rest first. REASON is `unknown_command`, `line_too_long`, `idle`, `full` or `shutting_down`. |
+| `bye REASON` | The connection is closing. A moving robot is braked to rest first. REASON is `unknown_command`, `not_utf8`, `line_too_long`, `idle`, `full` or `shutting_down`. |
 
 | CAUSE | Meaning |
 |-|-|

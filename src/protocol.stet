@@ -12,6 +12,9 @@ pub type Command = tick(TickMs) | joint(Rating) | pose(TimeMs, List<Position>) |
 // The line isn't a command at all, so the client may be speaking some other protocol.
 pub data UnknownCommand {}
 
+// The line is in some other encoding, such as Shift JIS.
+pub data NotUtf8 {}
+
 // A command that's refused changes nothing, and the session goes on.
 pub type Refusal =
   | bad_arguments
@@ -69,7 +72,7 @@ pub data Summary { frame_count: Int, lag_ms: Int }
 pub fn Summary.line(self) -> Text { "done {@frame_count} {@lag_ms}\n" }
 
 pub fn parse(line: [u8]) -> Command {
-  text = line.utf8() else fail UnknownCommand {}
+  text = line.utf8() else fail NotUtf8 {}
   words = text.words().list()
   command = match words.first() else "" {
     "tick" => parse_tick(words[1..])

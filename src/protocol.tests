@@ -33,8 +33,9 @@ test "a command with the wrong arguments is refused" {
 
 test "any other line is unknown" {
   expect parse(each("", "TICK 10", "Host: example.com")) fails UnknownCommand {}
-  expect parse([0xff]) fails UnknownCommand {}
 }
+
+expect parse([0xff]) fails NotUtf8 {}
 
 test "no line makes the parser panic" (is_pose: Bool, rest: List<u8>) {
   _ = parse(concat([if is_pose { "pose " } else { "joint " }, rest])) catch _ {}

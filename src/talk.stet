@@ -3,11 +3,12 @@ import net
 import tasks
 import server/listener { EndReason }
 import ./playback
-import ./protocol { Command, Refusal, UnknownCommand }
+import ./protocol { Command, NotUtf8, Refusal, UnknownCommand }
 import ./session { Session }
 
 const max_line_size = 2048
 const idle_timeout = 60s
+const byte_order_mark = "\u{feff}"
 
 pub const options: listener.Options = listener.Options {
   shutdown_timeout: 5s,  // long enough for any robot to brake
@@ -31,6 +32,7 @@ pub fn handle_connection(edit connection: listener.Connection) {
     connection.mark_idle()
     match failure {
       UnknownCommand(_) => connection.send("bye unknown_command\n")
+      NotUtf8(_) => connection.send("bye not_utf8\n")
       EndReason(reason) => fail reason
     }
   }
@@ -49,11 +51,23 @@ fn brake(edit connection: listener.Connection, edit session: Session) {
 fn converse(edit connection: listener.Connection, edit session: Session) {
   proved require not session.is_playing()
 
+  skip_byte_order_mark(edit connection)
   loop {
     connection.mark_idle()
     answer_line(edit connection, edit session)
     play_gesture(edit connection, edit session)
   }
+}
+
+// Windows tools may begin their text with one. This only waits while what has come could be a mark,
+// so a shorter first line is still answered.
+fn skip_byte_order_mark(edit connection: listener.Connection) {
+  connection.mark_idle()
+  for size in 1..=byte_order_mark.size {
+    if not byte_order_mark.bytes.starts_with(connection.peek(size)) { return }
+  }
+
+  connection.skip(byte_order_mark.size)
 }
 
 // Returns when the current gesture is over, or at once if there isn't one.
