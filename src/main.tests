@@ -380,6 +380,22 @@ test "poses that arrive while the machine stalls aren't reported as late" {
   })
 }
 
+test "a late frame reads the poses that its plan's very last tick needs" {
+  with_server(() => {
+    expect send("a", "tick 1000\njoint a 0 1000 1000 100\n") == "ok\nok\n"
+    poses = "pose 0 0\npose 1000 100\npose 2000 300\npose 3000 600\npose 4000 800\npose 4500 850\n"
+    expect send("a", poses) == "ok\n".repeat(6)
+    for frame in ["0 0 - 0", "1 0 - 100", "2 0 - 300"] { expect send("a", "") == "frame {frame}\n" }
+
+    // The refused commands keep the last pose out of the first read after the stall.
+    main_host().pause(2s)
+    lines = play("a", "tick 1000\n".repeat(1000) + "pose 5000 900\nflush\n")
+    expect lines.count(line => line == "error tick_already_set") == 1000
+    expect without_oks(lines).filter(line => line != "error tick_already_set")
+      == ["frame 3 0 - 600", "frame 4 0 - 800", "frame 5 0 - 900", "frame 6 0 - 900", "done 7 0"]
+  })
+}
+
 type Tick = Int where 1 <= it <= 1000
 type JointCount = Int where 1 <= it <= 64
 

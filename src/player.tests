@@ -433,6 +433,30 @@ test "until the player sees the last pose, neither another pose nor a flush chan
 
   var longer = copy bench
   longer.wander(edit rng, tick, 1000)
+  expect_same_until_last_pose_is_seen(bench, longer)
+}
+
+type SplittableTick = Int where 2 <= it <= 1000
+
+// A plan only gets to the very end of the look-ahead if the recording speeds up for just that long,
+// and then brakes as hard as its joint can.
+test "nor do they where a plan needs the whole look-ahead" (tick: SplittableTick, strength: Limit) {
+  acceleration = strength * tick
+  top = min(2000 / tick, 250) + 1
+  var bench = Bench.new([motor(max_rate, acceleration, max_position)], tick), position = 0
+  for i in 1..2 * top - 1 {
+    position += acceleration * min(i, 2 * top - i)
+    bench.add(tick, [position])
+  }
+
+  // The last millisecond of the last move hasn't come yet.
+  bench.add(tick - 1, [position + acceleration - strength])
+  var longer = copy bench
+  longer.add(1, [position + acceleration])
+  expect_same_until_last_pose_is_seen(bench, longer)
+}
+
+fn expect_same_until_last_pose_is_seen(take bench: Bench, take longer: Bench) {
   while not bench.player.sees_last_pose() {
     bench.advance()
     longer.advance(is_flushed: true)
