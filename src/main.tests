@@ -585,26 +585,27 @@ test "however and whenever the server is told to stop, every robot is brought to
 }
 
 test "the longest braking keeps its tick, and fits in a shutdown" {
-  with_server(() => {
+  signal = each(unix.SignalKind.term, :hup, :int)
+  with_process(server => {
     // The neck speeds up until it needs the whole look-ahead to stop.
     expect send("a", "tick 1000\njoint neck 0 9000 1000 10\n") == "ok\nok\n"
     expect send("a", "pose 0 0\npose 1000 9000\n") == "ok\nok\n"
     for position in [0, 10, 30, 60, 90] { expect send("a", "").ends_with(" {position}\n") }
 
     since = checkpoint()
-    _ = tasks.all(send_sigterm, () => {
-      // A read lingers for 100 ms after each frame, but not after the connection has closed.
-      for (ending, after_ms) in [
-        (" stopping 110\n", 1000),
-        (" stopping 120\n", 2000),
-        (" stopping 120\nbye shutting_down\n", 2900),
-      ] {
-        expect send("a", "").ends_with(ending)
-        expect (checkpoint().at - since.at - after_ms).abs() <= 1
-      }
-    })
+    server.signal(signal)
 
-    expect since.exit_codes() == [0]
+    // A read lingers for 100 ms after each frame, but not after the connection has closed.
+    for (ending, after_ms) in [
+      (" stopping 110\n", 1000),
+      (" stopping 120\n", 2000),
+      (" stopping 120\nbye shutting_down\n", 2900),
+    ] {
+      expect send("a", "").ends_with(ending)
+      expect (checkpoint().at - since.at - after_ms).abs() <= 1
+    }
+
+    expect server.wait_for_exit(5s) == 0
   })
 }
 
