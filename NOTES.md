@@ -1,7 +1,7 @@
 # Notes
 
 ## Open questions
-- **When a weak joint and a strong one reverse together, which has the least to spare?** Each is measured by the factor by which the faster move would break its bound, and a turn's bound can be as little as a step. So some frames of the weak joint's braking say `turn` for the strong one, though only a higher acceleration for the weak one would shorten them.
+- **Is a client idle if its poses are accepted, but smoothing holds them all back for 60 s?** Such a pose "counts as not yet received", and a robot that waits that long for poses is disconnected. For now the client isn't idle, since one that kept sending poses never was before.
 
 ## Rules that must always hold
 1. No joint is ever sent outside its range, faster than its top speed, or through a harder change of speed than its greatest acceleration.
@@ -12,24 +12,33 @@
 6. Positions come at a steady tick, and no faster from one gesture to the next. Each says truthfully how far behind it is and what slowed it.
 7. Whenever the server sends a `bye`, or is stopped by SIGTERM, SIGHUP or one Ctrl-C, a robot whose client is still reading is first brought to rest within its limits.
 8. A joint whose limits are far beyond anything that the gesture asks is never blamed for its speed or its acceleration.
+9. Smoothing never moves a pose by more than the joint's STEPS or out of its range, and never moves a gesture's first or last pose. Rules 1 to 8 hold of the smoothed poses.
+10. The smoothed poses are the same whether a gesture is streamed live or sent all at once.
+11. A client that never sends `smooth` has its poses played as sent, with no delay and no report.
 
 ## Other rules
 - Frames come in real time, by the server's clock, even if a whole gesture is sent at once.
 - Playback never catches up. Lag only grows within a gesture, and each gesture starts again from 0.
 - A pose that's outside a joint's range is refused, and never pulled into the range.
-- Poses are played as sent, unsmoothed and joined by straight lines. So jitter that's too sharp for a joint slows the gesture, and so do the corners of poses that are much further apart than the tick.
+- Poses are joined by straight lines, and a joint is only smoothed if the client asks. So jitter that's too sharp for a joint slows the gesture, and so do the corners of poses that are much further apart than the tick.
+- A pose is accepted or refused at once, as it was sent. Its TIME has to be after the last accepted pose's, even if smoothing still holds that one back. A refused pose has no part in any average.
+- Each gesture is smoothed by itself. The move from where the robot stands to its first pose has no part in any average.
+- A joint whose STEPS is 0 isn't smoothed, so its MS doesn't count toward the delay. The delay holds back whole poses, including the joints that aren't smoothed.
+- A pose whose rounded average is exactly STEPS away isn't counted as capped.
+- `smooth` with a name that no joint could have, such as one of over 64 bytes, gets `unknown_joint`.
 - The look-ahead is 2 s or 250 ticks, whichever is shorter. A joint goes no faster than it can stop from in that time, even if its top speed is higher, and that's reported as its acceleration.
 - A joint may miss a pose that falls between two ticks by a thousandth of its range, and by one step at least.
 - A turn that would be cut short between two ticks slows playback until a frame shows it, even if the joint is strong enough for it. If a limit allows just the same miss as the range does, in whole steps, that's still reported as `turn`.
 - A joint that has to brake because it would overshoot a reversal is blamed for its acceleration, since that tick would be slowed even if no frame had to show the turn.
 - Where several limits or turns are too tight, the one with the least to spare is blamed. If a joint's limit is only a step or two a tick, its rounding matters too, so a few frames may name another joint.
+- When a weak joint and a strong one reverse together, each is measured by the factor by which the faster move would break its bound. So some frames of the weak joint's braking may say `turn` for the strong one.
 - Where a thorough search would make a tick late, as with dozens of joints at a 1 ms tick, the search is coarser. The motion keeps every rule, but switches more often between speeding up and braking.
 - If a later gesture's first pose isn't where the robot stands, the robot moves there in a straight line, and the time that takes counts as lag.
 - Once a flushed gesture reaches its last pose, its lag stops growing. One more frame may follow, to show it at rest.
 - Commands that follow a flush are answered after its `done`. A flush with no gesture gets `done 0 0`.
-- About 4,096 poses are queued for each client. Further commands wait unread until there's room, and none is lost.
+- About 4,096 poses are queued for each client, besides up to 250 that smoothing holds back. Further commands wait unread until there's room, and none is lost.
 - Closing the sending side counts as a flush. A last line with no newline is dropped, since it may have been cut short.
-- A client is idle, and is disconnected, after 60 s with no command between gestures, with its robot standing and waiting for poses, or in the middle of a line.
+- A client is idle, and is disconnected, after 60 s with no command between gestures, with its robot standing and waiting for poses, or in the middle of a line. An accepted pose restarts the wait for poses, even if smoothing holds it back.
 - Any line that doesn't begin with a command's name, even an empty one, closes the connection. That includes one that begins with a byte order mark, apart from the one mark that's skipped at the start of a connection. That mark doesn't count toward the line's length.
 - A line that isn't UTF-8, such as a joint's name in Shift JIS, gets `bye not_utf8` whatever it begins with, unless it's also too long.
 - A further SIGTERM or SIGHUP doesn't cut a shutdown short. A Ctrl-C that follows a SIGTERM or another Ctrl-C ends the server at once, with no braking.
