@@ -1,0 +1,40 @@
+// What smoothing does to one joint's position in one pose.
+import ./history { Fraction, ReachMs }
+import ./joint { Position }
+
+pub type Steps = Int where 0 <= it <= 1_000_000_000
+
+// What a client has asked for one joint.
+pub data Smoothing { reach_ms: ReachMs = 0, max_steps: Steps = 0 }
+
+pub fn Smoothing.is_on(self) -> Bool { @reach_ms > 0 and @max_steps > 0 }
+
+// How long a pose is held back, so that all of its averages can be worked out.
+pub fn delay_ms(smoothings: [Smoothing]) -> ReachMs {
+  claim every smoothing in smoothings { not smoothing.is_on() or smoothing.reach_ms <= result }
+  claim result == 0
+    or any smoothing in smoothings { smoothing.is_on() and smoothing.reach_ms == result }
+
+  smoothings.filter(smoothing => smoothing.is_on()).map(smoothing => smoothing.reach_ms).max()
+    else 0
+}
+
+pub data Smoothed { position: Position, is_capped: Bool }
+
+// Moves a position toward the average around it, as far as the client allows.
+pub fn Smoothing.apply(self, sent: Position, average: Fraction) -> Smoothed {
+  claim (result.position - sent).abs() <= @max_steps
+
+  wanted = steps_to(average, sent)
+  Smoothed {
+    position: sent + wanted.clamp(-@max_steps, @max_steps),
+    is_capped: wanted.abs() > @max_steps,
+  }
+}
+
+// How far it is to the step that's nearest the average. A half goes toward the position.
+fn steps_to(average: Fraction, position: Position) -> Int {
+  gap = average.numerator - position * average.denominator
+  steps = Int((2 * gap.abs() + average.denominator - 1) / (2 * average.denominator))
+  if gap < 0 { -steps } else { steps }
+}
