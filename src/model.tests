@@ -29,3 +29,29 @@ pub fn average(track: Track, at: Size, reach: Int) -> (i128, i128) {
 
   (numerator, denominator * 2 * (to - from))
 }
+
+// Returns the smoothed track, and how many of its poses were capped.
+pub fn smooth(track: Track, ms: Int, steps: Int) -> (Track, Int) {
+  var smoothed = Track(), capped = 0
+  for i, (time, sent) in track {
+    reach = min(ms, min(time - track[0].0, track[track.size - 1].0 - time))
+    if reach == 0 or steps == 0 {
+      smoothed.push((time, sent))
+      continue
+    }
+
+    (numerator, denominator) = average(track, i, reach)
+    near = Int(numerator / denominator)
+    rounded = [near - 1, near, near + 1].min_by(
+      step => ((step * denominator - numerator).abs(), (step - sent).abs())
+    ) else panic("there are three to choose from")
+    if (rounded - sent).abs() > steps {
+      capped += 1
+      smoothed.push((time, sent + steps * (rounded - sent).sign()))
+    } else {
+      smoothed.push((time, rounded))
+    }
+  }
+
+  (smoothed, capped)
+}

@@ -7,6 +7,8 @@ const max_name_size = 64
 // A pose's time on the client's own clock.
 pub type TimeMs = Int where 0 <= it <= 1_000_000_000
 
+pub data TimedPose { time: TimeMs, positions: List<Position> }
+
 pub type Command = tick(TickMs) | joint(Rating) | pose(TimeMs, List<Position>) | flush
 
 // The line isn't a command at all, so the client may be speaking some other protocol.
