@@ -1,12 +1,18 @@
 // A gesture's recent poses as they were sent, and the exact averages of their straight lines.
-import ./joint { Joint, Position }
+import ./joint { Joint, Position, max_position }
 import ./protocol { TimeMs }
 import ./rules
+
+part proofs/history
 
 // How far an average reaches on each side of a pose.
 pub type ReachMs = Int where 0 <= it <= 250
 
 pub data Fraction { numerator: i128, denominator: i128 }
+
+pub spec fn Fraction.is_between(self, low: Int, high: Int) -> Bool {
+  @denominator > 0 and low * @denominator <= @numerator <= high * @denominator
+}
 
 // `areas` has twice the area under each joint's lines since the gesture began, which is a whole
 // number. With those, an average costs about the same however many poses it takes in.
@@ -20,6 +26,23 @@ pub type History { pub readonly joints: List<Joint>, pub readonly samples: List<
   claim every i in 0..@samples.size {
     every later in i + 1..@samples.size { @samples[i].time < @samples[later].time }
   }
+  claim every sample in @samples {
+    every area in sample.areas { area.abs() <= 2 * max_position * sample.time }
+  }
+  claim every i in 0..@samples.size {
+    every later in i..@samples.size { fits_ranges(@joints, @samples[i], @samples[later]) }
+  }
+
+// The area between two poses is one that a joint could cover without leaving its range.
+spec fn fits_ranges(joints: [Joint], start: Sample, end: Sample) -> Bool {
+  start.areas.size == joints.size and end.areas.size == joints.size and every j in 0..joints.size {
+    fits_range(joints[j], end.areas[j] - start.areas[j], end.time - start.time)
+  }
+}
+
+spec fn fits_range(joint: Joint, doubled_area: Int, width: Int) -> Bool {
+  2 * joint.low * width <= doubled_area <= 2 * joint.high * width
+}
 
 pub fn History.new(joints: [Joint], time: TimeMs, positions: [Position]) -> History {
   proved require rules.is_in_range(joints, positions)
@@ -31,17 +54,39 @@ pub fn History.last(self) -> read Sample { @samples[@samples.size - 1] }
 
 pub fn History.push(edit self, time: TimeMs, positions: [Position]) {
   proved require time > @last().time and rules.is_in_range(@joints, positions)
+  claim never panics
+  claim @joints == old @joints and @samples[..@samples.size - 1] == old @samples
+  claim @last().time == time and @last().positions == positions
 
   last = @last()
   areas = List.filled_by(@joints.size, j => {
     last.areas[j] + (last.positions[j] + positions[j]) * (time - last.time)
   })
 
+  prove every sample in @samples {
+    every j in 0..@joints.size {
+      fits_range(@joints[j], areas[j] - sample.areas[j], time - sample.time)
+    }
+  } by {
+    line_fits(@joints[j], last.positions[j], positions[j], time - last.time)
+    areas_add(
+      @joints[j],
+      last.areas[j] - sample.areas[j],
+      last.time - sample.time,
+      areas[j] - last.areas[j],
+      time - last.time,
+    )
+  }
+
   @samples.push(Sample { time, positions, areas })
 }
 
 // Drops the poses that the lines from this time on don't need.
 pub fn History.forget_before(edit self, time: Int) {
+  claim @joints == old @joints and @samples.size <= (old @samples).size
+  claim @samples == (old @samples)[(old @samples).size - @samples.size..]
+  claim @samples[0].time <= time or @samples == old @samples
+
   passed = @samples.partition_point(sample => sample.time <= time)
   if passed > 1 { @samples.remove_range(0, passed - 1) }
 }
@@ -50,6 +95,9 @@ pub fn History.forget_before(edit self, time: Int) {
 pub fn History.average(self, at: Size, j: Size, reach: ReachMs) -> Fraction {
   proved require at < @samples.size and j < @joints.size and reach > 0
   proved require @samples[0].time + reach <= @samples[at].time <= @last().time - reach
+  claim never panics
+  claim result.is_between(@joints[j].low, @joints[j].high)
+  claim result.denominator <= 1000 * 1_000_000_000 * 1_000_000_000
 
   center = @samples[at]
   first = @samples.partition_point(sample => sample.time <= center.time - reach)
@@ -57,6 +105,10 @@ pub fn History.average(self, at: Size, j: Size, reach: ReachMs) -> Fraction {
   before = end_area(@samples[first], @samples[first - 1], j, center.time - reach)
   after = end_area(@samples[last], @samples[last + 1], j, center.time + reach)
   between = @samples[last].areas[j] - @samples[first].areas[j]
+
+  spec width_before = @samples[first].time - (center.time - reach)
+  spec width_after = center.time + reach - @samples[last].time
+  proof ends_add(@joints[j], before, width_before, after, width_after, between, 2 * reach)
 
   // The areas are doubled, and so is the reach, to give the time that they cover.
   common = before.denominator * after.denominator
@@ -70,10 +122,34 @@ pub fn History.average(self, at: Size, j: Size, reach: ReachMs) -> Fraction {
 
 // Twice the area under a joint's line from one pose toward its neighbor, as far as some time.
 fn end_area(inner: Sample, outer: Sample, j: Size, time: Int) -> Fraction {
+  proved require j < inner.positions.size and j < outer.positions.size
+  proved require inner.time < time <= outer.time or outer.time <= time < inner.time
+  proved require (time - inner.time).abs() <= 250
+  claim never panics
+  claim 0 < result.denominator <= 1_000_000_000
+  claim result.numerator.abs() <= 500 * max_position * result.denominator
+  claim every joint: Joint {
+    if joint.low <= min(inner.positions[j], outer.positions[j])
+        and max(inner.positions[j], outer.positions[j]) <= joint.high {
+      fits_range(joint, result.numerator, (time - inner.time).abs() * result.denominator)
+    }
+  }
+
   length = i128((outer.time - inner.time).abs())
   width = i128((time - inner.time).abs())
-  Fraction {
-    numerator: width * (inner.positions[j] * (2 * length - width) + outer.positions[j] * width),
-    denominator: length,
+  height = inner.positions[j] * (2 * length - width) + outer.positions[j] * width
+  prove 2 * min(inner.positions[j], outer.positions[j]) * length
+    <= height
+    <= 2 * max(inner.positions[j], outer.positions[j]) * length
+  prove height.abs() <= 2 * max_position * length
+  prove every joint: Joint {
+    if joint.low <= min(inner.positions[j], outer.positions[j])
+        and max(inner.positions[j], outer.positions[j]) <= joint.high {
+      fits_range(joint, width * height, width * length)
+    }
+  } by {
+    area_scales(joint, height, length, width)
   }
+
+  Fraction { numerator: width * height, denominator: length }
 }

@@ -1,6 +1,6 @@
 // Smooths one gesture. It holds each pose back until the poses that its averages need have come.
 // It knows nothing of the clock or the robot, so streaming a gesture can't change the result.
-import ./history { History, ReachMs }
+import ./history { History, ReachMs, Sample }
 import ./joint { Joint, Position }
 import ./protocol { TimedPose, TimeMs }
 import ./rules
@@ -11,18 +11,63 @@ pub type Smoother {
   pub readonly delay_ms: ReachMs,
   pub readonly history: History,
   pub readonly held_count: Size,  // how many of the history's last poses haven't been released
+
+  // The whole gesture so far, before and after smoothing.
+  pub readonly sent: ProofOnly<List<TimedPose>>,
+  pub readonly released: ProofOnly<List<TimedPose>>,
 }
   claim @smoothings.size == @history.joints.size and @held_count < @history.samples.size
+  claim @delay_ms == smoothing.delay_ms(@smoothings)
+  claim is_end_of(@history.samples, @sent) and @sent.size == @released.size + @held_count
+  claim every i in 0..@released.size { is_allowed(@smoothings, @sent[i], @released[i]) }
+  claim every pose in @released { rules.is_in_range(@history.joints, pose.positions) }
+
+  // The first pose isn't moved, and nor is the last.
+  claim @released[0] == @sent[0]
+  claim @held_count > 0 or @released.last() == @sent.last()
+
+spec fn is_end_of(samples: [Sample], sent: [TimedPose]) -> Bool {
+  forgotten = sent.size - samples.size
+  forgotten >= 0 and every i in 0..samples.size {
+    samples[i].time == sent[forgotten + i].time
+      and samples[i].positions == sent[forgotten + i].positions
+  }
+}
+
+// The pose has kept its TIME, and no joint has moved further than its client allows.
+spec fn is_allowed(smoothings: [Smoothing], sent: TimedPose, smoothed: TimedPose) -> Bool {
+  smoothed.time == sent.time
+    and sent.positions.size == smoothings.size
+    and smoothed.positions.size == smoothings.size
+    and every j in 0..smoothings.size {
+      (smoothed.positions[j] - sent.positions[j]).abs()
+        <= if smoothings[j].reach_ms == 0 { 0 } else { smoothings[j].max_steps }
+    }
+}
+
+// Whether the next pose has waited for a pose that's the delay later, or for the flush.
+pub spec fn Smoother.can_release(self, is_flushed: Bool) -> Bool {
+  @sent.get(@released.size) is some(next)
+    and (is_flushed or next.time + @delay_ms <= @sent[@sent.size - 1].time)
+}
+
+pub spec fn Smoother.is_set_up_like(self, other: Smoother) -> Bool {
+  @smoothings == other.smoothings and @history.joints == other.history.joints
+}
 
 // A gesture's first pose is never moved, so it counts as released from the start.
 pub fn Smoother.new(joints: [Joint], smoothings: [Smoothing], first: TimedPose) -> Smoother {
   proved require smoothings.size == joints.size and rules.is_in_range(joints, first.positions)
+  claim result.history.joints == joints and result.smoothings == smoothings
+  claim result.sent == [first] and result.released == [first]
 
   Smoother {
     smoothings,
     delay_ms: smoothing.delay_ms(smoothings),
     history: History.new(joints, first.time, first.positions),
     held_count: 0,
+    sent: proof_only([first]),
+    released: proof_only([first]),
   }
 }
 
@@ -30,13 +75,24 @@ pub fn Smoother.last_time(self) -> TimeMs { @history.last().time }
 
 pub fn Smoother.hold(edit self, pose: TimedPose) {
   proved require pose.time > @last_time() and rules.is_in_range(@history.joints, pose.positions)
+  claim @sent == old @sent + [pose] and @released == old @released and @is_set_up_like(old self)
 
   @history.push(pose.time, pose.positions)
+  @sent = proof_only(@sent + [pose])
   @held_count += 1
 }
 
 // Returns the next smoothed pose, or none if it has to wait for a later pose or the flush.
 pub fn Smoother.release(edit self, is_flushed: Bool) -> TimedPose? {
+  claim never panics
+  claim (result is not none) == (old self).can_release(is_flushed)
+  claim @sent == old @sent and @is_set_up_like(old self)
+  claim if result is some(pose) {
+    @released == old @released + [pose] and pose.time > (old @released)[@released.size - 2].time
+  } else {
+    identical(self, old self)
+  }
+
   if @held_count == 0 { return none }
   at = @history.samples.size - @held_count
   time = @history.samples[at].time
@@ -51,7 +107,9 @@ pub fn Smoother.release(edit self, is_flushed: Bool) -> TimedPose? {
     positions[j] = smoothing.apply(positions[j], average).position
   }
 
+  pose = TimedPose { time, positions }
+  @released = proof_only(@released + [pose])
   @held_count -= 1
   @history.forget_before(time - @delay_ms)
-  TimedPose { time, positions }
+  pose
 }

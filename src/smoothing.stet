@@ -1,6 +1,6 @@
 // What smoothing does to one joint's position in one pose.
 import ./history { Fraction, ReachMs }
-import ./joint { Position }
+import ./joint { Position, max_position }
 
 pub type Steps = Int where 0 <= it <= 1_000_000_000
 
@@ -19,11 +19,23 @@ pub fn delay_ms(smoothings: [Smoothing]) -> ReachMs {
     else 0
 }
 
+spec fn is_average(fraction: Fraction) -> Bool {
+  fraction.is_between(-max_position, max_position)
+    and fraction.denominator <= 1000 * 1_000_000_000 * 1_000_000_000
+}
+
 pub data Smoothed { position: Position, is_capped: Bool }
 
 // Moves a position toward the average around it, as far as the client allows.
 pub fn Smoothing.apply(self, sent: Position, average: Fraction) -> Smoothed {
+  proved require is_average(average)
+  claim never panics
   claim (result.position - sent).abs() <= @max_steps
+
+  // It stays in any range that has both the position and the average.
+  claim every low: Position, high: Position {
+    if low <= sent <= high and average.is_between(low, high) { low <= result.position <= high }
+  }
 
   wanted = steps_to(average, sent)
   Smoothed {
@@ -34,6 +46,11 @@ pub fn Smoothing.apply(self, sent: Position, average: Fraction) -> Smoothed {
 
 // How far it is to the step that's nearest the average. A half goes toward the position.
 fn steps_to(average: Fraction, position: Position) -> Int {
+  proved require is_average(average)
+  claim never panics
+  claim 2 * ((position + result) * average.denominator - average.numerator).abs()
+    <= average.denominator
+
   gap = average.numerator - position * average.denominator
   steps = Int((2 * gap.abs() + average.denominator - 1) / (2 * average.denominator))
   if gap < 0 { -steps } else { steps }
