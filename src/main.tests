@@ -628,3 +628,23 @@ test "a client that vanishes in the middle of a gesture leaves the server runnin
     start_cruising("a")
   })
 }
+
+const strong_joint = "tick 10\njoint a -1000 1000 1000000 1000000000\n"
+
+test "smoothing is set for a joint that exists, and only between gestures" {
+  with_server(() => {
+    expect send("a", "smooth a 10 5\n{strong_joint}") == "error unknown_joint\nok\nok\n"
+    expect send("a", "smooth a 251 5\nsmooth a 10 -1\nsmooth b 10\n")
+      == "error bad_arguments\n".repeat(3)
+    expect send("a", "smooth {"a".repeat(65)} 10 5\n") == "error unknown_joint\n"
+    expect send("a", "smooth a 10 5\nflush\n") == "ok\ndone 0 0\n"
+    expect play("a", "pose 0 0\nsmooth a 0 0\nsmooth b 0 0\nflush\nsmooth a 0 0\n") == [
+      "ok",
+      "error gesture_in_progress",
+      "error unknown_joint",
+      "frame 0 0 - 0",
+      "done 1 0",
+      "ok",
+    ]
+  })
+}

@@ -1,6 +1,8 @@
 // The lines that a client sends, and those that it gets back.
+import ./history { ReachMs }
 import ./joint { Position, Rate, Rating, TickMs }
 import ./slowdown { Slowdown }
+import ./smoothing { Smoothing, Steps }
 
 const max_name_size = 64
 
@@ -9,7 +11,12 @@ pub type TimeMs = Int where 0 <= it <= 1_000_000_000
 
 pub data TimedPose { time: TimeMs, positions: List<Position> }
 
-pub type Command = tick(TickMs) | joint(Rating) | pose(TimeMs, List<Position>) | flush
+pub type Command =
+  | tick(TickMs)
+  | joint(Rating)
+  | smooth(Text, Smoothing)
+  | pose(TimeMs, List<Position>)
+  | flush
 
 // The line isn't a command at all, so the client may be speaking some other protocol.
 pub data UnknownCommand {}
@@ -30,6 +37,8 @@ pub type Refusal =
   | wrong_joint_count
   | out_of_range(joint: Text)
   | time_not_increasing
+  | unknown_joint
+  | gesture_in_progress
 
 pub fn Refusal.line(self) -> Text {
   reason: Text = match self {
@@ -44,6 +53,8 @@ pub fn Refusal.line(self) -> Text {
     :wrong_joint_count => "wrong_joint_count"
     :out_of_range(joint) => "out_of_range {joint}"
     :time_not_increasing => "time_not_increasing"
+    :unknown_joint => "unknown_joint"
+    :gesture_in_progress => "gesture_in_progress"
   }
 
   "error {reason}\n"
@@ -79,6 +90,7 @@ pub fn parse(line: [u8]) -> Command {
   command = match words.first() else "" {
     "tick" => parse_tick(words[1..])
     "joint" => parse_joint(words[1..])
+    "smooth" => parse_smooth(words[1..])
     "pose" => parse_pose(words[1..])
     "flush" => if words.size == 1 { Command.flush } else { none }
     else => fail UnknownCommand {}
@@ -104,6 +116,13 @@ fn parse_joint(arguments: [Str]) -> Command? {
     speed: try parse_rate(speed),
     acceleration: try parse_rate(acceleration),
   })
+}
+
+fn parse_smooth(arguments: [Str]) -> Command? {
+  [name, ms, steps] = arguments else return none
+  reach_ms = try ReachMs.of(try ms.to_int())
+  max_steps = try Steps.of(try steps.to_int())
+  :smooth(name, Smoothing { reach_ms, max_steps })
 }
 
 fn parse_pose(arguments: [Str]) -> Command? {

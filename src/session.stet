@@ -4,6 +4,7 @@ import ./path { Pose }
 import ./playback { Playback }
 import ./protocol { Refusal, Report, Summary, TimeMs }
 import ./rules
+import ./smoothing { Smoothing }
 
 part proofs/session
 
@@ -12,8 +13,10 @@ const max_joints = 64
 pub type Session {
   tick: TickMs? = none,
   joints: List<Joint> = [],
-  playback: Playback? = none,  // from the first accepted pose on
+  smoothings: List<Smoothing> = [],  // one for each joint
+  playback: Playback? = none,        // from the first accepted pose on
 }
+  claim @smoothings.size == @joints.size
   claim if @playback is some(playback) {
     playback.player.joints == @joints and @tick == playback.player.tick
   }
@@ -74,7 +77,10 @@ pub fn Session.new() -> Session { Session {} }
 
 pub fn Session.set_tick(edit self, tick: TickMs) {
   claim succeeds == (old @tick is none)
-  claim if succeeds { @tick == tick and @joints == old @joints }
+  claim if succeeds {
+    @tick == tick and @joints == old @joints and @smoothings == old @smoothings
+  }
+
   claim identical(@playback, old @playback)
   claim if fails { identical(self, old self) }
 
@@ -89,6 +95,10 @@ pub fn Session.add_joint(edit self, rating: Rating) {
     @tick is some(ms) and rating.per_tick(ms) is some(added) and @joints == old @joints + [added]
   }
 
+  claim if succeeds {
+    @smoothings == old @smoothings + [Smoothing { reach_ms: 0, max_steps: 0 }]
+  }
+
   claim identical(@playback, old @playback)
   claim if fails { identical(self, old self) }
 
@@ -97,6 +107,25 @@ pub fn Session.add_joint(edit self, rating: Rating) {
   if @joints.size >= max_joints { fail Refusal.too_many_joints }
   if @joints.any(joint => joint.name == rating.name) { fail Refusal.duplicate_joint }
   @joints.push(rating.per_tick(tick) else fail Refusal.limit_below_one_step)
+  @smoothings.push(Smoothing {})
+}
+
+pub fn Session.set_smoothing(edit self, name: Str, smoothing: Smoothing) {
+  claim succeeds == (@joints.any(joint => joint.name == name) and not (old self).is_playing())
+  claim if succeeds {
+    any j in 0..@joints.size {
+      @joints[j].name == name and @smoothings[j] == smoothing and every other in 0..@joints.size {
+        other == j or @smoothings[other] == (old @smoothings)[other]
+      }
+    }
+  }
+
+  claim @tick == old @tick and @joints == old @joints and identical(@playback, old @playback)
+  claim if fails { identical(self, old self) }
+
+  at = @joints.find_where(joint => joint.name == name) else fail Refusal.unknown_joint
+  if @next_frame_due() is not none { fail Refusal.gesture_in_progress }
+  @smoothings[at] = smoothing
 }
 
 // The session's first pose says where the robot stands.
