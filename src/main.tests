@@ -1,7 +1,9 @@
 // These tests run the real main on a simulated network and clock.
+import net
 import random
 import tasks
 import unix
+import server/listener
 import server/scenarios {
   HostProcess, checkpoint, close, main_host, send_sigterm, start_command, wait, write_bytes,
   write_bytes_until,
@@ -647,4 +649,151 @@ test "smoothing is set for a joint that exists, and only between gestures" {
       "ok",
     ]
   })
+}
+
+// A one-joint gesture with a pose every 10 ms, and its flush.
+fn gesture_from(start: Int, positions: [Int]) -> Text {
+  List.filled_by(positions.size, i => "pose {start + 10 * i} {positions[i]}\n").join("") + "flush\n"
+}
+
+fn frames_at(positions: [Int]) -> List<Text> {
+  List.filled_by(positions.size, i => "frame {i} 0 - {positions[i]}")
+}
+
+test "smoothing lasts for every later gesture, until it's turned off" {
+  off = each("0 0", "0 100", "250 0")
+  with_server(() => {
+    expect send("a", "{strong_joint}smooth a 250 1\nsmooth a 10 100\n") == "ok\n".repeat(4)
+    jitter = [0, 20, 0, 20, 0, 20, 0]
+    for start in [0, 500] {
+      expect without_oks(play("a", gesture_from(start, jitter)))
+        == frames_at([0, 10, 10, 10, 10, 10, 0, 0]) + ["done 8 0"]
+    }
+
+    expect without_oks(play("a", "smooth a {off}\n{gesture_from(0, jitter)}"))
+      == frames_at([0, 20, 0, 20, 0, 20, 0, 0]) + ["done 8 0"]
+  })
+}
+
+test "a smoothed joint moves no further than its STEPS, and the others are played as sent" {
+  with_server(() => {
+    grip = "joint grip -1000 1000 1000000 1000000000\n"
+    expect send("a", "{strong_joint}{grip}smooth a 10 30\n") == "ok\n".repeat(4)
+    poses = List.filled_by(7, i => "pose {10 * i} {if i == 3 { "120 120" } else { "0 0" }}\n")
+    expect without_oks(play("a", "{poses.join("")}flush\n")) == [
+      "frame 0 0 - 0 0",
+      "frame 1 0 - 0 0",
+      "frame 2 0 - 30 0",
+      "frame 3 0 - 90 120",
+      "frame 4 0 - 30 0",
+      "frame 5 0 - 0 0",
+      "frame 6 0 - 0 0",
+      "done 7 0",
+    ]
+  })
+}
+
+test "uneven poses are averaged over time, and a refused one has no part in it" {
+  sign = each(1, -1)
+  with_server(() => {
+    expect send("a", "{strong_joint}smooth a 20 100\n") == "ok\nok\nok\n"
+    poses = [(0, 0), (10, 90), (40, 0), (45, 5000), (50, 60), (70, 60)].map(
+      ((time, position)) => "pose {time} {sign * position}\n"
+    )
+    expect without_oks(play("a", "{poses.join("")}flush\n"))
+      == ["error out_of_range a"]
+        + frames_at([0, 60, 52, 45, 37, 41, 51, 60, 60].map(position => sign * position)[..])
+        + ["done 9 0"]
+  })
+}
+
+test "a pose has to come after one that's still held back" {
+  with_server(() => {
+    expect send("a", "{strong_joint}smooth a 100 100\npose 0 0\npose 20 20\n") == "ok\n".repeat(5)
+    expect play("a", "pose 10 500\npose 20 500\nflush\n")
+      == List.filled(2, Text("error time_not_increasing"))
+        + frames_at([0, 10, 20, 20])
+        + ["done 4 0"]
+  })
+}
+
+// Connects with a plain socket, for timing that's finer than a scene's lingering reads allow.
+fn connect(commands: Str, scenario: fn(edit listener.Connection)) {
+  socket = net.connect("127.0.0.1", 8090)
+  var client = listener.wrap_outgoing(socket.id(), 30s)
+  client.send(commands)
+  for _ in commands.lines() { expect client.read_line(99) == "ok" }
+
+  scenario(edit client)
+}
+
+// Returns the lines up to and including the first that begins with this prefix, less any `ok`.
+fn read_until(edit client: listener.Connection, prefix: Str) -> List<Text> {
+  var lines = List<Text>()
+  while not (lines.last()?.starts_with(prefix) else false) {
+    lines.push(client.read_line(99).utf8_lossy())
+  }
+
+  without_oks(lines)
+}
+
+test "a shaky hand is played with no lag, whether it's streamed live or sent all at once" {
+  poses = List.filled_by(101, i => {
+    "pose {20 * i} {if i % 100 == 0 { 0 } else if i % 2 == 1 { 20 } else { -20 }}\n"
+  })
+
+  robot = "tick 10\njoint a -2048 2047 6000 40000\n"
+  with_server(() => {
+    expect play("raw", "{robot}{poses.join("")}flush\n").last() == "done 622 4192"
+
+    at_once = without_oks(play("at-once", "{robot}smooth a 40 30\n{poses.join("")}flush\n"))
+    expect at_once.last_items(1) == ["done 202 0"]
+
+    connect("{robot}smooth a 40 30\n", (edit client) => {
+      for pose in poses {
+        client.send(pose)
+        client.flush()
+        _ = tasks.sleep(20ms)
+      }
+
+      client.send("flush\n")
+      expect read_until(edit client, "done ") == at_once
+    })
+  })
+}
+
+test "the first frame waits for the delay too, and the robot waits for poses that are held back" {
+  poses = "pose 0 0\npose 100 100\npose 200 200\npose 250 250\n"
+  with_server(() => connect("{strong_joint}smooth a 100 100\n", (edit client) => {
+    for _ in 0..2 {
+      start = Clock.monotonic()
+      client.send(poses)
+      _ = read_until(edit client, "frame 0 ")
+
+      // The simulated network takes up to a millisecond each way.
+      expect 300ms <= Clock.monotonic() - start <= 302ms
+      expect read_until(edit client, "frame 12 ").last_items(3)
+        == ["frame 10 0 - 100", "frame 11 10 waiting 100", "frame 12 20 waiting 100"]
+
+      client.send("flush\n")
+      expect read_until(edit client, "done ").last_items(3)
+        == ["frame 27 20 - 250", "frame 28 20 - 250", "done 29 20"]
+
+      // This takes the robot back, so that a later gesture can be timed too.
+      client.send("pose 0 0\nflush\n")
+      _ = read_until(edit client, "done ")
+    }
+  }))
+}
+
+test "a smoothed gesture is braked before a bye" {
+  poses = List.filled_by(501, i => "pose {10 * i} {100 * i}\n").join("")
+  robot = "tick 10\njoint arm 0 100000 10000 20000\nsmooth arm 50 20\n"
+  with_server(() => connect(robot + poses, (edit client) => {
+    early = read_until(edit client, "frame 100 ")
+    client.send("hello\n")
+    late = read_until(edit client, "bye ")
+    expect late.size > 40 and late[..late.size - 1].all(line => line.contains(" stopping "))
+    expect_braked(early + late, 2, "unknown_command")
+  }))
 }

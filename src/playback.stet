@@ -2,11 +2,12 @@
 import ./joint { Joint, Position, TickMs }
 import ./path { Pose, units_per_ms }
 import ./player { Player }
-import ./protocol { Refusal, Report, Summary, TimeMs }
+import ./protocol { Report, Summary, TimeMs, TimedPose }
 import ./rules
 import ./slowdown { Slowdown }
 
-// A gesture's first frame waits this long, so that a live stream has poses to look ahead at.
+// A gesture's first frame waits this long, so that a live stream has poses to look ahead at. It
+// also waits for as long as smoothing holds those poses back.
 const start_delay = 200ms
 
 // Further poses wait in the socket. Even 1 ms apart, this many cover the player's look-ahead.
@@ -96,24 +97,23 @@ pub spec fn Playback.begins_with(self, time: TimeMs, positions: [Position]) -> B
     and @ends_with(time, positions)
 }
 
-// This pose has been added since an earlier state, and the gesture's other poses are as they were.
-pub spec fn Playback.has_recorded(
-  self,
-  time: TimeMs,
-  positions: [Position],
-  earlier: Playback,
-) -> Bool {
-  if not earlier.is_playing() { return @begins_with(time, positions) }
-  @gesture == earlier.gesture
-    and @next_tick == earlier.next_tick
-    and @player.frame == earlier.player.frame
-    and @ends_with(time, positions)
-    and @player.recording[..@player.recording.size - 1] == earlier.player.recording
+// These are the gesture's poses, each at its time.
+pub spec fn Playback.has_poses(self, poses: [TimedPose]) -> Bool {
+  @gesture is some(gesture)
+    and poses.size > 0
+    and gesture.first_pose_ms == poses[0].time
+    and @player.recording.size == poses.size + 2
+    and every i in 0..poses.size {
+      @player.recording[i + 2].time == @moment_of(poses[i].time)
+        and @player.recording[i + 2].positions == poses[i].positions
+    }
 }
 
-// A pose at this time would begin a gesture, or come after all of this one's poses.
-pub spec fn Playback.has_room_at(self, time: TimeMs) -> Bool {
-  not @is_playing() or (@player.recording.last() is some(last) and last.time < @moment_of(time))
+// All that has happened since an earlier state is that poses may have been added after the others.
+pub spec fn Playback.extends(self, earlier: Playback) -> Bool {
+  @gesture == earlier.gesture
+    and @next_tick == earlier.next_tick
+    and @player.extends(earlier.player)
 }
 
 // The robot hasn't moved since an earlier state, has the same limits, and won't move any sooner.
@@ -146,6 +146,7 @@ pub fn Playback.new(
   time: TimeMs,
   positions: [Position],
   now: MonotonicTime,
+  delay: Duration,
 ) -> Playback {
   proved require joints.size > 0 and rules.is_in_range(joints, positions)
   claim result.player.joints == joints and result.player.tick == tick
@@ -158,33 +159,38 @@ pub fn Playback.new(
     next_tick: now,
   }
 
-  playback.begin_gesture(time, positions, now)
+  playback.begin_gesture(time, positions, now, delay)
   playback
 }
 
-pub fn Playback.add_pose(edit self, time: TimeMs, positions: [Position], now: MonotonicTime) {
-  proved require rules.is_in_range(@player.joints, positions) and not @is_flushed()
-  claim @is_unmoved_since(old self)
-  claim succeeds == (old self).has_room_at(time)
-  claim if succeeds { @has_recorded(time, positions, old self) }
-  claim if fails { identical(self, old self) }
+pub fn Playback.add_pose(edit self, take pose: TimedPose) {
+  proved require rules.is_in_range(@player.joints, pose.positions)
+  proved require @is_playing() and not @is_flushed()
+  proved require @player.recording.last() is some(last) and last.time < @moment_of(pose.time)
+  claim @extends(old self) and @ends_with((old pose).time, (old pose).positions)
+  claim @player.recording.size == (old @player).recording.size + 1
 
-  gesture = @gesture else return @begin_gesture(time, positions, now)
-  path_time = (time - gesture.first_pose_ms + @player.tick) * units_per_ms
-  if path_time <= @player.path.end() { fail Refusal.time_not_increasing }
-  @player.add_pose(Pose { time: path_time, positions })
+  gesture = @gesture else panic("a gesture has begun")
+  path_time = (pose.time - gesture.first_pose_ms + @player.tick) * units_per_ms
+  @player.add_pose(Pose { time: path_time, positions: pose.positions })
 }
 
 // The first pose is due one tick after the robot's rest. If it's somewhere else, the player
 // stretches that tick like any other, so the robot never jumps between gestures.
-fn Playback.begin_gesture(edit self, time: TimeMs, positions: [Position], now: MonotonicTime) {
-  proved require @gesture is none and rules.is_in_range(@player.joints, positions)
+pub fn Playback.begin_gesture(
+  edit self,
+  time: TimeMs,
+  positions: [Position],
+  now: MonotonicTime,
+  delay: Duration,
+) {
+  proved require not @is_playing() and rules.is_in_range(@player.joints, positions)
   claim @is_unmoved_since(old self) and @begins_with(time, positions)
 
   @player.rewind()
   @player.add_pose(Pose { time: @player.tick * units_per_ms, positions })
   @gesture = Gesture { first_pose_ms: time }
-  @next_tick = max(@next_tick, now + start_delay)
+  @next_tick = max(@next_tick, now + start_delay + delay)
 }
 
 // Returns false if there's no gesture to flush.

@@ -66,6 +66,14 @@ pub spec fn Player.is_tick_after(self, earlier: Player) -> Bool {
     and @path.last() == earlier.path.last()
 }
 
+// This player hasn't moved since an earlier one, and at most has more poses after the same ones.
+pub spec fn Player.extends(self, earlier: Player) -> Bool {
+  @frame == earlier.frame
+    and @joints == earlier.joints
+    and @tick == earlier.tick
+    and @recording.starts_with(earlier.recording)
+}
+
 // The recording only has the robot standing where it is, up to time 0.
 pub spec fn Player.is_rewound(self) -> Bool {
   @frame.time == 0

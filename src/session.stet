@@ -2,8 +2,9 @@
 import ./joint { Joint, Position, Rating, TickMs }
 import ./path { Pose }
 import ./playback { Playback }
-import ./protocol { Refusal, Report, Summary, TimeMs }
+import ./protocol { Refusal, Report, Summary, TimeMs, TimedPose }
 import ./rules
+import ./smoother { Smoother }
 import ./smoothing { Smoothing }
 
 part proofs/session
@@ -15,11 +16,33 @@ pub type Session {
   joints: List<Joint> = [],
   smoothings: List<Smoothing> = [],  // one for each joint
   playback: Playback? = none,        // from the first accepted pose on
+  smoother: Smoother? = none,        // during a gesture
 }
   claim @smoothings.size == @joints.size
   claim if @playback is some(playback) {
     playback.player.joints == @joints and @tick == playback.player.tick
   }
+
+  // What's played is the smoothed poses, and none is held back for longer than it has to be.
+  claim (@smoother is not none) == is_playing(@playback)
+  claim if @smoother is some(smoother) {
+    @playback is some(playback)
+      and smoother.smoothings == @smoothings
+      and is_fed_by(playback, smoother)
+      and not smoother.can_release(playback.is_flushed())
+  }
+
+spec fn is_playing(playback: Playback?) -> Bool { playback is some(it) and it.is_playing() }
+
+spec fn is_fed_by(playback: Playback, smoother: Smoother) -> Bool {
+  playback.player.joints == smoother.history.joints and playback.has_poses(smoother.released)
+}
+
+// This gesture's accepted poses, as they were sent.
+spec fn Session.sent(self) -> [TimedPose] {
+  smoother = @smoother else return []
+  smoother.sent
+}
 
 // No command moves a robot that has been placed, or changes its limits.
 spec fn Session.is_unmoved_since(self, earlier: Session) -> Bool {
@@ -39,13 +62,19 @@ spec fn Session.accepts_pose(self, time: TimeMs, positions: [Position]) -> Bool 
   @tick is not none
     and @joints.size > 0
     and rules.is_in_range(@joints, positions)
-    and if @playback is some(playback) { playback.has_room_at(time) } else { true }
+    and if @sent().last() is some(last) { last.time < time } else { true }
 }
 
+// This pose has begun a gesture or been added to it, and its other poses are as they were.
 spec fn Session.has_recorded(self, time: TimeMs, positions: [Position], earlier: Session) -> Bool {
   playback = @playback else return false
-  if earlier.playback is some(before) { return playback.has_recorded(time, positions, before) }
-  playback.begins_with(time, positions) and rules.is_at_rest_on(playback.player.frame, positions)
+  if @sent() != earlier.sent() + [TimedPose { time, positions }] { return false }
+  match earlier.playback {
+    some(before) if before.is_playing() => playback.extends(before)
+    some(_) => playback.begins_with(time, positions)
+    none => playback.begins_with(time, positions)
+      and rules.is_at_rest_on(playback.player.frame, positions)
+  }
 }
 
 spec fn Session.has_released(self, report: Report, earlier: Session) -> Bool {
@@ -54,9 +83,7 @@ spec fn Session.has_released(self, report: Report, earlier: Session) -> Bool {
     and playback.has_released(report, before)
 }
 
-pub spec fn Session.is_playing(self) -> Bool {
-  @playback is some(playback) and playback.is_playing()
-}
+pub spec fn Session.is_playing(self) -> Bool { is_playing(@playback) }
 
 pub spec fn Session.is_flushed(self) -> Bool {
   @playback is some(playback) and playback.is_flushed()
@@ -71,6 +98,14 @@ spec fn Session.is_on_last_pose(self) -> Bool {
   playback = @playback else return true
   playback.player.recording.last() is some(pose)
     and rules.is_at_rest_on(playback.player.frame, pose.positions)
+}
+
+// The recording has a pose for each of these, and the robot rests on the last, just as it was sent.
+spec fn Session.has_played(self, sent: [TimedPose]) -> Bool {
+  @playback is some(playback)
+    and playback.player.recording.size == sent.size + 2
+    and sent.last() is some(last)
+    and rules.is_at_rest_on(playback.player.frame, last.positions)
 }
 
 pub fn Session.new() -> Session { Session {} }
@@ -124,7 +159,7 @@ pub fn Session.set_smoothing(edit self, name: Str, smoothing: Smoothing) {
   claim if fails { identical(self, old self) }
 
   at = @joints.find_where(joint => joint.name == name) else fail Refusal.unknown_joint
-  if @next_frame_due() is not none { fail Refusal.gesture_in_progress }
+  if @smoother is not none { fail Refusal.gesture_in_progress }
   @smoothings[at] = smoothing
 }
 
@@ -132,6 +167,7 @@ pub fn Session.set_smoothing(edit self, name: Str, smoothing: Smoothing) {
 pub fn Session.add_pose(edit self, time: TimeMs, positions: [Position], now: MonotonicTime) {
   proved require not @is_flushed()
   claim @is_unmoved_since(old self) and @joints == old @joints and @tick == old @tick
+  claim @smoothings == old @smoothings
   claim @is_playing() == (succeeds or (old self).is_playing())
   claim succeeds == (old self).accepts_pose(time, positions)
   claim if succeeds { @has_recorded(time, positions, old self) }
@@ -145,16 +181,45 @@ pub fn Session.add_pose(edit self, time: TimeMs, positions: [Position], now: Mon
     if not (joint.low <= positions[j] <= joint.high) { fail Refusal.out_of_range(joint.name) }
   }
 
-  if edit @playback is some(playback) { return playback.add_pose(time, positions, now) }
-  @playback = Playback.new(@joints, tick, time, positions, now)
+  pose = TimedPose { time, positions }
+  if edit @smoother is some(smoother) and edit @playback is some(playback) {
+    if time <= smoother.last_time() { fail Refusal.time_not_increasing }
+    smoother.hold(pose)
+    return release_poses(edit smoother, edit playback, is_flushed: false)
+  }
+
+  smoother = Smoother.new(@joints, @smoothings, pose)
+  delay = Duration.from_ms(smoother.delay_ms)
+  @smoother = smoother
+  if edit @playback is some(playback) { return playback.begin_gesture(time, positions, now, delay) }
+  @playback = Playback.new(@joints, tick, time, positions, now, delay)
+}
+
+// Plays the poses that are ready, just as if the client had sent them.
+fn release_poses(edit smoother: Smoother, edit playback: Playback, is_flushed: Bool) {
+  proved require is_fed_by(playback, smoother)
+  proved require not playback.is_flushed() or not smoother.can_release(is_flushed)
+  claim is_fed_by(playback, smoother) and not smoother.can_release(is_flushed)
+  claim smoother.sent == (old smoother).sent and smoother.is_set_up_like(old smoother)
+  claim playback.extends(old playback)
+
+  while smoother.release(is_flushed) is some(pose) { playback.add_pose(pose) }
 }
 
 // Returns a summary at once if there's nothing to play. Otherwise it follows the last frame.
 pub fn Session.flush(edit self) -> Summary? {
-  claim identical(@playback?.player, old @playback?.player)
+  claim if (old @playback) is some(before) {
+    @playback is some(playback) and playback.player.extends(before.player)
+  }
+
   claim @playback?.next_tick == old @playback?.next_tick
+  claim @sent() == (old self).sent() and @smoothings == old @smoothings
   claim @is_playing() == (old self).is_playing() and (result is none) == @is_playing()
-  claim if result is not none { @is_on_last_pose() }
+  claim if result is not none { @is_on_last_pose() and identical(self, old self) }
+
+  if edit @smoother is some(smoother) and edit @playback is some(playback) {
+    release_poses(edit smoother, edit playback, is_flushed: true)
+  }
 
   if edit @playback is some(playback) and playback.flush() { return none }
   Summary { frame_count: 0, lag_ms: 0 }
@@ -173,6 +238,9 @@ pub fn Session.next_frame(edit self) -> Report {
   claim @playback is some(playback)
     and (old @playback) is some(before)
     and playback.has_explained(result, before)
+
+  // So the smoothed poses don't depend on how many frames come between the commands.
+  claim identical(@smoother, old @smoother) and @smoothings == old @smoothings
 
   edit playback = @playback else panic("a frame is only due after a pose")
   playback.next_frame()
@@ -196,8 +264,13 @@ pub fn Session.finish_gesture(edit self) -> Summary? {
     @is_on_last_pose() and (old @playback) is some(playback) and playback.is_summed_up_by(summary)
   }
 
+  claim if result is none { identical(self, old self) } else { @has_played((old self).sent()) }
+  claim @smoothings == old @smoothings
+
   edit playback = @playback else return none
-  playback.finish()
+  summary = try playback.finish()
+  @smoother = none
+  summary
 }
 
 pub fn Session.takes_commands(self) -> Bool { @playback?.takes_commands() else true }

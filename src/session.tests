@@ -172,6 +172,7 @@ test "each frame shows the accepted poses at the moment that its LAG gives" (
 type Timekeeper {
   session: Session,
   tick: Duration,
+  start_delay: Duration,
   now: MonotonicTime,
   begun_at: MonotonicTime,  // when this gesture's first pose was sent
   last_due: MonotonicTime = MonotonicTime.distant_past(),
@@ -181,8 +182,8 @@ fn Timekeeper.take_frame(edit self) {
   due = @session.next_frame_due() else return
   is_first = @session.next_frame().number == 0
   expect due - @last_due >= @tick
-  expect due - @begun_at >= 200ms
-  expect due - @last_due == @tick or (is_first and due - @begun_at == 200ms)
+  expect due - @begun_at >= @start_delay
+  expect due - @last_due == @tick or (is_first and due - @begun_at == @start_delay)
   @last_due = due
   @now = max(@now, due)
   _ = @session.finish_gesture()
@@ -195,11 +196,14 @@ type Turn = pose(Target) | frame | flush | pause(Pause)
 test "frames are never due less than a tick apart, and only a gesture's start waits for longer" (
   tick: TickMs,
   turns: List<Turn>,
+  smoothing: Smoothing?,
 ) {
+  delay_ms = if smoothing is some(asked) and asked.max_steps > 0 { asked.reach_ms } else { 0 }
   now = Clock.monotonic()
   var client = Timekeeper {
     session: Session.new(),
     tick: Duration.from_ms(tick),
+    start_delay: Duration.from_ms(200 + delay_ms),
     now,
     begun_at: now,
   }
@@ -212,6 +216,8 @@ test "frames are never due less than a tick apart, and only a gesture's start wa
     speed: 20_000,
     acceleration: 5_000_000,
   })
+
+  if smoothing is some(asked) { client.session.set_smoothing("neck", asked) }
 
   for i, turn in turns + [:flush] {
     match turn {

@@ -7,13 +7,18 @@ pub fn Session.flush_to_the_end(edit self) -> Summary {
   claim terminates
   claim never panics except [playback.too_many_frames]
   claim @is_on_last_pose() and not @is_playing()
-  claim @recording() == (old self).recording()
+  claim @recording().starts_with((old self).recording())
+  claim if (old self).is_playing() {
+    @has_played((old self).sent())
+  } else {
+    identical(self, old self)
+  }
 
   if @flush() is some(summary) { return summary }
   _ = @next_frame()
   loop {
     invariant @is_flushed()
-    invariant @recording() == (old self).recording()
+    invariant @recording().starts_with((old self).recording()) and @sent() == (old self).sent()
     decreases @work_left()
 
     if @finish_gesture() is some(summary) { return summary }
