@@ -645,6 +645,7 @@ test "smoothing is set for a joint that exists, and only between gestures" {
       "error gesture_in_progress",
       "error unknown_joint",
       "frame 0 0 - 0",
+      "smoothed a 0 0",
       "done 1 0",
       "ok",
     ]
@@ -667,7 +668,7 @@ test "smoothing lasts for every later gesture, until it's turned off" {
     jitter = [0, 20, 0, 20, 0, 20, 0]
     for start in [0, 500] {
       expect without_oks(play("a", gesture_from(start, jitter)))
-        == frames_at([0, 10, 10, 10, 10, 10, 0, 0]) + ["done 8 0"]
+        == frames_at([0, 10, 10, 10, 10, 10, 0, 0]) + ["smoothed a 10 0", "done 8 0"]
     }
 
     expect without_oks(play("a", "smooth a {off}\n{gesture_from(0, jitter)}"))
@@ -688,6 +689,7 @@ test "a smoothed joint moves no further than its STEPS, and the others are playe
       "frame 4 0 - 30 0",
       "frame 5 0 - 0 0",
       "frame 6 0 - 0 0",
+      "smoothed a 30 1",
       "done 7 0",
     ]
   })
@@ -703,7 +705,7 @@ test "uneven poses are averaged over time, and a refused one has no part in it" 
     expect without_oks(play("a", "{poses.join("")}flush\n"))
       == ["error out_of_range a"]
         + frames_at([0, 60, 52, 45, 37, 41, 51, 60, 60].map(position => sign * position)[..])
-        + ["done 9 0"]
+        + ["smoothed a 37 0", "done 9 0"]
   })
 }
 
@@ -713,7 +715,7 @@ test "a pose has to come after one that's still held back" {
     expect play("a", "pose 10 500\npose 20 500\nflush\n")
       == List.filled(2, Text("error time_not_increasing"))
         + frames_at([0, 10, 20, 20])
-        + ["done 4 0"]
+        + ["smoothed a 0 0", "done 4 0"]
   })
 }
 
@@ -747,7 +749,7 @@ test "a shaky hand is played with no lag, whether it's streamed live or sent all
     expect play("raw", "{robot}{poses.join("")}flush\n").last() == "done 622 4192"
 
     at_once = without_oks(play("at-once", "{robot}smooth a 40 30\n{poses.join("")}flush\n"))
-    expect at_once.last_items(1) == ["done 202 0"]
+    expect at_once.last_items(2) == ["smoothed a 22 0", "done 202 0"]
 
     connect("{robot}smooth a 40 30\n", (edit client) => {
       for pose in poses {
@@ -776,8 +778,8 @@ test "the first frame waits for the delay too, and the robot waits for poses tha
         == ["frame 10 0 - 100", "frame 11 10 waiting 100", "frame 12 20 waiting 100"]
 
       client.send("flush\n")
-      expect read_until(edit client, "done ").last_items(3)
-        == ["frame 27 20 - 250", "frame 28 20 - 250", "done 29 20"]
+      expect read_until(edit client, "done ").last_items(4)
+        == ["frame 27 20 - 250", "frame 28 20 - 250", "smoothed a 0 0", "done 29 20"]
 
       // This takes the robot back, so that a later gesture can be timed too.
       client.send("pose 0 0\nflush\n")
@@ -786,7 +788,7 @@ test "the first frame waits for the delay too, and the robot waits for poses tha
   }))
 }
 
-test "a smoothed gesture is braked before a bye" {
+test "a smoothed gesture is braked before a bye, with no report" {
   poses = List.filled_by(501, i => "pose {10 * i} {100 * i}\n").join("")
   robot = "tick 10\njoint arm 0 100000 10000 20000\nsmooth arm 50 20\n"
   with_server(() => connect(robot + poses, (edit client) => {
@@ -796,4 +798,18 @@ test "a smoothed gesture is braked before a bye" {
     expect late.size > 40 and late[..late.size - 1].all(line => line.contains(" stopping "))
     expect_braked(early + late, 2, "unknown_command")
   }))
+}
+
+test "the report has each smoothed joint in the order they were added, and starts afresh" {
+  with_server(() => {
+    limits = "-1000 1000 1000000 1000000000"
+    commands = "tick 10\njoint 首 {limits}\nsmooth 首 10 7\njoint b {limits}\njoint a {limits}\n"
+    expect send("a", "{commands}smooth a 10 900\nsmooth b 250 0\n") == "ok\n".repeat(7)
+    poses = "pose 0 0 0 0\npose 10 40 40 40\npose 20 0 0 0\npose 30 0 0 0\n"
+    expect play("a", "{poses}flush\n").last_items(4)
+      == ["frame 4 0 - 0 0 0", "smoothed 首 7 2", "smoothed a 20 0", "done 5 0"]
+    expect play("a", "pose 0 0 0 0\nflush\n").last_items(3)
+      == ["smoothed 首 0 0", "smoothed a 0 0", "done 1 0"]
+    expect send("a", "flush\n") == "done 0 0\n"
+  })
 }

@@ -2,7 +2,7 @@
 import ./history { ReachMs }
 import ./joint { Position, Rate, Rating, TickMs }
 import ./slowdown { Slowdown }
-import ./smoothing { Smoothing, Steps }
+import ./smoothing { Smoothing, Steps, Tally }
 
 const max_name_size = 64
 
@@ -79,10 +79,19 @@ pub fn Report.line(self) -> Text {
   line + "\n"
 }
 
-// The answer to a flush.
-pub data Summary { frame_count: Int, lag_ms: Int }
+pub data SmoothedJoint { name: Text, tally: Tally }
 
-pub fn Summary.line(self) -> Text { "done {@frame_count} {@lag_ms}\n" }
+// The answer to a flush.
+pub data Summary { frame_count: Int, lag_ms: Int, smoothed: List<SmoothedJoint> = [] }
+
+pub fn Summary.lines(self) -> Text {
+  var lines = ""
+  for joint in @smoothed {
+    lines.add("smoothed {joint.name} {joint.tally.most_steps} {joint.tally.capped_count}\n")
+  }
+
+  lines + "done {@frame_count} {@lag_ms}\n"
+}
 
 pub fn parse(line: [u8]) -> Command {
   text = line.utf8() else fail NotUtf8 {}

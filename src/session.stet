@@ -269,8 +269,8 @@ pub fn Session.finish_gesture(edit self) -> Summary? {
 
   edit playback = @playback else return none
   summary = try playback.finish()
-  @smoother = none
-  summary
+  smoother = @smoother.take() else panic("a gesture has a smoother")
+  Summary { ..summary, smoothed: smoother.smoothed_joints() }
 }
 
 pub fn Session.takes_commands(self) -> Bool { @playback?.takes_commands() else true }

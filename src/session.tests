@@ -120,7 +120,7 @@ fn Watcher.take_frames(edit self, count: Int) {
     if @session.next_frame_due() is none { return }
     @check(@session.next_frame())
     summary = @session.finish_gesture() else continue
-    expect @is_flushed and summary.line() == "done {@frame_count} {@lag_ms}\n"
+    expect @is_flushed and summary.lines() == "done {@frame_count} {@lag_ms}\n"
     self = Watcher { session: @session, tick: @tick, poses: @poses }
   }
 }

@@ -2,21 +2,28 @@
 // It knows nothing of the clock or the robot, so streaming a gesture can't change the result.
 import ./history { History, ReachMs, Sample }
 import ./joint { Joint, Position }
-import ./protocol { TimedPose, TimeMs }
+import ./protocol { SmoothedJoint, TimeMs, TimedPose }
 import ./rules
-import ./smoothing { Smoothing }
+import ./smoothing { Smoothing, Tally }
 
 pub type Smoother {
   pub readonly smoothings: List<Smoothing>,
   pub readonly delay_ms: ReachMs,
   pub readonly history: History,
   pub readonly held_count: Size,  // how many of the history's last poses haven't been released
+  tallies: List<Tally>,           // one for each joint
 
   // The whole gesture so far, before and after smoothing.
   pub readonly sent: ProofOnly<List<TimedPose>>,
   pub readonly released: ProofOnly<List<TimedPose>>,
 }
   claim @smoothings.size == @history.joints.size and @held_count < @history.samples.size
+  claim @tallies.size == @smoothings.size
+
+  // Each pose has a millisecond of its own, so the counts can't overflow.
+  claim every tally in @tallies {
+    tally.capped_count <= @history.samples[@history.samples.size - @held_count - 1].time
+  }
   claim @delay_ms == smoothing.delay_ms(@smoothings)
   claim is_end_of(@history.samples, @sent) and @sent.size == @released.size + @held_count
   claim every i in 0..@released.size { is_allowed(@smoothings, @sent[i], @released[i]) }
@@ -66,6 +73,7 @@ pub fn Smoother.new(joints: [Joint], smoothings: [Smoothing], first: TimedPose) 
     delay_ms: smoothing.delay_ms(smoothings),
     history: History.new(joints, first.time, first.positions),
     held_count: 0,
+    tallies: List.filled(joints.size, Tally {}),
     sent: proof_only([first]),
     released: proof_only([first]),
   }
@@ -104,7 +112,11 @@ pub fn Smoother.release(edit self, is_flushed: Bool) -> TimedPose? {
   for j, smoothing in @smoothings {
     if not smoothing.is_on() or room == 0 { continue }
     average = @history.average(at, j, min(smoothing.reach_ms, room))
-    positions[j] = smoothing.apply(positions[j], average).position
+    smoothed = smoothing.apply(positions[j], average)
+    edit tally = @tallies[j]
+    tally.most_steps = max(tally.most_steps, (smoothed.position - positions[j]).abs())
+    if smoothed.is_capped { tally.capped_count += 1 }
+    positions[j] = smoothed.position
   }
 
   pose = TimedPose { time, positions }
@@ -112,4 +124,15 @@ pub fn Smoother.release(edit self, is_flushed: Bool) -> TimedPose? {
   @held_count -= 1
   @history.forget_before(time - @delay_ms)
   pose
+}
+
+pub fn Smoother.smoothed_joints(self) -> List<SmoothedJoint> {
+  var smoothed = List<SmoothedJoint>()
+  for j, joint in @history.joints {
+    if @smoothings[j].is_on() {
+      smoothed.push(SmoothedJoint { name: joint.name, tally: @tallies[j] })
+    }
+  }
+
+  smoothed
 }

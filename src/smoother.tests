@@ -22,10 +22,18 @@ fn expect_as_modeled(smoothings: [Smoothing], poses: [TimedPose]) {
 
   while smoother.release(true) is some(pose) { released.push(pose) }
 
+  var tallies = List<Tally>()
   for j, smoothing in smoothings {
-    (expected, _) = model.smooth(track_of(poses, j), smoothing.reach_ms, smoothing.max_steps)
+    sent = track_of(poses, j)
+    (expected, capped_count) = model.smooth(sent, smoothing.reach_ms, smoothing.max_steps)
     expect track_of(released, j) == expected
+
+    if smoothing.reach_ms == 0 or smoothing.max_steps == 0 { continue }
+    moves = List.filled_by(sent.size, i => (expected[i].1 - sent[i].1).abs())
+    tallies.push(Tally { most_steps: moves.max() else 0, capped_count })
   }
+
+  expect smoother.smoothed_joints().map(smoothed => smoothed.tally) == tallies
 }
 
 type Gap = Int where 1 <= it <= 40

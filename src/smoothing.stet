@@ -26,6 +26,9 @@ spec fn is_average(fraction: Fraction) -> Bool {
 
 pub data Smoothed { position: Position, is_capped: Bool }
 
+// How far a gesture's poses were moved at most, and how many of them were capped.
+pub data Tally { most_steps: Steps = 0, capped_count: Size = 0 }
+
 // Moves a position toward the average around it, as far as the client allows.
 pub fn Smoothing.apply(self, sent: Position, average: Fraction) -> Smoothed {
   proved require is_average(average)

@@ -147,7 +147,7 @@ fn run(command: Command, edit session: Session) -> Text {
     :joint(rating) => session.add_joint(rating)
     :smooth(name, smoothing) => session.set_smoothing(name, smoothing)
     :pose(time, positions) => session.add_pose(time, positions, Clock.monotonic())
-    :flush => return session.flush()?.line() else ""
+    :flush => return session.flush()?.lines() else ""
   }
 
   "ok\n"
@@ -157,7 +157,7 @@ fn send_frame(edit connection: listener.Connection, edit session: Session) {
   proved require session.is_playing()
 
   connection.send(session.next_frame().line())
-  if session.finish_gesture() is some(summary) { connection.send(summary.line()) }
+  if session.finish_gesture() is some(summary) { connection.send(summary.lines()) }
   connection.flush()
 }
 
