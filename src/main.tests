@@ -813,3 +813,25 @@ test "the report has each smoothed joint in the order they were added, and start
     expect send("a", "flush\n") == "done 0 0\n"
   })
 }
+
+test "a full queue still drains while poses are held back" {
+  with_server(() => {
+    expect send("a", "tick 1000\njoint a 0 9000 1000 1000\nsmooth a 250 9\n") == "ok\nok\nok\n"
+    poses = List.filled_by(9001, i => "pose {i} {i}\n").join("")
+    expect without_oks(play("a", "{poses}flush\n"))
+      == frames_at(List.filled_by(11, i => min(1000 * i, 9000))) + ["smoothed a 0 0", "done 11 0"]
+  })
+}
+
+test "closing the sending side plays the poses that are held back" {
+  with_server(
+    () => connect(
+      "{strong_joint}smooth a 250 5\npose 0 0\npose 10 20\npose 20 0\n",
+      (edit client) => {
+        Net.shutdown(client.socket)
+        expect read_until(edit client, "done ")
+          == frames_at([0, 15, 0, 0]) + ["smoothed a 5 1", "done 4 0"]
+      },
+    )
+  )
+}

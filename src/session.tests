@@ -1,3 +1,5 @@
+import ./model { Track }
+
 type Target = Int where -45 <= it <= 45
 type Gap = Int where -2 <= it <= 30
 type Step = pose(Gap, Target) | frame | flush
@@ -231,6 +233,73 @@ test "frames are never due less than a tick apart, and only a gesture's start wa
         while client.session.next_frame_due() is not none { client.take_frame() }
       }
       :pause(ms) => client.now += Duration.from_ms(ms)
+    }
+  }
+}
+
+type Slight = Int where 0 <= it <= 40
+type Pace = Int where 0 <= it <= 3
+type Stream = List<(Gap, [Target; 2], Pace)> where it.size <= 25
+type Streams = List<([(Slight, Slight); 2], Stream)> where it.size <= 3
+
+fn two_joint_session() -> Session {
+  var session = Session.new()
+  session.set_tick(10)
+  for name in ["a", "b"] {
+    session.add_joint(Rating { name, low: -40, high: 40, speed: 1500, acceleration: 80_000 })
+  }
+
+  session
+}
+
+// What the model makes of a stream's accepted poses.
+fn smoothed_poses(settings: [(Slight, Slight)], stream: Stream) -> List<TimedPose> {
+  var tracks = [Track(), Track()], time = 1000
+  for (gap, targets, _) in stream {
+    time += gap
+    if targets.any(target => target.abs() > 40) or time <= (tracks[0].last()?.0 else 0) { continue }
+    for j, target in targets { tracks[j].push((time, target)) }
+  }
+
+  smoothed = List.filled_by(2, j => model.smooth(tracks[j], settings[j].0, settings[j].1).0)
+  List.filled_by(tracks[0].size, i => TimedPose {
+    time: tracks[0][i].0,
+    positions: [smoothed[0][i].1, smoothed[1][i].1],
+  })
+}
+
+// A second session has no smoothing, and is given the model's poses as each becomes playable.
+test "however a gesture is streamed, it's played as if its smoothed poses had been sent" (
+  gestures: Streams,
+) {
+  var session = two_joint_session(), plain = two_joint_session()
+  now = Clock.monotonic()
+  for (settings, stream) in gestures {
+    for j, (reach_ms, max_steps) in settings {
+      session.set_smoothing(["a", "b"][j], Smoothing { reach_ms, max_steps })
+    }
+
+    delay = settings.map(((ms, steps)) => if steps == 0 { 0 } else { ms }).max() else 0
+    var unsent = smoothed_poses(settings, stream), time = 1000
+    for (gap, targets, frame_count) in stream {
+      time += gap
+      session.add_pose(time, targets.map(target => Position(target)), now) catch _ { continue }
+      while unsent.first() is some(next)
+          and (plain.next_frame_due() is none or next.time + delay <= time) {
+        pose = unsent.remove(0)
+        plain.add_pose(pose.time, pose.positions, now)
+      }
+
+      for _ in 0..frame_count { expect session.next_frame() == plain.next_frame() }
+    }
+
+    for pose in unsent { plain.add_pose(pose.time, pose.positions, now) }
+
+    expect session.flush() == plain.flush()
+    while plain.next_frame_due() is not none {
+      expect session.next_frame() == plain.next_frame()
+      expect session.finish_gesture().map(summary => Summary { ..summary, smoothed: [] })
+        == plain.finish_gesture()
     }
   }
 }
