@@ -835,3 +835,17 @@ test "closing the sending side plays the poses that are held back" {
     )
   )
 }
+
+test "a client isn't idle while its poses are accepted, even if they're held back" {
+  with_server(() => {
+    expect send("a", "tick 1000\njoint a 0 100 100 100\nsmooth a 250 5\n") == "ok\nok\nok\n"
+    for time in [0, 10, 20] {
+      expect play("a", "pose {time} 0\n", 50s).last()?.ends_with(" waiting 0") == true
+    }
+
+    // A refused pose is no help, and the minute runs from the last one that was accepted.
+    since = checkpoint()
+    expect play("a", "pose 20 0\n").last() == "bye idle"
+    expect 10_000 <= checkpoint().at - since.at <= 11_000
+  })
+}

@@ -279,3 +279,6 @@ pub fn Session.takes_commands(self) -> Bool { @playback?.takes_commands() else t
 pub fn Session.is_short_of_poses(self) -> Bool { @playback?.player.sees_last_pose() else false }
 
 pub fn Session.is_starved(self) -> Bool { @playback?.is_starved() else false }
+
+// The TIME of this gesture's last accepted pose.
+pub fn Session.last_pose_time(self) -> TimeMs? { @smoother?.last_time() }

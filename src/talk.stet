@@ -76,6 +76,8 @@ fn play_gesture(edit connection: listener.Connection, edit session: Session) {
 
   var last_busy = Clock.monotonic()
   while session.next_frame_due() is some(due) {
+    last_pose_time = session.last_pose_time()
+
     // A client that has closed its sending side may still be listening, so that counts as a flush.
     answer_until(edit connection, edit session, due) catch EndReason(:closed) {
       _ = session.flush()
@@ -84,8 +86,10 @@ fn play_gesture(edit connection: listener.Connection, edit session: Session) {
     sleep_until(edit connection, due)
     if listener.is_draining() { fail EndReason.draining }
 
-    // The listener can't tell that this client is idle, since it's still being sent frames.
-    if not session.is_starved() { last_busy = Clock.monotonic() }
+    // The listener can't tell that this client is idle, since it's still being sent frames. A new
+    // pose shows that it isn't, even if smoothing holds that pose back from the robot.
+    has_new_pose = session.last_pose_time() != last_pose_time
+    if has_new_pose or not session.is_starved() { last_busy = Clock.monotonic() }
     if Clock.monotonic() - last_busy >= idle_timeout { fail EndReason.idle }
     send_frame(edit connection, edit session)
   }
