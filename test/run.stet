@@ -16,6 +16,7 @@ data Load {
   pose_gap_ms: Int,
   height: F64,
   radians_per_pose: F64,
+  is_smoothed: Bool = false,  // every joint, with the longest reach
 }
 
 const everyday: Load = Load {
@@ -56,9 +57,11 @@ fn main() {
 
   // This takes over half of a core in an optimized build, so whether it's late depends on the build
   // and the machine.
-  drift = play(port, largest)
-  Log.line("the largest gesture drifted by {drift}")
-  check(drift.ms() > -1000, "frames came early")
+  for is_smoothed in [false, true] {
+    drift = play(port, Load { ..largest, is_smoothed })
+    Log.line("the largest gesture drifted by {drift} (smoothed: {is_smoothed})")
+    check(drift.ms() > -1000, "frames came early")
+  }
 
   if Process.system() is not :windows {
     check_stall(server, port)
@@ -83,7 +86,10 @@ fn Load.commands(self) -> Text {
   speed = @speed * 1000 / @tick_ms
   acceleration = @acceleration * 1_000_000 / (@tick_ms * @tick_ms)
   var text = "tick {@tick_ms}\n"
-  for j in 0..@joints { text.add("joint j{j} 0 1000000000 {speed} {acceleration}\n") }
+  for j in 0..@joints {
+    text.add("joint j{j} 0 1000000000 {speed} {acceleration}\n")
+    if @is_smoothed { text.add("smooth j{j} 250 1000000000\n") }
+  }
 
   for i in 0..@poses {
     text.add("pose {i * @pose_gap_ms} {@pose(i).map(position => "{position}").join(" ")}\n")
@@ -109,11 +115,21 @@ fn play(port: net.Port, load: Load) -> Duration {
 
 fn check_replies(take connection: listener.Connection, load: Load) -> Duration {
   var earlier = load.pose(0), before = load.pose(0), count = 0, first_at = Clock.monotonic()
+  var report_count = 0
   loop {
     line = connection.read_line(4096).utf8_lossy()
     words = line.words().list()
     if words[0] == "ok" { continue }
     if words[0] == "done" { break }
+    if words[0] == "smoothed" {
+      check(
+        words[1] == "j{report_count}" and words[2] != "0" and words[3] == "0",
+        "bad report: {line}",
+      )
+      report_count += 1
+      continue
+    }
+
     check(words[0] == "frame" and words[1] == "{count}", "unexpected line: {line}")
     if count == 0 { first_at = Clock.monotonic() }
     now = words[4..].map(word => word.to_int() else panic("not a position"))
@@ -128,6 +144,7 @@ fn check_replies(take connection: listener.Connection, load: Load) -> Duration {
   }
 
   check(before == load.pose(load.poses - 1) and earlier == before, "not at rest on the last pose")
+  check(report_count == if load.is_smoothed { load.joints } else { 0 }, "a report is missing")
   Clock.monotonic() - first_at - Duration.from_ms((count - 1) * load.tick_ms)
 }
 
