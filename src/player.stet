@@ -71,7 +71,7 @@ pub spec fn Player.extends(self, earlier: Player) -> Bool {
   @frame == earlier.frame
     and @joints == earlier.joints
     and @tick == earlier.tick
-    and @recording.starts_with(earlier.recording)
+    and rules.begins_with(@recording, earlier.recording)
 }
 
 // The recording only has the robot standing where it is, up to time 0.

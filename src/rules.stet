@@ -117,3 +117,7 @@ pub spec fn is_at_rest_on(frame: Frame, positions: [Position]) -> Bool {
     frame.motions[j].position == positions[j] and frame.motions[j].velocity == 0
   }
 }
+
+pub spec fn begins_with(poses: [Pose], earlier: [Pose]) -> Bool {
+  earlier.size <= poses.size and poses[..earlier.size] == earlier
+}

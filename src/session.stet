@@ -172,6 +172,11 @@ pub fn Session.add_pose(edit self, time: TimeMs, positions: [Position], now: Mon
   claim succeeds == (old self).accepts_pose(time, positions)
   claim if succeeds { @has_recorded(time, positions, old self) }
 
+  // With no smoothing, it's played as it was sent, and isn't held back.
+  claim if succeeds and @smoothings.all(each => each.reach_ms == 0 or each.max_steps == 0) {
+    @playback is some(playback) and playback.ends_with(time, positions)
+  }
+
   claim if fails { identical(self, old self) }
 
   tick = @tick else fail Refusal.tick_not_set

@@ -7,7 +7,7 @@ pub fn Session.flush_to_the_end(edit self) -> Summary {
   claim terminates
   claim never panics except [playback.too_many_frames]
   claim @is_on_last_pose() and not @is_playing()
-  claim @recording().starts_with((old self).recording())
+  claim rules.begins_with(@recording(), (old self).recording())
   claim if (old self).is_playing() {
     @has_played((old self).sent())
   } else {
@@ -18,7 +18,8 @@ pub fn Session.flush_to_the_end(edit self) -> Summary {
   _ = @next_frame()
   loop {
     invariant @is_flushed()
-    invariant @recording().starts_with((old self).recording()) and @sent() == (old self).sent()
+    invariant rules.begins_with(@recording(), (old self).recording())
+    invariant @sent() == (old self).sent()
     decreases @work_left()
 
     if @finish_gesture() is some(summary) { return summary }
