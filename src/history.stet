@@ -67,15 +67,6 @@ pub fn History.push(edit self, time: TimeMs, positions: [Position]) {
     every j in 0..@joints.size {
       fits_range(@joints[j], areas[j] - sample.areas[j], time - sample.time)
     }
-  } by {
-    line_fits(@joints[j], last.positions[j], positions[j], time - last.time)
-    areas_add(
-      @joints[j],
-      last.areas[j] - sample.areas[j],
-      last.time - sample.time,
-      areas[j] - last.areas[j],
-      time - last.time,
-    )
   }
 
   @samples.push(Sample { time, positions, areas })

@@ -1,16 +1,6 @@
 // The lemmas that show that an average is within its joint's range.
 part of history
 
-proof fn line_fits(joint: Joint, start: Int, end: Int, width: Int) {
-  require joint.low <= start <= joint.high and joint.low <= end <= joint.high and width >= 0
-  claim fits_range(joint, (start + end) * width, width)
-}
-
-proof fn areas_add(joint: Joint, area: Int, width: Int, next_area: Int, next_width: Int) {
-  require fits_range(joint, area, width) and fits_range(joint, next_area, next_width)
-  claim fits_range(joint, area + next_area, width + next_width)
-}
-
 proof fn area_scales(joint: Joint, area: Int, width: Int, factor: Int) {
   require fits_range(joint, area, width) and factor > 0
   claim fits_range(joint, area * factor, width * factor)
@@ -38,6 +28,7 @@ proof fn ends_add(
     width * (before.denominator * after.denominator),
   )
 
+  // Each of the three still fits once it's put over the common denominator.
   area_scales(joint, before.numerator, width_before * before.denominator, after.denominator)
   area_scales(joint, after.numerator, width_after * after.denominator, before.denominator)
   area_scales(
