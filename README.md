@@ -36,16 +36,18 @@ Lines are UTF-8, of at most 2,048 bytes, and end in LF or CR LF. One byte order 
 |-|-|
 | `tick MS` | The time between frames, from 1 to 1,000 ms. Send it first, and once. **A very short tick shortens the look-ahead,** which is 2 s or 250 ticks, whichever is less. At a 1 ms tick that's 250 ms, and a joint that needs longer to stop is held below its top speed, even in a gesture that breaks no limit. |
 | `joint NAME LOW HIGH SPEED ACCELERATION` | Adds a joint, before the first pose. Its range is in encoder steps, within ±10⁹, and its limits are in steps/s and steps/s², up to 10¹². A robot has up to 64 joints, and a name has up to 64 bytes, in any script. **Give each joint its real range,** since it may miss a pose between two ticks by a thousandth of that. With a range of ±10⁹, a strong joint can skip a 1,000-step spike altogether, with no CAUSE. |
+| `smooth JOINT MS STEPS` | Smooths one joint in every later gesture, [as below](#smoothing-a-shaky-recording). MS, from 0 to 250, is how far the smoothing reaches on each side of a pose. STEPS, from 0 to 10⁹, is the most that it may move a pose. A 0 for either turns it off, which is how every joint starts. It replaces the joint's earlier setting, and is refused between a gesture's first pose and its flush. |
 | `pose TIME POSITION…` | A target for every joint, in the order they were added. TIME is in ms, from 0 to 10⁹, and has to increase within a gesture. The connection's first pose says where the robot stands. |
 | `flush` | Plays the rest of the gesture and stops on its last accepted pose. The next pose begins a new gesture, at any TIME. |
 
-Each command gets one answer, in order: `ok`, `error REASON` or, for a flush, `done`. From 200 ms after a gesture's first pose, a frame is also sent at each tick. The first one waits longer if it would be less than a tick after the previous gesture's last. Poses can be streamed live or sent all at once, but keep reading while you write. They're joined by straight lines, so send about one for each tick, or the corners will slow the gesture.
+Each command gets one answer, in order: `ok`, `error REASON` or, for a flush, `done`. From 200 ms after a gesture's first pose, plus any smoothing's delay, a frame is also sent at each tick. The first one waits longer if it would be less than a tick after the previous gesture's last. Poses can be streamed live or sent all at once, but keep reading while you write. They're joined by straight lines, so send about one for each tick, or the corners will slow the gesture.
 
 | Reply | Meaning |
 |-|-|
 | `frame NUMBER LAG CAUSE POSITION…` | One tick's positions. NUMBER counts from 0 in each gesture, and LAG is how many ms playback has fallen behind the recording. |
+| `smoothed JOINT MOST CAPPED` | Comes between a gesture's last frame and its `done`, for each smoothed joint, in the order they were added. MOST is the furthest that any of the gesture's poses was moved, and CAPPED is how many were capped at STEPS. |
 | `done FRAMES LAG` | The flush is over, and the robot is at rest. |
-| `error REASON` | The command changed nothing. REASON is `bad_arguments`, `tick_not_set`, `tick_already_set`, `too_many_joints`, `duplicate_joint`, `limit_below_one_step`, `joints_are_fixed`, `no_joints`, `wrong_joint_count`, `out_of_range JOINT` or `time_not_increasing`. |
+| `error REASON` | The command changed nothing. REASON is `bad_arguments`, `tick_not_set`, `tick_already_set`, `too_many_joints`, `duplicate_joint`, `limit_below_one_step`, `joints_are_fixed`, `no_joints`, `wrong_joint_count`, `out_of_range JOINT`, `time_not_increasing`, `unknown_joint` or `gesture_in_progress`. |
 | `bye REASON` | The connection is closing. A moving robot is braked to rest first. REASON is `unknown_command`, `not_utf8`, `line_too_long`, `idle`, `full` or `shutting_down`. |
 
 | CAUSE | Meaning |
@@ -53,15 +55,45 @@ Each command gets one answer, in order: `ok`, `error REASON` or, for a flush, `d
 | `-` | This tick wasn't slowed. |
 | `speed:JOINT`, `acceleration:JOINT` | This limit slowed it, either now or for something just ahead. |
 | `turn:JOINT` | The joint turns back between two ticks, now or just ahead, and playback slowed so that a frame shows it. Mend the recording, since a stronger motor would still have to show the turn. But if the joint's speed or acceleration, in steps and ticks, allows a smaller miss than its range does, that limit is named instead. |
-| `waiting` | The robot is slowing or standing still because the next poses haven't arrived. |
+| `waiting` | The robot is slowing or standing still because the next poses haven't arrived, or smoothing still holds them back. |
 | `stopping` | The robot is braking before a `bye`. |
 
 Positions are whole steps, so limits are rounded down to whole steps a tick, and one that comes to 0 is refused. At a 10 ms tick, the least is 100 steps/s and 10,000 steps/s². A gentler joint needs a longer tick.
 
+## Smoothing a shaky recording
+A hand's tremor slows the robot, as any sharp move does. `smooth` evens it out:
+
+    exec 3<>/dev/tcp/127.0.0.1/9000
+    printf '%s\n' 'tick 10' 'joint wrist -500 500 3000 100000' 'smooth wrist 10 15' \
+      'pose 0 0' 'pose 10 20' 'pose 20 0' 'pose 30 20' 'pose 40 0' 'pose 50 20' 'pose 60 0' flush >&3
+    sed '/^done/q' <&3
+
+Without the `smooth`, that falls 92 ms behind. With it, after the `ok`s, it prints:
+
+    frame 0 0 - 0
+    frame 1 0 - 10
+    frame 2 0 - 10
+    frame 3 0 - 10
+    frame 4 0 - 10
+    frame 5 0 - 10
+    frame 6 0 - 0
+    frame 7 0 - 0
+    smoothed wrist 10 0
+    done 8 0
+
+Each pose keeps its TIME, and moves to the average of the joint's straight lines from MS before it to MS after it. Near a gesture's start or end, the reach shrinks to fit, so the first and last poses stay as sent. The average is rounded to the nearest step, with a half going toward the position that was sent. If that's more than STEPS away, the pose is *capped*, and moves just STEPS. The smoothed poses are then played as if you had sent them.
+
+**Settings.** For a hand recording at 120 Hz, start with an MS of 40, and STEPS of two or three times the jitter. For about 8 steps of jitter, that's `smooth JOINT 40 20`. If the gesture still lags and many poses are capped, raise STEPS. If few are, raise MS. A MOST that's well above the jitter means that real moves are being softened, so lower MS, or lower STEPS to protect them.
+
+**Smoothing is meant for closely spaced recordings,** with several poses within MS. It adds no poses, so it can't round the corners between sparse key poses, and only pulls those poses off their marks.
+
+**Live streams.** The *delay* is the longest MS among the smoothed joints. A pose after the first is held back until one that's at least the delay later has been accepted, or the gesture is flushed. The first frame comes later by the delay, which isn't counted as lag. If a stream pauses or its poses are far apart, the robot may be `waiting` short of the last poses that you sent.
+
 ## What's proved
 These hold for every frame that a session gives out, whatever poses arrive and whenever they do. The proofs begin with a command that has been read, and end with a frame's numbers, before they're written as a line.
-- A `tick`, a `joint` or a `pose` with well-formed arguments is accepted exactly when the protocol allows it, and a refused command changes nothing.
-- Every accepted pose stays in its gesture's recording, at its TIME. The rules below are about that recording.
+- A `tick`, a `joint`, a `smooth` or a `pose` with well-formed arguments is accepted exactly when the protocol allows it, and a refused command changes nothing.
+- Every accepted pose joins its gesture's recording, at its TIME, by the time that a pose the delay later is accepted or the gesture is flushed. It then stays there unchanged, and no pose is added. With no smoothing, it joins at once, as it was sent.
+- Smoothing never moves a pose by more than the joint's STEPS or out of its range, never moves a joint that isn't smoothed, and never moves a gesture's first or last pose. The rules below are about the recording of smoothed poses.
 - No joint leaves its range, or exceeds its speed or its acceleration, even between gestures. Rounding a limit to steps a tick never raises it.
 - Within a gesture, each frame is due exactly a tick after the one before. A new gesture's first frame is never due sooner than that.
 - After each frame there's a way to come to rest that keeps all these rules and uses only poses already received.
@@ -75,6 +107,8 @@ These hold for every frame that a session gives out, whatever poses arrive and w
 
 ## What's only tested
 - How soon a flush ends, since the proof gives no useful bound. Drawn gestures take no longer than stopping at each pose would, and a smooth one with a pose at each tick comes back unchanged, if it's well within the limits and could always stop within the look-ahead.
+- That a smoothed position is the exact average, rounded and capped as described, and that MOST and CAPPED are right. Drawn gestures are compared with a slow model.
+- That the smoothed poses are the same live as all at once, that none is played before the delay is up, and that the first frame waits for 200 ms plus the delay.
 - Which joint is blamed, and whether for a limit or a turn. That includes never blaming a limit that's far beyond what the gesture asks, and only giving `waiting` when the poses are running out.
 - Reading and writing the lines, handing each command to the session, sending its frames when they're due, and that braking comes before each `bye` and fits in a shutdown, whichever signal began it.
 - That no frame is lost when a client stops reading for a while, and that a stall of the machine changes none.
@@ -82,7 +116,7 @@ These hold for every frame that a session gives out, whatever poses arrive and w
 
 A connection's limits on memory and processor time are checked at run time, and one that broke them would be closed without braking.
 
-In our measurements, a 20-joint robot at a 10 ms tick took about 1% of a core. The heaviest case, 64 joints at a 1 ms tick, took about 60% of one, and a connection with a full queue held about 3 MB.
+In our measurements, a 20-joint robot at a 10 ms tick took about 1% of a core. The heaviest case, 64 joints at a 1 ms tick, took about 60% of one, and a connection with a full queue held about 3 MB. With all 64 joints smoothed at an MS of 250, it took about the same share of a core, and held about 4 MB.
 
 ## The source
 | In src/ | Job |
@@ -91,6 +125,7 @@ In our measurements, a 20-joint robot at a 10 ms tick took about 1% of a core. T
 | line, path, stepping | The lines between poses, and the frames that can come one tick after another |
 | player | Looking ahead: it takes the fastest frame for which it finds a plan to stop |
 | slowdown | Naming the cause |
+| history, smoothing, smoother | Averaging the poses as sent, rounding and capping, and holding poses back for the delay |
 | playback, session | Gestures, and a client's commands |
 | protocol, talk, main | Lines, the connection's clock, and the listener |
 | hangup | Stopping at SIGHUP as at SIGTERM |
