@@ -63,6 +63,10 @@ fn main() {
     check(drift.ms() > -1000, "frames came early")
   }
 
+  // With motors that need no search, smoothing is most of the work, and it has to keep the tick.
+  smoothed_drift = play(port, Load { ..largest, acceleration: 1_000_000, is_smoothed: true })
+  check(smoothed_drift.ms().abs() < 1000, "a smoothed gesture drifted by {smoothed_drift}")
+
   if Process.system() is not :windows {
     check_stall(server, port)
     check_flood(server, port)
