@@ -1,10 +1,10 @@
 # Notes
 
 ## Open questions
-- **Is a client idle if its poses are accepted, but smoothing holds them all back for 60 s?** Such a pose "counts as not yet received", and a robot that waits that long for poses is disconnected. For now the client isn't idle, since one that kept sending poses never was before.
+- **What should `limits` do if the new range leaves out the place where the joint stands?** A range may be made tighter, and the next gesture starts from where the robot stands, so that gesture's frames would have to leave the range or jump into it. Rule 1 forbids both. For now it's refused with `error out_of_range JOINT`, after the other errors have been checked, and the client first has to play a gesture that ends inside the new range.
 
 ## Rules that must always hold
-1. No joint is ever sent outside its range, faster than its top speed, or through a harder change of speed than its greatest acceleration.
+1. No joint is ever sent outside its range, faster than its top speed, or through a harder change of speed than its greatest acceleration. Its limits are those of its last accepted `joint` or `limits`.
 2. The robot can always stop: whenever a position is released, there's a way to come to rest within the poses already received.
 3. The gesture keeps its shape. All joints are at the same moment of the recording, which never runs backward or faster than it was recorded, and no pose is skipped or taken out of order.
 4. A flush ends, and it ends at rest, exactly on the last accepted pose.
@@ -15,6 +15,7 @@
 9. Smoothing never moves a pose by more than the joint's STEPS or out of its range, and never moves a gesture's first or last pose. Rules 1 to 8 hold of the smoothed poses.
 10. The smoothed poses are the same whether a gesture is streamed live or sent all at once.
 11. A client that never sends `smooth` has its poses played as sent, with no delay and no report.
+12. `limits` never takes effect during a gesture, never moves the robot, and changes nothing about any other joint. The joint keeps its place in the order and its smoothing.
 
 ## Other rules
 - Frames come in real time, by the server's clock, even if a whole gesture is sent at once.
@@ -25,7 +26,9 @@
 - Each gesture is smoothed by itself. The move from where the robot stands to its first pose has no part in any average.
 - A joint whose STEPS is 0 isn't smoothed, so its MS doesn't count toward the delay. The delay holds back whole poses, including the joints that aren't smoothed.
 - A pose whose rounded average is exactly STEPS away isn't counted as capped.
-- `smooth` with a name that no joint could have, such as one of over 64 bytes, gets `unknown_joint`.
+- `smooth` or `limits` gets `unknown_joint` before the `tick`, and for a name that no joint could have, such as one of over 64 bytes.
+- A new range may end exactly where the joint stands, and needn't include anywhere that it has been before. Until the connection's first pose the robot stands nowhere, so any range will do.
+- New limits also govern the move from where the robot stands to the next gesture's first pose.
 - The look-ahead is 2 s or 250 ticks, whichever is shorter. A joint goes no faster than it can stop from in that time, even if its top speed is higher, and that's reported as its acceleration.
 - A joint may miss a pose that falls between two ticks by a thousandth of its range, and by one step at least.
 - A turn that would be cut short between two ticks slows playback until a frame shows it, even if the joint is strong enough for it. If a limit allows just the same miss as the range does, in whole steps, that's still reported as `turn`.
