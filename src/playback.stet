@@ -193,6 +193,12 @@ pub fn Playback.begin_gesture(
   @next_tick = max(@next_tick, now + start_delay + delay)
 }
 
+pub fn Playback.replace_joint(edit self, at: Size, take joint: Joint) {
+  proved require not @is_playing() and @player.stands_within(at, joint)
+
+  @player.replace_joint(at, joint)
+}
+
 // Returns false if there's no gesture to flush.
 pub fn Playback.flush(edit self) -> Bool {
   claim @player == old @player and @next_tick == old @next_tick

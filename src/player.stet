@@ -82,6 +82,11 @@ pub spec fn Player.is_rewound(self) -> Bool {
     and every pose in @recording { rules.is_at_rest_on(@frame, pose.positions) }
 }
 
+// The robot's joint `at` is inside this joint's range.
+pub spec fn Player.stands_within(self, at: Size, joint: Joint) -> Bool {
+  at < @frame.motions.size and joint.low <= @frame.motions[at].position <= joint.high
+}
+
 // This is 0 or more, and each tick lowers it until the robot has arrived. A tick either gets
 // further along the path, or uses up a frame of the plan, or halts the robot.
 pub spec fn Player.work_left(self) -> Int {
@@ -119,6 +124,15 @@ pub fn Player.rewind(edit self) {
   @recording = proof_only(@path.poses)
   @frame.time = 0
   @plan = []
+}
+
+// This rewinds too, since the poses that are left from the last gesture may be outside the new
+// range.
+pub fn Player.replace_joint(edit self, at: Size, take joint: Joint) {
+  proved require @has_arrived() and @stands_within(at, joint)
+
+  @rewind()
+  @joints[at] = joint
 }
 
 pub fn Player.is_at_rest(self) -> Bool { @frame.motions.all(motion => motion.velocity == 0) }

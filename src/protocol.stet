@@ -14,6 +14,7 @@ pub data TimedPose { time: TimeMs, positions: List<Position> }
 pub type Command =
   | tick(TickMs)
   | joint(Rating)
+  | limits(Rating)
   | smooth(Text, Smoothing)
   | pose(TimeMs, List<Position>)
   | flush
@@ -99,6 +100,7 @@ pub fn parse(line: [u8]) -> Command {
   command = match words.first() else "" {
     "tick" => parse_tick(words[1..])
     "joint" => parse_joint(words[1..])
+    "limits" => parse_limits(words[1..])
     "smooth" => parse_smooth(words[1..])
     "pose" => parse_pose(words[1..])
     "flush" => if words.size == 1 { Command.flush } else { none }
@@ -114,17 +116,25 @@ fn parse_tick(arguments: [Str]) -> Command? {
 }
 
 fn parse_joint(arguments: [Str]) -> Command? {
+  rating = try parse_rating(arguments)
+  if not is_name(rating.name) { return none }
+  :joint(rating)
+}
+
+fn parse_limits(arguments: [Str]) -> Command? { :limits(try parse_rating(arguments)) }
+
+fn parse_rating(arguments: [Str]) -> Rating? {
   [name, low_word, high_word, speed, acceleration] = arguments else return none
   low = try parse_position(low_word)
   high = try parse_position(high_word)
-  if not is_name(name) or low > high { return none }
-  :joint(Rating {
+  if low > high { return none }
+  Rating {
     name,
     low,
     high,
     speed: try parse_rate(speed),
     acceleration: try parse_rate(acceleration),
-  })
+  }
 }
 
 fn parse_smooth(arguments: [Str]) -> Command? {

@@ -9,6 +9,9 @@ expect parse("smooth 首 250 1000000000")
 expect parse("joint 右肘 -5 5 100 200")
   == :joint(Rating { name: "右肘", low: -5, high: 5, speed: 100, acceleration: 200 })
 
+expect parse("limits 右肘 5 5 1 1000000000000")
+  == :limits(Rating { name: "右肘", low: 5, high: 5, speed: 1, acceleration: 1_000_000_000_000 })
+
 test "a command with the wrong arguments is refused" {
   line = each(
     "tick",
@@ -39,6 +42,15 @@ test "a command with the wrong arguments is refused" {
     "joint a\x1bb 0 1 1 1",
     "joint 右\u{3000}肘 0 1 1 1",
     "joint {"a".repeat(65)} 0 1 1 1",
+    "limits",
+    "limits a 0 1 1",
+    "limits a 0 1 1 1 1",
+    "limits a 1 0 1 1",
+    "limits a -1000000001 0 1 1",
+    "limits a 0 1000000001 1 1",
+    "limits a 0 1.5 1 1",
+    "limits a 0 1 0 1",
+    "limits a 0 1 1 1000000000001",
   )
   expect parse(line) fails Refusal.bad_arguments
 }

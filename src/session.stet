@@ -145,6 +145,21 @@ pub fn Session.add_joint(edit self, rating: Rating) {
   @smoothings.push(Smoothing {})
 }
 
+pub fn Session.set_limits(edit self, rating: Rating) {
+  at = @joints.find_where(joint => joint.name == rating.name) else fail Refusal.unknown_joint
+  if @smoother is not none { fail Refusal.gesture_in_progress }
+  tick = @tick else panic("a joint is only added after the tick")
+  joint = rating.per_tick(tick) else fail Refusal.limit_below_one_step
+  if edit @playback is some(playback) {
+    // The next gesture starts from here, so its frames would have to leave the range or jump.
+    position = playback.player.frame.motions[at].position
+    if not (joint.low <= position <= joint.high) { fail Refusal.out_of_range(joint.name) }
+    playback.replace_joint(at, joint)
+  }
+
+  @joints[at] = joint
+}
+
 pub fn Session.set_smoothing(edit self, name: Str, smoothing: Smoothing) {
   claim succeeds == (@joints.any(joint => joint.name == name) and not (old self).is_playing())
   claim if succeeds {

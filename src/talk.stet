@@ -149,6 +149,7 @@ fn run(command: Command, edit session: Session) -> Text {
   match command {
     :tick(ms) => session.set_tick(ms)
     :joint(rating) => session.add_joint(rating)
+    :limits(rating) => session.set_limits(rating)
     :smooth(name, smoothing) => session.set_smoothing(name, smoothing)
     :pose(time, positions) => session.add_pose(time, positions, Clock.monotonic())
     :flush => return session.flush()?.lines() else ""
