@@ -1012,3 +1012,27 @@ test "a range that leaves out where the joint stands is refused, until it has be
       == ["error out_of_range wrist", "ok", "frame 0 0 - 80", "done 1 0"]
   })
 }
+
+test "limits send no frame, and don't bring the next gesture's first frame forward" {
+  with_server(() => connect("tick 1000\njoint neck 0 1000 100 100\npose 0 0\n", (edit client) => {
+    client.send("flush\nlimits neck 0 1000 200 200\npose 0 200\n")
+    expect read_until(edit client, "done ") == ["frame 0 0 - 0", "done 1 0"]
+    at_rest = Clock.monotonic()
+    expect read_until(edit client, "frame ") == ["frame 0 0 - 200"]
+
+    // The simulated network takes up to a millisecond.
+    expect 999ms <= Clock.monotonic() - at_rest <= 1001ms
+  }))
+}
+
+test "a robot is braked within its new limits before a bye" {
+  robot = "tick 10\njoint arm 0 100000 10000 1000000\npose 0 0\n"
+  poses = List.filled_by(501, i => "pose {10 * i} {100 * i}\n").join("")
+  with_server(() => connect(robot, (edit client) => {
+    client.send("flush\nlimits arm 0 100000 10000 20000\n{poses}")
+    _ = read_until(edit client, "done ")
+    early = read_until(edit client, "frame 100 ")
+    client.send("hello\n")
+    expect_braked(early + read_until(edit client, "bye "), 2, "unknown_command")
+  }))
+}

@@ -303,3 +303,113 @@ test "however a gesture is streamed, it's played as if its smoothed poses had be
     }
   }
 }
+
+type Side = Int where 0 <= it <= 1
+type Strength = Int where 1 <= it <= 40
+
+type Job =
+  | limits(Side, Target, Target, Strength, Strength)
+  | smooth(Side, Slight, Slight)
+  | pose(Count, [Slight; 2])
+  | frame
+  | flush
+
+// A client that changes its limits. At each change, its twin connects again with the whole set-up.
+type Animator {
+  session: Session,
+  twin: Session,
+  ratings: List<Rating>,
+  smoothings: List<Smoothing>,
+  track: List<List<Position>> = [],  // where the robot has been
+}
+
+fn session_with(ratings: [Rating], smoothings: [Smoothing], stand: [Position]?) -> Session {
+  var session = Session.new()
+  session.set_tick(10)
+  for j, rating in ratings {
+    session.add_joint(rating)
+    session.set_smoothing(rating.name, smoothings[j])
+  }
+
+  positions = stand else return session
+  session.add_pose(0, positions, Clock.monotonic())
+  _ = session.flush()
+  _ = session.next_frame()
+  expect session.finish_gesture() is not none
+  session
+}
+
+fn Animator.expected_refusal(self, j: Side, rating: Rating) -> Refusal? {
+  if @twin.next_frame_due() is not none { return :gesture_in_progress }
+  if rating.speed < 100 or rating.acceleration < 10_000 { return :limit_below_one_step }
+  stand = try @track.last()
+  if stand[j] < rating.low or stand[j] > rating.high { :out_of_range(rating.name) } else { none }
+}
+
+fn Animator.set_limits(edit self, j: Side, rating: Rating) {
+  expected = @expected_refusal(j, rating)
+  @session.set_limits(rating) catch refusal {
+    expect expected == refusal
+    return
+  }
+
+  expect expected is none
+  @ratings[j] = rating
+  @twin = session_with(@ratings, @smoothings, @track.last().map(stand => stand[..]))
+}
+
+// The limits are checked in seconds, as the client last gave them.
+fn Animator.take_frame(edit self) {
+  report = @session.next_frame()
+  expect report == @twin.next_frame() and @session.finish_gesture() == @twin.finish_gesture()
+  for j, rating in @ratings {
+    (a, b, c) = (@track[@track.size - 2][j], @track[@track.size - 1][j], report.positions[j])
+    expect rating.low <= c <= rating.high
+    expect (c - b).abs() * 100 <= rating.speed
+    expect (c - 2 * b + a).abs() * 10_000 <= rating.acceleration
+  }
+
+  @track.push(report.positions)
+}
+
+test "new limits are kept, and play just as they would on a new connection" (jobs: List<Job>) {
+  ratings =
+    ["a", "b"].map(name => Rating { name, low: -40, high: 40, speed: 1500, acceleration: 80_000 })
+  smoothings = List.filled(2, Smoothing {})
+  session = session_with(ratings, smoothings, none)
+  var client = Animator { session, twin: session, ratings, smoothings }, time = 0
+  for job in jobs + [:pose(5, [0, 40]), :pose(5, [40, 0]), :flush] {
+    match job {
+      :limits(j, one_end, other_end, speed, acceleration) => client.set_limits(j, Rating {
+        name: ratings[j].name,
+        low: min(one_end, other_end),
+        high: max(one_end, other_end),
+        speed: 70 * speed,
+        acceleration: 7000 * acceleration,
+      })
+      :smooth(j, reach_ms, max_steps) => {
+        smoothing = Smoothing { reach_ms, max_steps }
+        client.session.set_smoothing(ratings[j].name, smoothing) catch _ { continue }
+        client.twin.set_smoothing(ratings[j].name, smoothing)
+        client.smoothings[j] = smoothing
+      }
+      :pose(gap, shares) => {
+        // Each position is so many fortieths of the way up its joint's range.
+        positions = List.filled_by(2, j => {
+          Rating { low, high, .. } = client.ratings[j]
+          Position(low + (high - low) * shares[j] / 40)
+        })
+
+        time += gap
+        client.session.add_pose(time, positions, Clock.monotonic())
+        client.twin.add_pose(time, positions, Clock.monotonic())
+        if client.track.is_empty() { client.track = [positions, positions] }
+      }
+      :frame => if client.twin.next_frame_due() is not none { client.take_frame() }
+      :flush => {
+        expect client.session.flush() == client.twin.flush()
+        while client.twin.next_frame_due() is not none { client.take_frame() }
+      }
+    }
+  }
+}
