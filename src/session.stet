@@ -19,6 +19,10 @@ pub type Session {
   smoother: Smoother? = none,        // during a gesture
 }
   claim @smoothings.size == @joints.size
+  claim @tick is not none or @joints.is_empty()
+  claim every j in 0..@joints.size {
+    every earlier in 0..j { @joints[earlier].name != @joints[j].name }
+  }
   claim if @playback is some(playback) {
     playback.player.joints == @joints and @tick == playback.player.tick
   }
@@ -44,7 +48,7 @@ spec fn Session.sent(self) -> [TimedPose] {
   smoother.sent
 }
 
-// No command moves a robot that has been placed, or changes its limits.
+// A robot that had been placed hasn't moved, and has the same limits.
 spec fn Session.is_unmoved_since(self, earlier: Session) -> Bool {
   before = earlier.playback else return true
   @playback is some(playback) and playback.is_unmoved_since(before)
@@ -56,6 +60,20 @@ spec fn Session.accepts_joint(self, rating: Rating) -> Bool {
     and @playback is none
     and @joints.size < 64
     and every joint in @joints { joint.name != rating.name }
+}
+
+spec fn Session.accepts_limits(self, rating: Rating) -> Bool {
+  @tick is some(tick)
+    and rating.per_tick(tick) is not none
+    and not @is_playing()
+    and any j in 0..@joints.size {
+      @joints[j].name == rating.name
+        and if @playback is some(playback) {
+          rating.low <= playback.player.frame.motions[j].position <= rating.high
+        } else {
+          true
+        }
+    }
 }
 
 spec fn Session.accepts_pose(self, time: TimeMs, positions: [Position]) -> Bool {
@@ -146,6 +164,28 @@ pub fn Session.add_joint(edit self, rating: Rating) {
 }
 
 pub fn Session.set_limits(edit self, rating: Rating) {
+  claim succeeds == (old self).accepts_limits(rating)
+
+  // The named joint has the new limits, in its old place, and the others are as they were.
+  claim if succeeds {
+    @tick is some(ms) and @joints.size == (old @joints).size and every j in 0..@joints.size {
+      if (old @joints)[j].name == rating.name {
+        rating.per_tick(ms) == @joints[j]
+      } else {
+        @joints[j] == (old @joints)[j]
+      }
+    }
+  }
+
+  claim @tick == old @tick and @smoothings == old @smoothings
+  claim @is_playing() == (old self).is_playing()
+  claim if fails { identical(self, old self) }
+
+  // The robot isn't moved or hurried, and is never left moving with limits that it didn't plan for.
+  claim @playback?.player.frame.motions == old @playback?.player.frame.motions
+  claim @playback?.next_tick == old @playback?.next_tick
+  claim if succeeds { @is_at_rest() }
+
   at = @joints.find_where(joint => joint.name == rating.name) else fail Refusal.unknown_joint
   if @smoother is not none { fail Refusal.gesture_in_progress }
   tick = @tick else panic("a joint is only added after the tick")
