@@ -16,7 +16,8 @@ data Load {
   pose_gap_ms: Int,
   height: F64,
   radians_per_pose: F64,
-  is_smoothed: Bool = false,  // every joint, with the longest reach
+  is_smoothed: Bool = false,     // every joint, with the longest reach
+  has_new_limits: Bool = false,  // every joint gets its limits after a gesture with others
 }
 
 const everyday: Load = Load {
@@ -67,6 +68,9 @@ fn main() {
   smoothed_drift = play(port, Load { ..largest, acceleration: 1_000_000, is_smoothed: true })
   check(smoothed_drift.ms().abs() < 1000, "a smoothed gesture drifted by {smoothed_drift}")
 
+  changed_drift = play(port, Load { ..largest, has_new_limits: true })
+  check(changed_drift.ms() > -1000, "frames came early after new limits")
+
   if Process.system() is not :windows {
     check_stall(server, port)
     check_flood(server, port)
@@ -89,10 +93,19 @@ fn Load.pose(self, i: Int) -> List<Int> {
 fn Load.commands(self) -> Text {
   speed = @speed * 1000 / @tick_ms
   acceleration = @acceleration * 1_000_000 / (@tick_ms * @tick_ms)
+  limits = "0 1000000000 {speed} {acceleration}"
+
+  // The gesture would be refused by this range, and would break its limits with this motor.
+  first_limits = if @has_new_limits { "0 0 1000000000000 1000000000000" } else { limits }
   var text = "tick {@tick_ms}\n"
   for j in 0..@joints {
-    text.add("joint j{j} 0 1000000000 {speed} {acceleration}\n")
+    text.add("joint j{j} {first_limits}\n")
     if @is_smoothed { text.add("smooth j{j} 250 1000000000\n") }
+  }
+
+  if @has_new_limits {
+    text.add("pose 0{" 0".repeat(@joints)}\nflush\n")
+    for j in 0..@joints { text.add("limits j{j} {limits}\n") }
   }
 
   for i in 0..@poses {
@@ -118,6 +131,10 @@ fn play(port: net.Port, load: Load) -> Duration {
 }
 
 fn check_replies(take connection: listener.Connection, load: Load) -> Duration {
+  if load.has_new_limits {
+    while connection.read_line(4096) != "done 1 0" {}
+  }
+
   var earlier = load.pose(0), before = load.pose(0), count = 0, first_at = Clock.monotonic()
   var report_count = 0
   loop {
