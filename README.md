@@ -36,6 +36,7 @@ Lines are UTF-8, of at most 2,048 bytes, and end in LF or CR LF. One byte order 
 |-|-|
 | `tick MS` | The time between frames, from 1 to 1,000 ms. Send it first, and once. **A very short tick shortens the look-ahead,** which is 2 s or 250 ticks, whichever is less. At a 1 ms tick that's 250 ms, and a joint that needs longer to stop is held below its top speed, even in a gesture that breaks no limit. |
 | `joint NAME LOW HIGH SPEED ACCELERATION` | Adds a joint, before the first pose. Its range is in encoder steps, within ±10⁹, and its limits are in steps/s and steps/s², up to 10¹². A robot has up to 64 joints, and a name has up to 64 bytes, in any script. **Give each joint its real range,** since it may miss a pose between two ticks by a thousandth of that. With a range of ±10⁹, a strong joint can skip a 1,000-step spike altogether, with no CAUSE. |
+| `limits JOINT LOW HIGH SPEED ACCELERATION` | Replaces a joint's range, top speed and greatest acceleration, with the same units, bounds and rounding as `joint`. Each may be tighter or looser, and the joint keeps its place in the order and its smoothing. It sends no frames, and is refused between a gesture's first pose and its flush. **The new range has to include where the joint stands,** or the answer is `error out_of_range JOINT`. So before you shorten a reach, play a gesture that ends inside it. |
 | `smooth JOINT MS STEPS` | Smooths one joint in every later gesture, [as below](#smoothing-a-shaky-recording). MS, from 0 to 250, is how far the smoothing reaches on each side of a pose. STEPS, from 0 to 10⁹, is the most that it may move a pose. A 0 for either turns it off, which is how every joint starts. It replaces the joint's earlier setting, and is refused between a gesture's first pose and its flush. |
 | `pose TIME POSITION…` | A target for every joint, in the order they were added. TIME is in ms, from 0 to 10⁹, and has to increase within a gesture. The connection's first pose says where the robot stands. |
 | `flush` | Plays the rest of the gesture and stops on its last accepted pose. The next pose begins a new gesture, at any TIME. |
@@ -91,7 +92,8 @@ Each pose keeps its TIME, and moves to the average of the joint's straight lines
 
 ## What's proved
 These hold for every frame that a session gives out, whatever poses arrive and whenever they do. The proofs begin with a command that has been read, and end with a frame's numbers, before they're written as a line.
-- A `tick`, a `joint`, a `smooth` or a `pose` with well-formed arguments is accepted exactly when the protocol allows it, and a refused command changes nothing.
+- A `tick`, a `joint`, a `limits`, a `smooth` or a `pose` with well-formed arguments is accepted exactly when the protocol allows it, and a refused command changes nothing.
+- `limits` gives the named joint its new limits, and only while the robot is at rest, inside the new range, with no gesture in progress. It doesn't move the robot, or change another joint, the joints' order, any smoothing or the earliest time for the next frame. From then on, the rules below are about the new limits.
 - Every accepted pose joins its gesture's recording, at its TIME, by the time that a pose the delay later is accepted or the gesture is flushed. It then stays there unchanged, and no pose is added. With no smoothing, it joins at once, as it was sent.
 - Smoothing never moves a pose by more than the joint's STEPS or out of its range, never moves a joint that isn't smoothed, and never moves a gesture's first or last pose. The rules below are about the recording of smoothed poses.
 - No joint leaves its range, or exceeds its speed or its acceleration, even between gestures. Rounding a limit to steps a tick never raises it.
@@ -109,6 +111,7 @@ These hold for every frame that a session gives out, whatever poses arrive and w
 - How soon a flush ends, since the proof gives no useful bound. Drawn gestures take no longer than stopping at each pose would, and a smooth one with a pose at each tick comes back unchanged, if it's well within the limits and could always stop within the look-ahead.
 - That a smoothed position is the exact average, rounded and capped as described, and that MOST and CAPPED are right. Drawn gestures are compared with a slow model.
 - That the smoothed poses are the same live as all at once, that none is played before the delay is up, and that the first frame waits for 200 ms plus the delay.
+- That after `limits`, gestures get just the frames that they would on a new connection with those limits, and which error a refused `limits` gets.
 - Which joint is blamed, and whether for a limit or a turn. That includes never blaming a limit that's far beyond what the gesture asks, and only giving `waiting` when the poses are running out.
 - Reading and writing the lines, handing each command to the session, sending its frames when they're due, and that braking comes before each `bye` and fits in a shutdown, whichever signal began it.
 - That no frame is lost when a client stops reading for a while, and that a stall of the machine changes none.
