@@ -91,21 +91,31 @@ Each pose keeps its TIME, and moves to the average of the joint's straight lines
 **Live streams.** The *delay* is the longest MS among the smoothed joints. A pose after the first is held back until one that's at least the delay later has been accepted, or the gesture is flushed. The first frame comes later by the delay, which isn't counted as lag. If a stream pauses or its poses are far apart, the robot may be `waiting` short of the last poses that you sent.
 
 ## What's proved
-These hold for every frame that a session gives out, whatever poses arrive and whenever they do. The proofs begin with a command that has been read, and end with a frame's numbers, before they're written as a line.
+These hold whatever poses arrive, and whenever they do. A gesture's *recording* is its poses, after any smoothing, joined by straight lines. A later gesture's recording begins with a straight move from where the robot stands.
+
+The proofs begin with a command that has been read, and end with a frame's numbers. So they leave two things to you:
+- **Where the robot starts.** It's taken to stand at the connection's first *accepted* pose. If your first pose is refused, the frames start at the next one, wherever the robot really is.
+- **When frames arrive.** The limits hold for frames that are played a tick apart. Late frames come in a burst, so play each at the time that its NUMBER gives.
+
+**Commands**
 - A `tick`, a `joint`, a `limits`, a `smooth` or a `pose` with well-formed arguments is accepted exactly when the protocol allows it, and a refused command changes nothing.
-- `limits` gives the named joint its new limits, and only while the robot is at rest, inside the new range, with no gesture in progress. It doesn't move the robot, or change another joint, the joints' order, any smoothing or the earliest time for the next frame. From then on, the rules below are about the new limits.
-- Every accepted pose joins its gesture's recording, at its TIME, by the time that a pose the delay later is accepted or the gesture is flushed. It then stays there unchanged, and no pose is added. With no smoothing, it joins at once, as it was sent.
-- Smoothing never moves a pose by more than the joint's STEPS or out of its range, never moves a joint that isn't smoothed, and never moves a gesture's first or last pose. The rules below are about the recording of smoothed poses.
+- `limits` gives the named joint its new limits, and only between gestures, with the robot at rest inside the new range. It doesn't move the robot, bring the next frame forward, or change another joint, the joints' order or any smoothing. From then on, the rules below are about the new limits.
+- Every accepted pose joins the recording at its TIME, and then stays there unchanged. No other pose is added. With no smoothing, it joins at once, as it was sent. With smoothing, it joins no later than the flush, or the first pose whose TIME is at least the delay after its own.
+- Smoothing never moves a pose by more than the joint's STEPS or out of its range, never moves a joint that isn't smoothed, and never moves a gesture's first or last pose.
+- Nothing that a client sends makes its connection crash, which would cut off a moving robot. The one exception is a gesture of over 2⁵² frames, which would take 100,000 years.
+
+**Motion**
 - No joint leaves its range, or exceeds its speed or its acceleration, even between gestures. Rounding a limit to steps a tick never raises it.
 - Within a gesture, each frame is due exactly a tick after the one before. A new gesture's first frame is never due sooner than that.
 - After each frame there's a way to come to rest that keeps all these rules and uses only poses already received.
-- All joints show the same moment of the recording: each is less than one step from its straight line between two poses. Within a gesture, that moment never goes backward, or forward by more than a tick.
-- No pose is skipped or taken out of order, within a tolerance. If one falls between two frames, each joint's move misses it by at most a thousandth of the joint's range, or one step if that's more. The miss is never more than the joint's speed or acceleration limit either, counted in steps and ticks.
-- A flush ends after a finite number of frames. It's only reported as done when the robot is at rest, exactly on the last accepted pose.
-- Braking for a `bye` only ends with the robot at rest, unless the connection fails first.
+- In each frame, all joints show the same moment of the recording, to less than one step. Within a gesture, that moment never goes backward, or forward by more than a tick.
+- No joint skips a pose or takes poses out of order, within a tolerance. A joint may miss a pose that falls between two frames by a thousandth of its range, or one step if that's more, but never by more than its speed or acceleration limit, counted in steps and ticks. **This is proved of each joint by itself.** If one joint moves and then another within a single tick, the frames may show them moving together, which cuts that corner with no CAUSE.
+- A flush ends. It's only reported as done when the robot is at rest, exactly on the last accepted pose.
+- The braking before a `bye` ends with the robot at rest, unless the connection fails first. That those frames reach the client isn't proved, and one that has fallen seconds behind in its reading can lose them (see REVIEWS.md).
+
+**Reports**
 - LAG is true. A frame shows the recording at the first pose's TIME + NUMBER × the tick − LAG, or less than 1 ms before that. If that's past a flushed gesture's end, it shows the last pose. Within a gesture LAG never falls, and it doesn't grow in a frame whose CAUSE is `-`. `done` gives the gesture's count of frames and its last LAG.
 - Until the robot brakes for a `bye`, a frame has a CAUSE exactly when it gains less than a tick of the recording, unless it shows a flushed gesture's last pose. The CAUSE names one of the robot's joints, or is `waiting`, which never comes after a flush.
-- Nothing that a client sends makes its connection panic, which would cut off a moving robot. That includes the search, which always finds its plan's next frame again. The one exception is a gesture of over 2⁵² frames, which would take 100,000 years.
 
 ## What's only tested
 - How soon a flush ends, since the proof gives no useful bound. Drawn gestures take no longer than stopping at each pose would, and a smooth one with a pose at each tick comes back unchanged, if it's well within the limits and could always stop within the look-ahead.
