@@ -28,3 +28,43 @@ Each of these was seen and could hurt a user, but is deliberate or is the server
 - **Long connections:** gestures of 70 to 120 s, live and all at once, with split lines, a full queue, a closed sending side, and each way of being idle.
 - **Stopping:** 55 clients at once, at ticks from 1 to 1,000 ms, under SIGTERM, SIGHUP, Ctrl-C and pairs of them, and SIGHUP during a stall. A second server on the same port is refused.
 - **Load:** floods of commands, a reader that paused for 50 s, and five of the largest robots on one core. A light client on that core was never more than 16 ms late.
+
+## 2027-01-07, a second review, at 60e7afd
+The code hasn't changed since the review above, so its bug is still open. One more was found, in when playback is slowed and what's blamed. No position was wrong or unsafe.
+
+### Bug: waving a hand during an arm's sweep slows a gesture that's well within the limits, and gives untrue causes
+**Input.** The arm makes one smooth sweep of 1.6 s while the hand waves five times a second. Send:
+
+    tick 10
+    joint arm 0 60000 1000000 240000
+    joint hand 0 1000 1000000000 1000000000
+
+For each i from 0 to 160, send a pose with TIME 10 × i, the arm at 30000 × (1 − cos(πi/160)) and the hand at 500 × (1 − cos(πi/10)), each rounded to the nearest step. Then send `flush`.
+
+**Right answer.** The poses come back unchanged, with every CAUSE `-`, and then `done 162 0`. That's how it ends if either joint moves while the other stays at 0.
+- SPEC.md only stretches time "where any joint would exceed its limits". The arm needs at most 58,900 steps/s and 120,000 steps/s², which is half of its acceleration. The hand needs under a thousandth of either limit.
+- README.md says that a smooth gesture with a pose at each tick comes back unchanged, if it's well within the limits and could always stop within the look-ahead. This whole gesture is shorter than the 2 s look-ahead and ends at rest, so playing it as sent is always a way to stop.
+- Each of the hand's turns is exactly on a tick, so none is "between two ticks", which is what `turn` means.
+
+**What it did.** It ended with `done 191 290`, live or all at once. From `frame 9 0 turn:hand 465 975` on, 85 frames said `turn:hand` and 67 said `acceleration:arm`. So the animator is told to mend a recording that the robot could play as it is.
+- With the arm's acceleration at 1200000, ten times what the gesture asks, it ended with `done 171 90`, and 12 frames still said `acceleration:arm`. That breaks rule 8 in NOTES.md. At 2400000 it came back unchanged, though README.md says that a stronger motor is no cure for a `turn`.
+- With ten waves a second (πi/5), the 1.6 s gesture fell 1,539 ms behind.
+- With i running to 1600, the lag grew by 290 ms in each sweep, to 2,900 ms.
+
+### For the owner to decide
+Each of these was seen and could hurt a user, but follows from a rule in README.md or NOTES.md.
+1. **One joint that's a step out of range drops that pose for every joint, and the gesture plays on without it.** Send `tick 100`, `joint lift 0 1000 10000 100000`, `joint wrist -500 500 10000 100000`, `pose 0 0 500`, `pose 500 900 501`, `pose 1000 0 500` and `flush` together. After `error out_of_range wrist`, the lift never leaves 0, and it ends with `done 11 0`. A lift that was meant to clear something is left out, and the error comes too late for a client that has sent its flush.
+2. **A flushed gesture can't be stopped with braking, short of stopping the server.** No command stops a robot, and even a bad line waits for the `done`. One that was sent 1 s into a flushed gesture of 5 s let it run to its end. That also goes for a mistyped TIME. After `pose 2000000 …` in place of `pose 20 …`, the poses behind it got `time_not_increasing`, and the flush began a gesture of 33 minutes, which was still playing after 70 s.
+3. **A live client that only sends poses when something moves has each pause played twice.** With `tick 10` and `joint wrist -500 500 3000 100000`, send `pose 0 0` and `pose 100 50`. After 5 s, send `pose 5100 50`, `pose 5200 100` and `flush`. The robot waits for those poses, stands for a further 5 s with CAUSE `-`, and then moves when the animator may no longer expect it.
+
+### What was tried
+- **Without the clock,** through a caller of the session that isn't committed:
+  - 1,200 smooth gestures of up to 20 joints, built to fit their limits with anything from nothing to four times to spare. None fell more than 1 ms behind. Their joints all moved at a similar pace.
+  - The server's own frames, sent back as poses. They fell at most 29 ms behind in 16 s.
+  - Waves, taps and jitter on a strong joint, beside a weak joint's sweep.
+  - Doubling the limit that got the most blame, in 155 drawn gestures at 120 Hz. That always cut the lag.
+  - Smoothing a gesture that needs none, which added at most 7 ms.
+- **Dense poses:** 64 joints with a pose every millisecond and long braking, at ticks from 1 to 1,000 ms. They took at most about half a core, and the frames didn't fall steadily behind.
+- **Lines:** half a command left waiting behind a 70 s flush, a stream that sends each newline with the next line, a minute of refused poses, an empty line behind a full queue, and 101 gestures sent before closing the sending side. Also tabs, signs, full-width digits and spaces, and a joint named `flush`.
+- **A full server,** with its memory limit at 128 MB. Newcomers got `bye full`, a moving robot kept its tick, and 16 of the largest robots all finished. 2,000 connections that were reset at once, some speaking HTTP or TLS, didn't disturb a moving robot either.
+- **Starting and stopping:** port 0, `localhost` and IPv6, SIGQUIT, SIGTERM with a full queue and a blocked writer, and each stop signal when it also kills the reader of the server's output.
