@@ -611,6 +611,188 @@ test "the longest braking keeps its tick, and fits in a shutdown" {
   })
 }
 
+// The ways in which a connection comes to a `bye` after its robot has moved.
+table Ending            | reason: Str {
+  unknown_command       | "unknown_command"
+  not_utf8              | "not_utf8"
+  line_too_long         | "line_too_long"
+  unfinished_line       | "idle"
+  shutdown              | "shutting_down"
+  shutdown_at_rest      | "shutting_down"
+  bad_line_and_shutdown | "unknown_command"
+}
+
+// A client of a robot with long frames, which reads only when it's told to.
+type Laggard { socket: net.Conn, received: List<u8> = [] }
+
+// The simulated socket holds 64 KB, and so is full once this many frames, or a few more, are
+// unread.
+const frames_in_a_socket = 190
+const frames_at_the_client = 105  // Its own system holds half of that.
+
+// Plays a gesture for 70 s and then ends it. The client has stopped reading this many frames
+// before.
+fn Laggard.new(server: HostProcess, ending: Ending, frames_behind: Int) -> Laggard {
+  var client = Laggard { socket: net.connect("127.0.0.1", 8090) }
+  joints = List.filled_by(32, j => "joint j{j} 0 1000000000 100000 16\n").join("")
+  client.write("tick 250\n{joints}{large_pose(0)}")
+  client.write(
+    if ending is :shutdown_at_rest {
+      "pose 68000{large_positions(1000)}\nflush\n"
+    } else {
+      "pose 500000{large_positions(10_000)}\n"
+    }
+  )
+
+  client.read_for(10s)
+  if ending is :unfinished_line { client.write("pose 1") }
+  client.read_for(60s - 250ms * frames_behind)
+  _ = tasks.sleep(250ms * frames_behind)
+  match ending {
+    :unknown_command | :bad_line_and_shutdown => client.write("oops\n")
+    :not_utf8 => client.write(shift_jis_line)
+    :line_too_long => client.write("pose".repeat(1000))
+    :shutdown | :shutdown_at_rest => server.signal(:term)
+    :unfinished_line => {}
+  }
+
+  _ = tasks.sleep(300ms)
+  if ending is :bad_line_and_shutdown { server.signal(:term) }
+  client
+}
+
+// Nothing that the client has read says to stop, so it takes no notice of a failure.
+fn Laggard.write(self, bytes: [u8]) { _ = Net.write(@socket, bytes) }
+
+// Returns sooner if the connection ends.
+fn Laggard.read_for(edit self, time: Duration) {
+  tasks.limit_waits(time, () => {
+    while Net.read(@socket, edit @received, 65_536) is :ok(_) {}
+  })
+}
+
+// Reads to the end, which has to be every frame, a robot at rest and then the `bye`.
+fn Laggard.catch_up(edit self, reason: Str) {
+  start = Clock.monotonic()
+  @read_for(10s)
+  expect Clock.monotonic() - start < 3s  // The braking may still be going on.
+
+  lines = @received.utf8_lossy().lines().map(line => "{line}")
+  expect lines.last() == "bye {reason}"
+  frames = frames_in(lines)
+  for i, frame in frames { expect frame.starts_with("frame {i} ") }
+
+  expect frames.size > 100
+  expect frames[frames.size - 1].words().last() == frames[frames.size - 2].words().last()
+}
+
+type FramesBehind = Int where 0 <= it <= frames_in_a_socket + 20
+type Seconds = Int where 0 <= it <= 60
+
+test "a client that catches up within a minute gets every frame, the braking and the bye" (
+  frames_behind: FramesBehind,
+  delay: Seconds,
+  wants_to_write: Bool,
+) {
+  ending = each(Ending.all)
+
+  // A full socket would keep the server from noticing that a line is late.
+  behind = if ending is :unfinished_line {
+    min(frames_behind, frames_in_a_socket)
+  } else {
+    frames_behind
+  }
+
+  // A shutdown doesn't wait for a client whose own system has received everything. The simulated
+  // system, unlike Linux, then discards what's unread if the client writes.
+  is_shutdown = ending is :shutdown | :shutdown_at_rest | :bad_line_and_shutdown
+  is_writing = wants_to_write and (not is_shutdown or behind > frames_at_the_client)
+  with_process(server => {
+    var client = Laggard.new(server, ending, behind)
+
+    // The minute begins early if the socket is already full.
+    for _ in 0..delay - max(behind - frames_in_a_socket, 0).ceil_div(4) {
+      if is_writing { client.write(large_pose(0)) }
+      _ = tasks.sleep(995ms)
+    }
+
+    client.catch_up(ending.reason)
+  })
+}
+
+test "a client that's stuck in a write isn't kept from reading its braking" {
+  ending = each(Ending.unknown_command, :shutdown)
+  frames_behind = each(frames_in_a_socket..frames_in_a_socket + 4)
+  with_process(server => {
+    var client = Laggard.new(server, ending, frames_behind)
+    expect Net.write(client.socket, large_pose(0).repeat(1000)) is :sent
+    client.catch_up(ending.reason)
+  })
+}
+
+test "a shutdown ends within 70 s, however little a client reads" {
+  ending = each(Ending.shutdown, :shutdown_at_rest)
+  frames_behind = each(frames_in_a_socket..frames_in_a_socket + 12)
+  bytes_read = each(0, 1000)
+  with_process(server => {
+    var client = Laggard.new(server, ending, frames_behind)
+    client.stall(server, bytes_read)
+  })
+}
+
+// Goes on writing, and reads just once, late enough to start the server's waits afresh.
+fn Laggard.stall(edit self, server: HostProcess, bytes_read: Int) {
+  for second in 0..69 {
+    @write(large_pose(0))
+    if second == 55 { _ = Net.read_some(@socket, edit @received, bytes_read) }
+    _ = tasks.sleep(1s)
+  }
+
+  expect server.exit_code() == 0
+}
+
+test "a gesture that begins just as the server is stopped doesn't cost a client the one before" {
+  lead = 250us * each(0..12)
+  with_process(server => {
+    var client = Laggard { socket: net.connect("127.0.0.1", 8090) }
+    client.write("{strong_joint}" + "flush\n".repeat(6000))
+    _ = tasks.sleep(1s)
+    _ = tasks.all(
+      () => {
+        _ = tasks.sleep(1ms)
+        client.write("pose 0 0\npose 10 5\n")
+      },
+      () => {
+        _ = tasks.sleep(lead)
+        server.signal(:term)
+      },
+    )
+    _ = tasks.sleep(10s)
+    client.write("flush\n")
+    client.read_for(1s)
+    expect client.received.ends_with("bye shutting_down\n")
+  })
+}
+
+test "between gestures, a shutdown waits just as long for a socket that has no room for the bye" {
+  spare_replies = each(0..4)
+  catches_up = each(true, false)
+  with_process(server => {
+    var client = Laggard { socket: net.connect("127.0.0.1", 8090) }
+    client.write("flush\n".repeat(65_536 / "done 0 0\n".size + 2 - spare_replies))
+    _ = tasks.sleep(1s)
+    server.signal(:term)
+    if catches_up {
+      _ = tasks.sleep(58s)
+      client.write("flush\n")
+      client.read_for(1s)
+      expect client.received.ends_with("done 0 0\nbye shutting_down\n")
+    } else {
+      client.stall(server, 1000)
+    }
+  })
+}
+
 test "braking on a flushed gesture's last pose adds no lag" {
   with_server(() => {
     expect send("a", "tick 500\njoint neck 0 100 100 100\n") == "ok\nok\n"
