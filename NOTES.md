@@ -2,6 +2,7 @@
 
 ## Open questions
 - **What should `limits` do if the new range leaves out the place where the joint stands?** A range may be made tighter, and the next gesture starts from where the robot stands, so that gesture's frames would have to leave the range or jump into it. Rule 1 forbids both. For now it's refused with `error out_of_range JOINT`, after the other errors have been checked, and the client first has to play a gesture that ends inside the new range.
+- **Should a shutdown wait for a client whose system has received everything, but which is still writing?** The server can't tell whether such a client has read its braking. For now it counts as having received everything, and doesn't hold up the shutdown, so its later writes get a reset. On Linux it can still read every frame. A system that discards unread input at a reset, as Windows may, would lose the ones that it hadn't read. Waiting would prevent that, but a client that reads its `bye` and goes on writing could then hold up a shutdown for a minute.
 
 ## Rules that must always hold
 1. No joint is ever sent outside its range, faster than its top speed, or through a harder change of speed than its greatest acceleration. Its limits are those of its last accepted `joint` or `limits`.
@@ -10,7 +11,7 @@
 4. A flush ends, and it ends at rest, exactly on the last accepted pose.
 5. A refused command changes nothing, and one client never affects another's motion.
 6. Positions come at a steady tick, and no faster from one gesture to the next. Each says truthfully how far behind it is and what slowed it.
-7. Whenever the server sends a `bye`, or is stopped by SIGTERM, SIGHUP or one Ctrl-C, a robot whose client is still reading is first brought to rest within its limits.
+7. Whenever the server sends a `bye`, or is stopped by SIGTERM, SIGHUP or one Ctrl-C, the robot is first brought to rest within its limits. A client that catches up within 60 s never has its frames end with the robot moving, even if it's still writing. A shutdown ends within 70 s.
 8. A joint whose limits are far beyond anything that the gesture asks is never blamed for its speed or its acceleration.
 9. Smoothing never moves a pose by more than the joint's STEPS or out of its range, and never moves a gesture's first or last pose. Rules 1 to 8 hold of the smoothed poses.
 10. The smoothed poses are the same whether a gesture is streamed live or sent all at once.
@@ -46,5 +47,6 @@
 - A line that isn't UTF-8, such as a joint's name in Shift JIS, gets `bye not_utf8` whatever it begins with, unless it's also too long.
 - A further SIGTERM or SIGHUP doesn't cut a shutdown short. A Ctrl-C that follows a SIGTERM or another Ctrl-C ends the server at once, with no braking.
 - If a client stops reading or the machine stalls, the late frames are sent as fast as possible, and none is dropped. A frame's number says when it belongs, and LAG doesn't count such a delay: a late frame first reads the poses that have arrived, unless they're behind thousands of refused commands. No commands are read while the socket is full, so a client whose own writes then block may find the robot `waiting` for those poses.
-- A client whose socket has been full for 60 s is taken to be gone, and is dropped with no braking and no `bye`. That includes one that writes a very long gesture before it reads anything.
+- A client whose socket has been full for 60 s is taken to be gone, and is dropped with no braking and no `bye`. That includes one that writes a very long gesture before it reads anything. A shutdown doesn't restart that time, and a bad line isn't seen while the socket is full.
+- Once the braking for a `bye` has begun, whatever the client sends is read and ignored.
 - Nobody is turned away for load. If a core has more work than it can do, frames have the right numbers but come late.

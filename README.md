@@ -27,7 +27,7 @@ After an `ok` for each of the first five lines, it prints:
     frame 8 50 - 75 150
     done 9 50
 
-To stop the server, press Ctrl-C once, close its terminal, or send it SIGTERM or SIGHUP. It brakes every robot, sends `bye shutting_down` and exits with 0. Under nohup, it ignores SIGHUP and goes on serving.
+To stop the server, press Ctrl-C once, close its terminal, or send it SIGTERM or SIGHUP. It brakes every robot, sends `bye shutting_down` and exits with 0. It waits for clients that are behind in their reading, but for no more than 70 s in all. Under nohup, it ignores SIGHUP and goes on serving.
 
 ## The protocol
 Lines are UTF-8, of at most 2,048 bytes, and end in LF or CR LF. One byte order mark at the very start of a connection is skipped. All numbers are whole. Each connection has a robot of its own.
@@ -58,6 +58,8 @@ Each command gets one answer, in order: `ok`, `error REASON` or, for a flush, `d
 | `turn:JOINT` | The joint turns back between two ticks, now or just ahead, and playback slowed so that a frame shows it. Mend the recording, since a stronger motor would still have to show the turn. But if the joint's speed or acceleration, in steps and ticks, allows a smaller miss than its range does, that limit is named instead. |
 | `waiting` | The robot is slowing or standing still because the next poses haven't arrived, or smoothing still holds them back. |
 | `stopping` | The robot is braking before a `bye`. |
+
+**A client that's behind in its reading has 60 s to catch up** after a robot is braked for a `bye`. It then gets every frame, the braking and the `bye`, even if it's still writing. If its socket was already full, the 60 s count from when it filled. The connection ends straight after the `bye`, and a shutdown doesn't wait for a client whose system has received everything.
 
 Positions are whole steps, so limits are rounded down to whole steps a tick, and one that comes to 0 is refused. At a 10 ms tick, the least is 100 steps/s and 10,000 steps/s². A gentler joint needs a longer tick.
 
@@ -111,7 +113,7 @@ The proofs begin with a command that has been read, and end with a frame's numbe
 - In each frame, all joints show the same moment of the recording, to less than one step. Within a gesture, that moment never goes backward, or forward by more than a tick.
 - No joint skips a pose or takes poses out of order, within a tolerance. A joint may miss a pose that falls between two frames by a thousandth of its range, or one step if that's more, but never by more than its speed or acceleration limit, counted in steps and ticks. **This is proved of each joint by itself.** If one joint moves and then another within a single tick, the frames may show them moving together, which cuts that corner with no CAUSE.
 - A flush ends. It's only reported as done when the robot is at rest, exactly on the last accepted pose.
-- The braking before a `bye` ends with the robot at rest, unless the connection fails first. That those frames reach the client isn't proved, and one that has fallen seconds behind in its reading can lose them (see REVIEWS.md).
+- The braking before a `bye` ends with the robot at rest, unless the connection fails first. That those frames reach the client is only tested.
 
 **Reports**
 - LAG is true. A frame shows the recording at the first pose's TIME + NUMBER × the tick − LAG, or less than 1 ms before that. If that's past a flushed gesture's end, it shows the last pose. Within a gesture LAG never falls, and it doesn't grow in a frame whose CAUSE is `-`. `done` gives the gesture's count of frames and its last LAG.
@@ -124,6 +126,7 @@ The proofs begin with a command that has been read, and end with a frame's numbe
 - That after `limits`, gestures get just the frames that they would on a new connection with those limits, and which error a refused `limits` gets.
 - Which joint is blamed, and whether for a limit or a turn. That includes never blaming a limit that's far beyond what the gesture asks, and only giving `waiting` when the poses are running out.
 - Reading and writing the lines, handing each command to the session, sending its frames when they're due, and that braking comes before each `bye` and fits in a shutdown, whichever signal began it.
+- That a client that catches up within 60 s gets its braking and its `bye`, and that a shutdown ends within 70 s.
 - That no frame is lost when a client stops reading for a while, and that a stall of the machine changes none.
 - That clients don't affect each other's positions. They do share the processor, so on an overloaded machine frames come late.
 

@@ -8,10 +8,14 @@ import ./session { Session }
 
 const max_line_size = 2048
 const idle_timeout = 60s
+
+// How long a client that's behind in its reading has to reach its braking and its `bye`.
+const catch_up_time = 60s
 const byte_order_mark = "\u{feff}"
 
 pub const options: listener.Options = listener.Options {
-  shutdown_timeout: 5s,  // long enough for any robot to brake
+  close_wait: catch_up_time + 2s,  // Closing sooner would reset a client that's still writing.
+  shutdown_timeout: catch_up_time + 8s,  // with time for any robot to brake first
   idle_timeout,
   write_timeout: idle_timeout,
   files_per_connection: 0,
@@ -26,16 +30,48 @@ pub fn handle_connection(edit connection: listener.Connection) {
   // A panic would close the connection without braking the robot.
   claim never panics except [playback.too_many_frames]
 
+  skip_byte_order_mark(edit connection)
   var session = Session.new()
   converse(edit connection, edit session) catch failure {
-    if failure is not EndReason(:aborted) { brake(edit connection, edit session) }
-    connection.mark_idle()
-    match failure {
-      UnknownCommand(_) => connection.send("bye unknown_command\n")
-      NotUtf8(_) => connection.send("bye not_utf8\n")
-      EndReason(reason) => fail reason
+    bye: Str = match failure {
+      UnknownCommand(_) => "bye unknown_command\n"
+      NotUtf8(_) => "bye not_utf8\n"
+      EndReason(reason) => bye_for(reason) else fail reason
     }
+
+    discard_input_during(connection.socket, () => {
+      brake(edit connection, edit session)
+      say_last(edit connection, bye)
+    })
   }
+}
+
+// A client that's blocked in a write might never go on to read.
+fn discard_input_during<E>(socket: net.ConnId, work: fn() fails E) {
+  tasks.cancel_when(work, () => {
+    var input = List<u8>()
+    while Net.read(socket, edit input, 65_536) is :ok(_) { input.clear() }
+
+    _ = tasks.sleep(forever)  // A client that has stopped sending may still be reading.
+  })
+}
+
+// The listener only gives a client all of `close_wait` if its session returns, and is idle by then.
+fn say_last(edit connection: listener.Connection, line: Str) {
+  // A shutdown cancels a session that's between gestures, though its client may still be behind.
+  // Any other is left to the shutdown's own deadline.
+  if tasks.is_canceled() {
+    tasks.uncanceled(catch_up_time, () => send_now(edit connection, line))
+  } else {
+    send_now(edit connection, line)
+  }
+
+  connection.mark_idle()
+}
+
+fn send_now(edit connection: listener.Connection, line: Str) {
+  connection.send(line)
+  connection.flush()
 }
 
 // Brings a moving robot to rest before its connection is closed.
@@ -51,7 +87,6 @@ fn brake(edit connection: listener.Connection, edit session: Session) {
 fn converse(edit connection: listener.Connection, edit session: Session) {
   proved require not session.is_playing()
 
-  skip_byte_order_mark(edit connection)
   loop {
     connection.mark_idle()
     answer_line(edit connection, edit session)
@@ -166,12 +201,17 @@ fn send_frame(edit connection: listener.Connection, edit session: Session) {
   connection.flush()
 }
 
+// For a connection that ends before its first line, and so has no replies to catch up on.
 pub fn send_goodbye(socket: net.Conn, reason: EndReason) {
+  if bye_for(reason) is some(line) { _ = Net.write(socket, line) }
+}
+
+fn bye_for(reason: EndReason) -> Str? {
   match reason {
-    :full => _ = Net.write(socket, "bye full\n")
-    :draining => _ = Net.write(socket, "bye shutting_down\n")
-    :idle => _ = Net.write(socket, "bye idle\n")
-    :too_long => _ = Net.write(socket, "bye line_too_long\n")
-    :stopped(_) | :closed | :aborted => {}
+    :full => "bye full\n"
+    :draining => "bye shutting_down\n"
+    :idle => "bye idle\n"
+    :too_long => "bye line_too_long\n"
+    :stopped(_) | :closed | :aborted => none
   }
 }
