@@ -1,4 +1,5 @@
 // These tests run the real main on a simulated network and clock.
+import math { pi }
 import net
 import random
 import tasks
@@ -1216,5 +1217,45 @@ test "a robot is braked within its new limits before a bye" {
     early = read_until(edit client, "frame 100 ")
     client.send("hello\n")
     expect_braked(early + read_until(edit client, "bye "), 2, "unknown_command")
+  }))
+}
+
+// An arm that sweeps in 160 ticks, and a hand that turns back after this many.
+fn sweep_and_wave(last: Int, wave_ticks: Int) -> List<Text> {
+  List.filled_by(last + 1, i => "{swing(30_000.0, 160, i)} {swing(500.0, wave_ticks, i)}")
+}
+
+fn swing(middle: F64, ticks: Int, at: Int) -> Int {
+  (middle * (1.0 - (pi * F64(at) / F64(ticks)).cos())).round().to_int() else panic("not a number")
+}
+
+fn arm_and_hand(arm_acceleration: Int) -> Text {
+  "tick 10\njoint arm 0 60000 1000000 {arm_acceleration}\njoint hand 0 1000 1000000000 1000000000\n"
+}
+
+fn unchanged(poses: [Text]) -> List<Text> {
+  List.filled_by(poses.size + 1, i => "frame {i} 0 - {poses[min(i, poses.size - 1)]}")
+    + ["done {poses.size + 1} 0"]
+}
+
+test "a hand that waves doesn't slow an arm's sweep" {
+  poses = sweep_and_wave(each(160, 480), each(10, 5))
+  commands = List.filled_by(poses.size, i => "pose {10 * i} {poses[i]}\n").join("")
+  with_server(() => {
+    expect without_oks(play("a", "{arm_and_hand(240_000)}{commands}flush\n")) == unchanged(poses)
+  })
+}
+
+test "nor does it in a live stream that has room to stop" {
+  poses = sweep_and_wave(160, 10)
+  with_server(() => connect(arm_and_hand(1_200_000), (edit client) => {
+    for i, pose in poses {
+      if i > 0 { _ = tasks.sleep(10ms) }
+      client.send("pose {10 * i} {pose}\n")
+      client.flush()
+    }
+
+    client.send("flush\n")
+    expect read_until(edit client, "done ") == unchanged(poses)
   }))
 }
