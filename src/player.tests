@@ -666,3 +666,107 @@ test "a gentle stream that runs dry only ever blames the wait" (
 
   expect bench.reasons().filter(reason => reason is not none) == [:waiting_for_poses]
 }
+
+// A robot, and a gesture with a pose on each tick that asks at most half of any limit.
+data Gentle { joints: List<Joint>, poses: List<List<Position>> }
+
+// Each joint swings at a pace of its own, and the first is always slow. With `ends_at_rest`, the
+// limits also allow for halting on the last pose.
+fn Gentle.new(edit rng: random.Rng, joint_count: Size, ticks: Size, ends_at_rest: Bool) -> Gentle {
+  tracks = List.filled_by(joint_count, j => {
+    period = if j == 0 { 2 * ticks / (1 + rng.below(2)) } else { 2 + 2 * any_size(edit rng, 6) }
+    height = F64(100 * any_size(edit rng, 10))
+    List.filled_by(ticks, i => wave(height, period, i + 1))
+  })
+
+  joints = List.filled_by(joint_count, j => {
+    track = [Position(0), 0] + tracks[j] + if ends_at_rest { [tracks[j][ticks - 1]] } else { [] }
+    var speed = 1, acceleration = 1
+    for i in 2..track.size {
+      speed = max(speed, (track[i] - track[i - 1]).abs())
+      acceleration = max(acceleration, (track[i] - 2 * track[i - 1] + track[i - 2]).abs())
+    }
+
+    spare = 1 + any_size(edit rng, 3)
+    high = track.max() else 0
+    Joint { name: "j{j}", low: 0, high, speed: spare * speed, acceleration: spare * acceleration }
+  })
+
+  Gentle { joints, poses: List.filled_by(ticks, i => tracks.map(track => track[i])) }
+}
+
+// The frame that shows pose `i` as it was sent.
+fn Gentle.frame(self, i: Size, tick: TickMs) -> Frame {
+  motions = List.filled_by(@joints.size, j => {
+    before = if i == 0 { 0 } else { @poses[i - 1][j] }
+    Motion { position: @poses[i][j], velocity: @poses[i][j] - before }
+  })
+
+  Frame { time: (i + 1) * tick * units_per_ms, motions }
+}
+
+type ShortTick = Int where 1 <= it <= 50
+
+// Playing it as sent is a way to stop, so this doesn't depend on how the player brakes.
+test "a gentle gesture that's over within the look-ahead comes back unchanged, whatever its paces" (
+  seed: Int,
+  tick: ShortTick,
+  joint_count: JointCount,
+) {
+  var rng = random.new(seed)
+  ticks = min(2000 / tick, 250) - rng.below(20)
+  gentle = Gentle.new(edit rng, joint_count, ticks, ends_at_rest: true)
+  var bench = Bench.new(gentle.joints, tick)
+  bench.effort = rng.below(full_effort)
+  for pose in gentle.poses { bench.add(tick, pose) }
+
+  _ = bench.finish(ticks + 1)
+  expect bench.reasons() == [none]
+  for i in 0..ticks { expect bench.frames[i + 2] == gentle.frame(i, tick) }
+}
+
+// How many ticks of the hardest braking lead from a frame to a halt, and how far along that is.
+fn Bench.halt_after(self, take frame: Frame) -> (Int, Time)? {
+  Player { joints, tick, path, .. } = @player
+  var last = frame, ticks = 0
+  while not @player.can_halt(last) {
+    limit = min(last.time + tick * units_per_ms, path.end())
+    last = try stepping.next_frame(joints, path, last, limit, :earliest)
+    ticks += 1
+  }
+
+  (ticks, last.time)
+}
+
+type FewJoints = Int where 2 <= it <= 4
+type Lead = Int where 1 <= it <= 300
+
+test "a gentle stream is played as sent for as long as there's room to stop" (
+  seed: Int,
+  tick: TickMs,
+  joint_count: FewJoints,
+  lead: Lead,
+) {
+  var rng = random.new(seed)
+  look_ahead = min(2000 / tick, 250)
+  ticks = 20 + rng.below(280)
+  gentle = Gentle.new(edit rng, joint_count, ticks, ends_at_rest: false)
+  var whole = Bench.new(gentle.joints, tick), live = Bench.new(gentle.joints, tick)
+  for pose in gentle.poses { whole.add(tick, pose) }
+
+  halts = List.filled_by(ticks, i => whole.halt_after(gentle.frame(i, tick)))
+  for i in 0..ticks {
+    received = min(i + lead, ticks)
+    for pose in gentle.poses[live.poses.size - 1..received] { live.add(tick, pose) }
+
+    var has_room = false
+    for played, halt in halts[i..received] {
+      (braking, time) = halt else continue
+      if played + braking <= look_ahead and time <= live.player.path.end() { has_room = true }
+    }
+
+    live.advance()
+    expect (live.player.frame == gentle.frame(i, tick)) == has_room
+    if not has_room { return }
+  }
+}
