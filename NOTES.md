@@ -12,11 +12,12 @@
 5. A refused command changes nothing, and one client never affects another's motion.
 6. Positions come at a steady tick, and no faster from one gesture to the next. Each says truthfully how far behind it is and what slowed it.
 7. Whenever the server sends a `bye`, or is stopped by SIGTERM, SIGHUP or one Ctrl-C, the robot is first brought to rest within its limits. A client that catches up within 60 s never has its frames end with the robot moving, even if it's still writing. A shutdown ends within 70 s.
-8. A joint whose limits are far beyond anything that the gesture asks is never blamed for its speed or its acceleration.
+8. A joint whose limits are far beyond anything that the gesture asks is never blamed for its speed or its acceleration, so long as there's always room to stop, as README.md defines it.
 9. Smoothing never moves a pose by more than the joint's STEPS or out of its range, and never moves a gesture's first or last pose. Rules 1 to 8 hold of the smoothed poses.
 10. The smoothed poses are the same whether a gesture is streamed live or sent all at once.
 11. A client that never sends `smooth` has its poses played as sent, with no delay and no report.
 12. `limits` never takes effect during a gesture, never moves the robot, and changes nothing about any other joint. The joint keeps its place in the order and its smoothing.
+13. A gesture with a pose on each tick that's well within the limits, and always has room to stop, is never slowed, whatever its joints' paces.
 
 ## Other rules
 - Frames come in real time, by the server's clock, even if a whole gesture is sent at once.
@@ -37,6 +38,8 @@
 - Where several limits or turns are too tight, the one with the least to spare is blamed. If a joint's limit is only a step or two a tick, its rounding matters too, so a few frames may name another joint.
 - When a weak joint and a strong one reverse together, each is measured by the factor by which the faster move would break its bound. So some frames of the weak joint's braking may say `turn` for the strong one.
 - Where a thorough search would make a tick late, as with dozens of joints at a 1 ms tick, the search is coarser. The motion keeps every rule, but switches more often between speeding up and braking.
+- Room to stop is only sought by playing on while the frames fall on the recording's own ticks, as they do until a gesture is first slowed. After that, a faster frame has to be one that can be braked at once.
+- Where braking at once would miss a turn, the `stopping` frames before a `bye` may first play on as recorded. They still end within the look-ahead.
 - If a later gesture's first pose isn't where the robot stands, the robot moves there in a straight line, and the time that takes counts as lag.
 - Once a flushed gesture reaches its last pose, its lag stops growing. One more frame may follow, to show it at rest.
 - Commands that follow a flush are answered after its `done`. A flush with no gesture gets `done 0 0`.

@@ -61,6 +61,8 @@ Each command gets one answer, in order: `ok`, `error REASON` or, for a flush, `d
 
 **A client that's behind in its reading has 60 s to catch up** after a robot is braked for a `bye`. It then gets every frame, the braking and the `bye`, even if it's still writing. If its socket was already full, the 60 s count from when it filled. The connection ends straight after the `bye`, and a shutdown doesn't wait for a client whose system has received everything.
 
+**A gesture with a pose on each tick that's well within the limits comes back unchanged, so long as there's always room to stop.** There's room if playing on as sent, for any number of ticks, and then braking as hard as the joints can would bring the robot to rest within the look-ahead and the poses received. Braking has to show every turn too, so a hand that waves quickly through an arm's long, fast sweep can leave no room. Such a gesture may be slowed from there on, and either joint may be named.
+
 Positions are whole steps, so limits are rounded down to whole steps a tick, and one that comes to 0 is refused. At a 10 ms tick, the least is 100 steps/s and 10,000 steps/s². A gentler joint needs a longer tick.
 
 ## Smoothing a shaky recording
@@ -120,7 +122,8 @@ The proofs begin with a command that has been read, and end with a frame's numbe
 - Until the robot brakes for a `bye`, a frame has a CAUSE exactly when it gains less than a tick of the recording, unless it shows a flushed gesture's last pose. The CAUSE names one of the robot's joints, or is `waiting`, which never comes after a flush.
 
 ## What's only tested
-- How soon a flush ends, since the proof gives no useful bound. Drawn gestures take no longer than stopping at each pose would, and a smooth one with a pose at each tick comes back unchanged, if it's well within the limits and could always stop within the look-ahead.
+- How soon a flush ends, since the proof gives no useful bound. Drawn gestures take no longer than stopping at each pose would.
+- That a gesture that's well within the limits, and always has room to stop, comes back unchanged, whatever its joints' paces.
 - That a smoothed position is the exact average, rounded and capped as described, and that MOST and CAPPED are right. Drawn gestures are compared with a slow model.
 - That the smoothed poses are the same live as all at once, that none is played before the delay is up, and that the first frame waits for 200 ms plus the delay.
 - That after `limits`, gestures get just the frames that they would on a new connection with those limits, and which error a refused `limits` gets.

@@ -112,6 +112,12 @@ pub fn Joint.reach_by_way_of(self, position: Position, span: Span, reach: Reach)
 // Whether the joint is slow enough to stand still from the next tick on.
 pub fn Joint.can_halt(self, motion: Motion) -> Bool { motion.velocity.abs() <= @acceleration }
 
+// How many ticks of its hardest braking the joint needs, counting the first in which it stands
+// still.
+pub fn Joint.ticks_to_stop(self, motion: Motion) -> Int {
+  motion.velocity.abs().ceil_div(@acceleration)
+}
+
 pub fn Motion.moved_to(self, position: Position) -> Motion {
   Motion { position, velocity: position - @position }
 }

@@ -1,7 +1,8 @@
 // Plays a path one tick at a time, as fast as the joints allow and no faster than it was recorded.
 //
 // The player always holds a plan: the frames that would brake the robot to rest on the poses that
-// it has. It takes a faster frame only once it has found such a plan for that frame too.
+// it has. It takes a faster frame only once it has found such a plan for that frame too. A plan
+// brakes at once if it can, and may otherwise begin by playing on as recorded.
 import ./joint { Joint, Motion, Position, TickMs }
 import ./path { Frame, Path, Pose, Time, units_per_ms }
 import ./rules
@@ -225,17 +226,60 @@ fn Player.search(self, effort: Effort) -> Search {
 
   // A robot at rest always gets going again.
   claim if @is_at_rest() and @frame.time < @path.end() {
-    result.plan is some(plan) and plan[0].time > @frame.time
+    (if result.plan is some(plan) { plan[0].time } else { @planned_time() }) > @frame.time
   }
 
   proof can_get_going(self)
   fastest = @latest_frame(@tick_after(@frame))
-  out_of_reach = min(fastest.time + 1, @path.end())
-  plan = @plan_from(fastest) catch obstacle {
-    return @search_before(fastest.time, obstacle, effort)
+  out_of_reach = Obstacle { frame: @frame, time: min(fastest.time + 1, @path.end()) }
+
+  // This spreads the cost of a plan that plays on over the ticks for which it does.
+  if fastest.time == @planned_time() { return Search { plan: none, obstacle: out_of_reach } }
+
+  plan = @braking_from(@frame, fastest, @look_ahead_ticks()) catch obstacle {
+    @plan_playing_on(fastest) else return @search_before(fastest.time, obstacle, effort)
   }
 
-  Search { plan, obstacle: Obstacle { frame: @frame, time: out_of_reach } }
+  Search { plan, obstacle: out_of_reach }
+}
+
+// Braking stretches time, which can put a turn between two ticks where no frame can show it. So a
+// frame that can't be braked at once may still have room to stop further on. This returns `first`,
+// the fewest further frames at the recorded speed that make that room, and then the braking.
+fn Player.plan_playing_on(self, first: Frame) -> List<Frame>? {
+  proved require rules.is_next_tick(@joints, @tick, @path.poses, @frame, first)
+  claim if result is some(plan) {
+    1 <= plan.size <= max_plan_size
+      and plan[0] == first
+      and rules.is_way_to_stop(@joints, @tick, @path.poses, @frame, plan)
+  }
+
+  // A search that finds nothing is too costly to repeat at each tick of a slowed gesture. So it's
+  // only made while the frames fall on the recording's own ticks, as they do until the first lag.
+  if @frame.time % (@tick * units_per_ms) != 0 or first.time < @tick_after(@frame) { return none }
+
+  var played: List<Frame> = [first]
+  while played.size <= @look_ahead_ticks() {
+    invariant played.size > 0 and played[0] == first
+    invariant every i in 1..played.size {
+      rules.is_next_tick(@joints, @tick, @path.poses, played[i - 1], played[i])
+    }
+
+    last = played[played.size - 1]
+    next = try stepping.next_frame(@joints, @path, last, @tick_after(last), :latest)
+    if next.time < @tick_after(last) { return none }
+
+    // A frame that's plainly too fast isn't worth braking through the whole look-ahead.
+    ticks_left = @look_ahead_ticks() - played.size
+    if @ticks_to_stop(next) <= ticks_left + 1 {
+      braking: List<Frame>? = @braking_from(last, next, ticks_left) catch _ { none }
+      if take braking is some(frames) { return played + frames }
+    }
+
+    played.push(next)
+  }
+
+  none
 }
 
 // Bisects between the plan's next frame, which is safe, and a time that ran into an obstacle.
@@ -255,7 +299,7 @@ fn Player.search_before(
     invariant @can_use(search) and @planned_time() <= safe <= unsafe <= @tick_after(@frame)
 
     middle = safe + (unsafe - safe) / 2
-    search.plan = @plan_from(@latest_frame(middle)) catch obstacle {
+    search.plan = @braking_from(@frame, @latest_frame(middle), @look_ahead_ticks()) catch obstacle {
       search.obstacle = obstacle
       unsafe = middle
       continue
@@ -284,28 +328,29 @@ fn Player.latest_frame(self, limit: Time) -> Frame {
     else panic("the plan's next frame can be reached")
 }
 
-// Returns `first` and then the frames that brake as hard as they can. Fails if those don't stop.
-fn Player.plan_from(self, take first: Frame) -> List<Frame> fails Obstacle {
-  proved require rules.is_next_tick(@joints, @tick, @path.poses, @frame, first)
+// Returns `first` and then the frames that brake as hard as they can. Fails if those don't stop
+// within `max_ticks`.
+fn Player.braking_from(self, previous: Frame, take first: Frame, max_ticks: Size) -> List<Frame>
+    fails Obstacle {
+  proved require rules.is_next_tick(@joints, @tick, @path.poses, previous, first)
   claim if succeeds {
-    1 <= result.size <= max_plan_size
-      and rules.is_way_to_stop(@joints, @tick, @path.poses, @frame, result)
+    1 <= result.size <= max_ticks + 1
+      and rules.is_way_to_stop(@joints, @tick, @path.poses, previous, result)
   }
 
   claim if rules.can_halt(@joints, old first) { succeeds and result[0].time == (old first).time }
   claim if fails Obstacle(obstacle) { obstacle.is_on(@path) }
 
-  look_ahead = @look_ahead_ticks()
-  var plan = List<Frame>(), pace = first.time - @frame.time, last = first
+  var plan = List<Frame>(), pace = first.time - previous.time, last = first
   while not @can_halt(last) {
-    // The plan and then `last` lead on from the player's frame, a tick at a time.
-    invariant rules.is_next_tick(@joints, @tick, @path.poses, plan.last() else @frame, last)
-    invariant plan.size == 0 or rules.is_next_tick(@joints, @tick, @path.poses, @frame, plan[0])
+    // The plan and then `last` lead on from `previous`, a tick at a time.
+    invariant rules.is_next_tick(@joints, @tick, @path.poses, plan.last() else previous, last)
+    invariant plan.size == 0 or rules.is_next_tick(@joints, @tick, @path.poses, previous, plan[0])
     invariant every i in 1..plan.size {
       rules.is_next_tick(@joints, @tick, @path.poses, plan[i - 1], plan[i])
     }
 
-    if plan.size >= look_ahead { fail Obstacle { time: last.time, frame: last } }
+    if plan.size >= max_ticks { fail Obstacle { time: last.time, frame: last } }
     next = stepping.next_frame(@joints, @path, last, @tick_after(last), :earliest)
       else fail Obstacle { time: min(last.time + pace, @path.end()), frame: last }
     pace = next.time - last.time
@@ -329,6 +374,15 @@ fn Player.can_halt(self, frame: Frame) -> Bool {
   }
 
   true
+}
+
+fn Player.ticks_to_stop(self, frame: Frame) -> Int {
+  proved require frame.motions.size == @joints.size
+
+  var most = 0
+  for j, joint in @joints { most = max(most, joint.ticks_to_stop(frame.motions[j])) }
+
+  most
 }
 
 // The moment that would follow a frame at the recorded speed.
