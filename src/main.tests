@@ -1259,3 +1259,36 @@ test "nor does it in a live stream that has room to stop" {
     expect read_until(edit client, "done ") == unchanged(poses)
   }))
 }
+
+// The CAUSE and the move of each of a one-joint robot's frames from `first` to `last`.
+fn moves_in(lines: [Text], first: Size, last: Size) -> List<(Text, Int)> {
+  frames = frames_in(lines)[first - 1..=last].map(frame => {
+    ("{frame.words().get(3) else ""}", frame.words().last()?.to_int() else panic("no position"))
+  })
+
+  List.filled_by(last + 1 - first, i => (frames[i + 1].0, frames[i + 1].1 - frames[i].1))
+}
+
+test "a joint that speeds up gently until the look-ahead holds it back is told so" {
+  poses = List.filled_by(6000, i => "pose {i} {i * (i + 1) / 2}\n").join("")
+  with_server(() => {
+    lines = play("a", "tick 1\njoint a 0 1000000000 1000000000 20000000\n{poses}flush\n")
+    frames = frames_in(lines)
+    expect frames[..=5020] == frames_at(List.filled_by(5021, i => i * (i + 1) / 2))
+    expect frames[5021] == "frame 5021 0 look_ahead:a 12607730"
+    for move in moves_in(lines, 5021, 5900) { expect move == ("look_ahead:a", 5020) }
+
+    expect lines.last() == "done 6222 220"
+  })
+}
+
+test "a long jump is blamed on the look-ahead only between its speeding up and its braking" {
+  with_server(() => {
+    lines = play("a", "tick 1\njoint a 0 1000000 1000000 1000000\npose 0 0\npose 1 200000\nflush\n")
+    for i, move in moves_in(lines, 1, 250) { expect move == ("acceleration:a", i + 1) }
+    for move in moves_in(lines, 260, 790) { expect move == ("look_ahead:a", 251) }
+    for (cause, _) in moves_in(lines, 800, 1040) { expect cause == "acceleration:a" }
+
+    expect lines.last() == "done 1049 1045"
+  })
+}
