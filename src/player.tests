@@ -255,11 +255,12 @@ test "braking for a reversal is blamed on the acceleration, though the range all
   expect bench.slowdowns.has(:acceleration("joint")) and not bench.slowdowns.has(:turn("joint"))
 }
 
-test "a joint that the look-ahead holds back is blamed for its acceleration" {
+test "a joint that the look-ahead holds back is named, and not one that's near its top speed" {
   var bench = Bench.new([Joint { ..motor(101, 50), name: "near_its_top_speed" }, motor(1000, 1)])
   bench.add(10, [30_000, 60_000])
   _ = bench.finish(510)
-  expect bench.reasons() == [:acceleration("joint"), none]
+  expect bench.reasons()
+    == [:acceleration("joint"), :look_ahead("joint"), :acceleration("joint"), none]
 }
 
 test "a joint with a coarse encoder keeps the blame from a fine one that has a fifth to spare" {
@@ -272,7 +273,7 @@ test "a joint with a coarse encoder keeps the blame from a fine one that has a f
   _ = bench.finish(700)
 
   // Within a few steps of rest, the coarse joint's rounding can leave the fine one as the limit.
-  for slowdown in bench.slowdowns[5..690] { expect slowdown == :acceleration("coarse") }
+  for i in 5..690 { bench.expect_held_back_by(0, i) }
 }
 
 test "braking for the last pose is blamed on the wait for more, until there's a flush" {
@@ -470,10 +471,10 @@ type Place = Int where 0 <= it <= 3
 type Stops = List<(Gap, [Target; 4])> where it.size <= 12
 
 // Three joints that could follow anything, and so are never to blame, and one more.
-fn bench_with_one(weak: Joint, place: Place) -> Bench {
+fn bench_with_one(weak: Joint, place: Place, tick: TickMs = tick_ms) -> Bench {
   var joints = List.filled(3, Joint { ..motor(max_rate, max_rate, max_position), name: "strong" })
   joints.insert(place, Joint { ..weak, name: "weak" })
-  Bench.new(joints)
+  Bench.new(joints, tick)
 }
 
 test "the only limit that could slow a gesture gets all the blame" (
@@ -542,10 +543,10 @@ test "the joint with the least to spare gets the blame, however much finer anoth
   if comes_back { bench.add(10, [0, 0]) }
 
   _ = bench.finish(bench.ticks_if_stopping_at_each())
-  for i, slowdown in bench.slowdowns {
+  for i in 0..bench.slowdowns.size {
     // Near rest, the coarse joint's rounding can leave the fine one as the limit.
     if bench.frames[i + 2].motions[1].velocity.abs() > 5 * coarse {
-      expect slowdown == :acceleration("coarse")
+      bench.expect_held_back_by(1, i)
     }
   }
 }
@@ -606,6 +607,7 @@ test "a limit is only blamed if the poses just ahead call on it" (
         Joint { low, high, speed, acceleration, .. } = bench.player.joints[j]
         expect min(speed, acceleration) >= (high - low) / 1000 and bench.turns_after(before.time, j)
       }
+      some(:look_ahead(name)) => bench.expect_slowest_to_stop(name)
       some(:waiting_for_poses) => expect not is_flushed and bench.is_near_the_end(before)
       some(:stopping) => panic("nothing has asked for a stop")
     }
@@ -768,5 +770,116 @@ test "a gentle stream is played as sent for as long as there's room to stop" (
     live.advance()
     expect (live.player.frame == gentle.frame(i, tick)) == has_room
     if not has_room { return }
+  }
+}
+
+// In the last frame, no joint needs more ticks to stop than this one, and no earlier one as many.
+// Nor is it speeding up as hard as it may.
+fn Bench.expect_slowest_to_stop(self, name: Str) {
+  [before, now] = @frames.last_items(2) else panic("there are two frames to begin with")
+  ticks = List.filled_by(now.motions.size, j => {
+    var speed = now.motions[j].velocity.abs(), count = 0
+    while speed > 0 {
+      speed -= min(speed, @player.joints[j].acceleration)
+      count += 1
+    }
+
+    count
+  })
+
+  j = @player.joints.find_where(joint => joint.name == name) else panic("not a joint's name")
+  expect ticks[..j].all(count => count < ticks[j]) and ticks.all(count => count <= ticks[j])
+  expect now.motions[j].velocity.abs() - before.motions[j].velocity.abs()
+    < @player.joints[j].acceleration
+}
+
+type Gentleness = Int where 4 <= it <= 10
+
+test "a gesture that asks little of any limit is only ever slowed for the look-ahead, until it ends" (
+  tick: TickMs,
+  paces: [Limit; 3],
+  gentleness: [Gentleness; 3],
+) {
+  look_ahead = min(2000 / tick, 250)
+  var bench = Bench.new(
+    List.filled_by(3, j => {
+      Joint { ..motor(max_rate, paces[j] * gentleness[j], max_position), name: "j{j}" }
+    }),
+    tick,
+  )
+
+  // Each joint speeds up steadily, until after one of them has outrun the look-ahead.
+  ticks = (look_ahead + 8) * (gentleness.min() else 0)
+  for i in 1..=ticks + look_ahead {
+    bench.add(tick, paces.map(pace => Position(pace * i * (i + 1) / 2)))
+  }
+
+  for _ in 0..ticks {
+    bench.advance()
+    slowdown = bench.slowdowns[bench.slowdowns.size - 1] else continue
+    :look_ahead(name) = slowdown else panic("blamed on something else")
+    bench.expect_slowest_to_stop(name)
+  }
+
+  expect bench.slowdowns.last() is some(some(_))
+}
+
+test "a long move is blamed on the look-ahead while it cruises, and otherwise on the acceleration" (
+  tick: TickMs,
+  acceleration: FineLimit,
+  place: Place,
+  comes_back: Bool,
+) {
+  look_ahead = min(2000 / tick, 250)
+  var bench = bench_with_one(motor(max_rate, acceleration, max_position), place, tick)
+  distance = acceleration * (look_ahead + 1) * (look_ahead + 30)
+  bench.add(1, List.filled_by(4, j => Position(if j == place { distance } else { -distance })))
+  if comes_back { bench.add(1, [0, 0, 0, 0]) }
+
+  _ = bench.finish(bench.ticks_if_stopping_at_each())
+  for i, slowdown in bench.slowdowns {
+    if slowdown is not none { bench.expect_held_back_by(place, i) }
+  }
+}
+
+// Tick `i` of a straight move is blamed on joint `j`. It's for the look-ahead while the joint
+// cruises at the most that it can stop from, and for its acceleration while it speeds up or brakes.
+fn Bench.expect_held_back_by(self, j: Size, i: Size) {
+  Joint { name, acceleration, .. } = @player.joints[j]
+  speeds = @frames[i + 1..=i + 3].map(frame => frame.motions[j].velocity.abs())
+  (before, now, next) = (speeds[0], speeds[1], speeds[2])
+  cruise = min(2000 / @player.tick, 250) * acceleration
+  if now <= cruise or now - before == acceleration {
+    expect @slowdowns[i] == :acceleration(name)
+  } else if next > cruise + acceleration * 9 / 10 {
+    expect @slowdowns[i] == :look_ahead(name)
+  } else {
+    // As the braking begins, both are true.
+    expect @slowdowns[i] == :acceleration(name) or @slowdowns[i] == :look_ahead(name)
+  }
+}
+
+type LongTick = Int where 40 <= it <= 1000
+
+test "whatever the path, the look-ahead names the joint that needs the most ticks to stop" (
+  seed: Int,
+  tick: LongTick,
+  accelerations: [Limit; 3],
+) {
+  var rng = random.new(seed)
+  reach = 2 * (min(2000 / tick, 250) + 2).pow(2)
+  var bench = Bench.new(
+    List.filled_by(3, j => {
+      Joint { ..motor(max_rate, accelerations[j], accelerations[j] * reach), name: "j{j}" }
+    }),
+    tick,
+  )
+  for _ in 0..3 { bench.wander(edit rng, 1, 1000) }
+
+  while not bench.player.has_arrived() {
+    bench.advance(is_flushed: true)
+    if bench.slowdowns.last() is some(some(:look_ahead(name))) {
+      bench.expect_slowest_to_stop(name)
+    }
   }
 }

@@ -70,6 +70,7 @@ pub fn Report.line(self) -> Text {
     some(:speed(joint)) => "speed:{joint}"
     some(:acceleration(joint)) => "acceleration:{joint}"
     some(:turn(joint)) => "turn:{joint}"
+    some(:look_ahead(joint)) => "look_ahead:{joint}"
     some(:waiting_for_poses) => "waiting"
     some(:stopping) => "stopping"
   }

@@ -2,14 +2,22 @@
 import ./joint { Joint, Motion, Rate, Span }
 import ./path { Frame, Path, Time }
 
-// The first three cases hold a joint's name.
-pub type Slowdown = speed(Text) | acceleration(Text) | turn(Text) | waiting_for_poses | stopping
+// The first four cases hold a joint's name.
+pub type Slowdown =
+  | speed(Text)
+  | acceleration(Text)
+  | turn(Text)
+  | look_ahead(Text)
+  | waiting_for_poses
+  | stopping
 
 // While a gesture plays, the blame goes to one of the robot's joints, or to a wait before the
 // flush.
 pub spec fn Slowdown.fits(self, joints: [Joint], is_flushed: Bool) -> Bool {
   match self {
-    :speed(name) | :acceleration(name) | :turn(name) => any joint in joints { joint.name == name }
+    :speed(name) | :acceleration(name) | :turn(name) | :look_ahead(name) => any joint in joints {
+      joint.name == name
+    }
     :waiting_for_poses => not is_flushed
     :stopping => false
   }
