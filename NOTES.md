@@ -12,7 +12,7 @@
 5. A refused command changes nothing, and one client never affects another's motion.
 6. Positions come at a steady tick, and no faster from one gesture to the next. Each says truthfully how far behind it is and what slowed it.
 7. Whenever the server sends a `bye`, or is stopped by SIGTERM, SIGHUP or one Ctrl-C, the robot is first brought to rest within its limits. A client that catches up within 60 s never has its frames end with the robot moving, even if it's still writing. A shutdown ends within 70 s.
-8. A joint whose limits are far beyond anything that the gesture asks is never blamed for its speed or its acceleration, so long as there's always room to stop, as README.md defines it.
+8. A joint whose limits are far beyond anything that the gesture asks is never blamed for its speed or its acceleration, so long as there's always room to stop, as README.md defines it. A tick that only the look-ahead slows says `look_ahead`.
 9. Smoothing never moves a pose by more than the joint's STEPS or out of its range, and never moves a gesture's first or last pose. Rules 1 to 8 hold of the smoothed poses.
 10. The smoothed poses are the same whether a gesture is streamed live or sent all at once.
 11. A client that never sends `smooth` has its poses played as sent, with no delay and no report.
@@ -31,13 +31,14 @@
 - `smooth` or `limits` gets `unknown_joint` before the `tick`, and for a name that no joint could have, such as one of over 64 bytes.
 - A new range may end exactly where the joint stands, and needn't include anywhere that it has been before. Until the connection's first pose the robot stands nowhere, so any range will do.
 - New limits also govern the move from where the robot stands to the next gesture's first pose.
-- The look-ahead is 2 s or 250 ticks, whichever is shorter. A joint goes no faster than it can stop from in that time, even if its top speed is higher, and that's reported as its acceleration.
+- The look-ahead is 2 s or 250 ticks, whichever is shorter. A joint goes no faster than it can stop from in that time, even if its top speed is higher.
+- For `look_ahead`, a joint's ticks to stop are its move in the frame that's sent, divided by its acceleration and rounded up to a whole tick.
 - A joint may miss a pose that falls between two ticks by a thousandth of its range, and by one step at least.
 - A turn that would be cut short between two ticks slows playback until a frame shows it, even if the joint is strong enough for it. If a limit allows just the same miss as the range does, in whole steps, that's still reported as `turn`.
 - A joint that has to brake because it would overshoot a reversal is blamed for its acceleration, since that tick would be slowed even if no frame had to show the turn.
 - Where several limits or turns are too tight, the one with the least to spare is blamed. If a joint's limit is only a step or two a tick, its rounding matters too, so a few frames may name another joint.
 - When a weak joint and a strong one reverse together, each is measured by the factor by which the faster move would break its bound. So some frames of the weak joint's braking may say `turn` for the strong one.
-- Where a thorough search would make a tick late, as with dozens of joints at a 1 ms tick, the search is coarser. The motion keeps every rule, but switches more often between speeding up and braking.
+- Where a thorough search would make a tick late, as with dozens of joints at a 1 ms tick, the search is coarser. The motion keeps every rule, but switches more often between speeding up and braking. At the look-ahead's limit, the CAUSE then alternates between `look_ahead` and `acceleration`.
 - Room to stop is only sought by playing on while the frames fall on the recording's own ticks, as they do until a gesture is first slowed. After that, a faster frame has to be one that can be braked at once.
 - Where braking at once would miss a turn, the `stopping` frames before a `bye` may first play on as recorded. They still end within the look-ahead.
 - If a later gesture's first pose isn't where the robot stands, the robot moves there in a straight line, and the time that takes counts as lag.

@@ -34,7 +34,7 @@ Lines are UTF-8, of at most 2,048 bytes, and end in LF or CR LF. One byte order 
 
 | Command | Meaning |
 |-|-|
-| `tick MS` | The time between frames, from 1 to 1,000 ms. Send it first, and once. **A very short tick shortens the look-ahead,** which is 2 s or 250 ticks, whichever is less. At a 1 ms tick that's 250 ms, and a joint that needs longer to stop is held below its top speed, even in a gesture that breaks no limit. |
+| `tick MS` | The time between frames, from 1 to 1,000 ms. Send it first, and once. **A very short tick shortens the look-ahead,** which is 2 s or 250 ticks, whichever is less. At a 1 ms tick that's 250 ms, and a joint that needs longer to stop is held below its top speed, even in a gesture that breaks no limit. The CAUSE is then `look_ahead`. |
 | `joint NAME LOW HIGH SPEED ACCELERATION` | Adds a joint, before the first pose. Its range is in encoder steps, within ±10⁹, and its limits are in steps/s and steps/s², up to 10¹². A robot has up to 64 joints, and a name has up to 64 bytes, in any script. **Give each joint its real range,** since it may miss a pose between two ticks by a thousandth of that. With a range of ±10⁹, a strong joint can skip a 1,000-step spike altogether, with no CAUSE. |
 | `limits JOINT LOW HIGH SPEED ACCELERATION` | Replaces a joint's range, top speed and greatest acceleration, with the same units, bounds and rounding as `joint`. Each may be tighter or looser, and the joint keeps its place in the order and its smoothing. It sends no frames, and is refused between a gesture's first pose and its flush. **The new range has to include where the joint stands,** or the answer is `error out_of_range JOINT`. So before you shorten a reach, play a gesture that ends inside it. |
 | `smooth JOINT MS STEPS` | Smooths one joint in every later gesture, [as below](#smoothing-a-shaky-recording). MS, from 0 to 250, is how far the smoothing reaches on each side of a pose. STEPS, from 0 to 10⁹, is the most that it may move a pose. A 0 for either turns it off, which is how every joint starts. It replaces the joint's earlier setting, and is refused between a gesture's first pose and its flush. |
@@ -56,6 +56,7 @@ Each command gets one answer, in order: `ok`, `error REASON` or, for a flush, `d
 | `-` | This tick wasn't slowed. |
 | `speed:JOINT`, `acceleration:JOINT` | This limit slowed it, either now or for something just ahead. |
 | `turn:JOINT` | The joint turns back between two ticks, now or just ahead, and playback slowed so that a frame shows it. Mend the recording, since a stronger motor would still have to show the turn. But if the joint's speed or acceleration, in steps and ticks, allows a smaller miss than its range does, that limit is named instead. |
+| `look_ahead:JOINT` | A faster frame couldn't be braked to rest within the look-ahead. JOINT is the one that needs the most ticks to stop, or on a tie the one that was added first. A longer tick, up to 8 ms, gives a longer look-ahead. A joint that's already speeding up as hard as it may, or is braking for a corner or the gesture's end, gets `acceleration` instead. |
 | `waiting` | The robot is slowing or standing still because the next poses haven't arrived, or smoothing still holds them back. |
 | `stopping` | The robot is braking before a `bye`. |
 
@@ -127,7 +128,7 @@ The proofs begin with a command that has been read, and end with a frame's numbe
 - That a smoothed position is the exact average, rounded and capped as described, and that MOST and CAPPED are right. Drawn gestures are compared with a slow model.
 - That the smoothed poses are the same live as all at once, that none is played before the delay is up, and that the first frame waits for 200 ms plus the delay.
 - That after `limits`, gestures get just the frames that they would on a new connection with those limits, and which error a refused `limits` gets.
-- Which joint is blamed, and whether for a limit or a turn. That includes never blaming a limit that's far beyond what the gesture asks, and only giving `waiting` when the poses are running out.
+- Which joint is blamed, and whether for a limit, a turn or the look-ahead. That includes never blaming a limit that's far beyond what the gesture asks, and only giving `waiting` when the poses are running out.
 - Reading and writing the lines, handing each command to the session, sending its frames when they're due, and that braking comes before each `bye` and fits in a shutdown, whichever signal began it.
 - That a client that catches up within 60 s gets its braking and its `bye`, and that a shutdown ends within 70 s.
 - That no frame is lost when a client stops reading for a while, and that a stall of the machine changes none.

@@ -158,7 +158,7 @@ pub fn Player.advance(edit self, is_flushed: Bool, effort: Effort = full_effort)
   claim terminates
   claim @is_tick_after(old self)
   claim @has_arrived() or 0 <= @work_left() < (old self).work_left()
-  claim if result is some(slowdown) { slowdown.fits(@joints, is_flushed) }
+  claim if result is some(given) { given.fits(@joints, is_flushed) }
   claim (result is none)
     == (@frame.time - old @frame.time == @tick * units_per_ms
       or (is_flushed and @frame.time == @path.end()))
@@ -170,8 +170,10 @@ pub fn Player.advance(edit self, is_flushed: Bool, effort: Effort = full_effort)
 
   time = @planned_time()
   is_on_time = time - @frame.time == @tick * units_per_ms or (is_flushed and time == @path.end())
-  slowdown: Slowdown? = if is_on_time {
+  cause: Slowdown? = if is_on_time {
     none
+  } else if obstacle.is_look_ahead {
+    slowdown.of_look_ahead(@joints, @frame, @plan.first() else halted(@frame))
   } else {
     obstacle.cause(@joints, @path, @tick_after(obstacle.frame), is_flushed)
   }
@@ -184,7 +186,7 @@ pub fn Player.advance(edit self, is_flushed: Bool, effort: Effort = full_effort)
     or (old self).has_arrived() and @has_arrived()
     or not (old self).is_at_rest()
       and (@plan.size < (old @plan).size or @is_at_rest() and @plan.is_empty())
-  slowdown
+  cause
 }
 
 // Moves on by one tick without looking for a faster plan, which brakes the robot.
@@ -350,7 +352,10 @@ fn Player.braking_from(self, previous: Frame, take first: Frame, max_ticks: Size
       rules.is_next_tick(@joints, @tick, @path.poses, plan[i - 1], plan[i])
     }
 
-    if plan.size >= max_ticks { fail Obstacle { time: last.time, frame: last } }
+    if plan.size >= max_ticks {
+      fail Obstacle { time: last.time, frame: last, is_look_ahead: true }
+    }
+
     next = stepping.next_frame(@joints, @path, last, @tick_after(last), :earliest)
       else fail Obstacle { time: min(last.time + pace, @path.end()), frame: last }
     pace = next.time - last.time

@@ -24,7 +24,8 @@ pub spec fn Slowdown.fits(self, joints: [Joint], is_flushed: Bool) -> Bool {
 }
 
 // What kept playback from going faster: it would have had to get from `frame` to `time` in a tick.
-pub data Obstacle { frame: Frame, time: Time }
+// With `is_look_ahead`, it would still have been braking at `frame` when the look-ahead ran out.
+pub data Obstacle { frame: Frame, time: Time, is_look_ahead: Bool = false }
 
 pub spec fn Obstacle.is_on(self, path: Path) -> Bool {
   path.covers(@frame.time)
@@ -67,6 +68,21 @@ pub fn Obstacle.cause(
   } else {
     :acceleration(name)
   }
+}
+
+// The cause of a tick from `before` to `after` that the look-ahead slowed.
+pub fn of_look_ahead(joints: [Joint], before: Frame, after: Frame) -> Slowdown {
+  proved require 0 < joints.size == before.motions.size and after.motions.size == joints.size
+  claim result.fits(joints, is_flushed: true)
+
+  // The first of those that tie is found.
+  ticks = List.filled_by(joints.size, j => joints[j].ticks_to_stop(after.motions[j]))
+  slowest = ticks.find_max_by(count => count) else panic("a robot has at least one joint")
+  joint = joints[slowest]
+
+  // One that's already speeding up as hard as it may would be no faster with a longer look-ahead.
+  gain = after.motions[slowest].velocity.abs() - before.motions[slowest].velocity.abs()
+  if gain >= joint.acceleration { :acceleration(joint.name) } else { :look_ahead(joint.name) }
 }
 
 // How much of each limit a move would take, where 1 or more is too much.
