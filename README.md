@@ -136,7 +136,7 @@ The proofs begin with a command that has been read, and end with a frame's numbe
 
 A connection's limits on memory and processor time are checked at run time, and one that broke them would be closed without braking.
 
-In our measurements, a 20-joint robot at a 10 ms tick took about 1% of a core. The heaviest case, 64 joints at a 1 ms tick, took about 60% of one, and a connection with a full queue held about 3 MB. With all 64 joints smoothed at an MS of 250, it took about the same share of a core, and held about 4 MB.
+In our measurements, a 20-joint robot at a 10 ms tick took about 1% of a core. The heaviest case, 64 joints at a 1 ms tick, took about 60% of one, and a connection with a full queue held about 3 MB. Where it had to look far ahead for room to stop, a few of its frames were up to about 6 ms late. With all 64 joints smoothed at an MS of 250, it took about the same share of a core, and held about 4 MB.
 
 ## The source
 | In src/ | Job |

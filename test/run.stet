@@ -1,5 +1,6 @@
 // Checks the built server for what a simulation can't show: real sockets, real time and real sizes.
 import exec
+import math { pi }
 import net
 import settings
 import tasks
@@ -71,6 +72,7 @@ fn main() {
   changed_drift = play(port, Load { ..largest, has_new_limits: true })
   check(changed_drift.ms() > -1000, "frames came early after new limits")
 
+  check_waving_hand(port)
   if Process.system() is not :windows {
     check_stall(server, port)
     check_flood(server, port)
@@ -167,6 +169,39 @@ fn check_replies(take connection: listener.Connection, load: Load) -> Duration {
   check(before == load.pose(load.poses - 1) and earlier == before, "not at rest on the last pose")
   check(report_count == if load.is_smoothed { load.joints } else { 0 }, "a report is missing")
   Clock.monotonic() - first_at - Duration.from_ms((count - 1) * load.tick_ms)
+}
+
+// The most joints at the shortest tick, where the room to stop is often most of a sweep away.
+fn check_waving_hand(port: net.Port) {
+  poses = List.filled_by(4801, i => {
+    " {swing(70_000.0, 240, i)}".repeat(63) + " {swing(500.0, 5, i)}"
+  })
+
+  arms = List.filled_by(63, j => "joint j{j} 0 140000 10000000 24000000\n").join("")
+  robot = "tick 1\n{arms}joint hand 0 1000 1000000000 1000000000000\n"
+  gesture = List.filled_by(poses.size, i => "pose {i}{poses[i]}\n").join("")
+  socket = net.connect("127.0.0.1", port)
+  var connection = listener.wrap_outgoing(socket.id(), 30s)
+  _ = tasks.all(
+    () => {
+      var count = 0, first_at = Clock.monotonic()
+      while count < poses.size {
+        line = connection.read_line(4096).utf8_lossy()
+        if line == "ok" { continue }
+        check(line == "frame {count} 0 -{poses[count]}", "with a waving hand: {line}")
+        if count == 0 { first_at = Clock.monotonic() }
+        count += 1
+      }
+
+      drift = Clock.monotonic() - first_at - Duration.from_ms(count - 1)
+      check(drift.ms().abs() < 1000, "a gesture with a waving hand drifted by {drift}")
+    },
+    () => check(Net.write(socket, "{robot}{gesture}flush\n") is :sent, "the gesture wasn't sent"),
+  )
+}
+
+fn swing(middle: F64, ticks: Int, at: Int) -> Int {
+  (middle * (1.0 - (pi * F64(at) / F64(ticks)).cos())).round().to_int() else panic("not a number")
 }
 
 // Stalls the server for longer than the poses that it holds, while more of them wait in its socket.
