@@ -1,7 +1,6 @@
 # Notes
 
 ## Open questions
-- **What should `limits` do if the new range leaves out the place where the joint stands?** A range may be made tighter, and the next gesture starts from where the robot stands, so that gesture's frames would have to leave the range or jump into it. Rule 1 forbids both. For now it's refused with `error out_of_range JOINT`, after the other errors have been checked, and the client first has to play a gesture that ends inside the new range.
 - **Should a shutdown wait for a client whose system has received everything, but which is still writing?** The server can't tell whether such a client has read its braking. For now it counts as having received everything, and doesn't hold up the shutdown, so its later writes get a reset. On Linux it can still read every frame. A system that discards unread input at a reset, as Windows may, would lose the ones that it hadn't read. Waiting would prevent that, but a client that reads its `bye` and goes on writing could then hold up a shutdown for a minute.
 
 ## Rules that must always hold
@@ -29,6 +28,7 @@
 - A joint whose STEPS is 0 isn't smoothed, so its MS doesn't count toward the delay. The delay holds back whole poses, including the joints that aren't smoothed.
 - A pose whose rounded average is exactly STEPS away isn't counted as capped.
 - `smooth` or `limits` gets `unknown_joint` before the `tick`, and for a name that no joint could have, such as one of over 64 bytes.
+- `limits` only gets `error out_of_range JOINT` if no other error applies.
 - A new range may end exactly where the joint stands, and needn't include anywhere that it has been before. Until the connection's first pose the robot stands nowhere, so any range will do.
 - New limits also govern the move from where the robot stands to the next gesture's first pose.
 - The look-ahead is 2 s or 250 ticks, whichever is shorter. A joint goes no faster than it can stop from in that time, even if its top speed is higher.

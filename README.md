@@ -66,6 +66,12 @@ Each command gets one answer, in order: `ok`, `error REASON` or, for a flush, `d
 
 Positions are whole steps, so limits are rounded down to whole steps a tick, and one that comes to 0 is refused. At a 10 ms tick, the least is 100 steps/s and 10,000 steps/s². A gentler joint needs a longer tick.
 
+## Warnings
+- **Wait for the `ok` to `limits` before sending poses that rely on it.** If it's refused, the poses behind it are played with the old limits.
+- **A refused pose is left out for every joint, so read the answers before flushing.** The gesture plays on without it, even if only one joint was a step out of range.
+- **A client can't stop a gesture once it has flushed it.** Even a bad line waits for the `done`, and a mistyped TIME can make that a long wait.
+- **When a live stream pauses, keep sending poses or flush, or the pause is played twice.** The robot first waits for the next pose, and then plays the gap in TIME that leads up to it.
+
 ## Smoothing a shaky recording
 A hand's tremor slows the robot, as any sharp move does. `smooth` evens it out:
 

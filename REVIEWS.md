@@ -1,4 +1,5 @@
 # Reviews
+Both bugs below have since been fixed, and so has the blame for the look-ahead. The owner has settled the other points as the program behaves, so none is open.
 
 ## 2027-01-07, at c6a45f3
 One bug was found, and it needs a client that has fallen well behind. None was found in the motion, the smoothing or `limits`.
