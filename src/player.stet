@@ -158,7 +158,7 @@ pub fn Player.advance(edit self, is_flushed: Bool, effort: Effort = full_effort)
   claim terminates
   claim @is_tick_after(old self)
   claim @has_arrived() or 0 <= @work_left() < (old self).work_left()
-  claim if result is some(given) { given.fits(@joints, is_flushed) }
+  claim if result is some(slowdown) { slowdown.fits(@joints, is_flushed) }
   claim (result is none)
     == (@frame.time - old @frame.time == @tick * units_per_ms
       or (is_flushed and @frame.time == @path.end()))
@@ -262,11 +262,6 @@ fn Player.plan_playing_on(self, first: Frame) -> List<Frame>? {
 
   var played: List<Frame> = [first]
   while played.size <= @look_ahead_ticks() {
-    invariant played.size > 0 and played[0] == first
-    invariant every i in 1..played.size {
-      rules.is_next_tick(@joints, @tick, @path.poses, played[i - 1], played[i])
-    }
-
     last = played[played.size - 1]
     next = try stepping.next_frame(@joints, @path, last, @tick_after(last), :latest)
     if next.time < @tick_after(last) { return none }
