@@ -31,6 +31,23 @@ fn without_oks(lines: [Text]) -> List<Text> { lines.filter(line => line != "ok")
 
 fn frames_in(lines: [Text]) -> List<Text> { lines.filter(line => line.starts_with("frame ")) }
 
+// The commands for a robot whose joints all have the same limits.
+fn robot_of(tick: Int, joint_count: Size, limits: Str) -> Text {
+  "tick {tick}\n" + List.filled_by(joint_count, j => "joint j{j} {limits}\n").join("")
+}
+
+// The commands for poses at these positions, evenly spaced in time.
+fn poses_at<T: Shown>(track: [T], gap: Int = 10, start: Int = 0) -> Text {
+  List.filled_by(track.size, i => "pose {start + gap * i} {track[i]}\n").join("")
+}
+
+// The replies to a gesture that's never slowed: a frame at each of these positions, one more at
+// rest, the reports of any smoothing, and `done`.
+fn unslowed<T: Shown>(track: [T], reports: [Text] = []) -> List<Text> {
+  frames = List.filled_by(track.size + 1, i => "frame {i} 0 - {track[min(i, track.size - 1)]}")
+  frames + reports + ["done {frames.size} 0"]
+}
+
 // At this tick, the shoulder may move 100 steps a tick and change that by 20. The wrist's limits
 // are 30 and 10.
 fn set_up(connection: Str) {
@@ -53,8 +70,8 @@ test "a client sets its tick and then describes its joints" {
 
 test "a robot has at most 64 joints" {
   with_server(() => {
-    joints = List.filled_by(65, i => "joint j{i} 0 100 1000 20000\n").join("")
-    expect send("a", "tick 10\n{joints}") == "ok\n".repeat(65) + "error too_many_joints\n"
+    expect send("a", robot_of(10, 65, "0 100 1000 20000"))
+      == "ok\n".repeat(65) + "error too_many_joints\n"
   })
 }
 
@@ -327,7 +344,7 @@ test "a client that sends more than the queue holds is made to wait, and loses n
     expect send("a", "tick 1000\njoint neck 0 5000 1000 1000\n") == "ok\nok\n"
 
     // The queue stays full for longer than any of the listener's timeouts.
-    poses = List.filled_by(4200, i => "pose {100_000 + i} {i}\n").join("")
+    poses = poses_at(List.filled_by(4200, i => i), gap: 1, start: 100_000)
     lines = play("a", "pose 0 0\n{poses}flush\n")
     expect lines.count(line => line == "ok") == 4201
     expect lines.find("frame 0 0 - 0") == 4094
@@ -336,22 +353,20 @@ test "a client that sends more than the queue holds is made to wait, and loses n
   })
 }
 
-// Starts a gentle gesture for a robot with long frames, of which a socket holds about 4 s.
+// A robot with long frames, which soon fill a socket.
+fn large_robot(tick: Int, acceleration: Int = 10_000_000) -> Text {
+  robot_of(tick, 32, "0 1000000000 100000 {acceleration}")
+}
+
+// Starts a gentle gesture for the large robot, of whose frames a socket holds about 4 s.
 fn start_large_robot(connection: Str, commands: Str) -> List<Text> {
-  joints = List.filled_by(32, j => "joint j{j} 0 1000000000 100000 10000000\n").join("")
-  expect send(connection, "tick 20\n{joints}") == "ok\n".repeat(33)
+  expect send(connection, large_robot(20)) == "ok\n".repeat(33)
   without_oks(play(connection, large_pose(0) + commands, 100ms))
 }
 
-fn large_positions(i: Int) -> Text { " {900_000_000 + i}".repeat(32) }
+fn large_positions(i: Int) -> Text { List.filled(32, "{900_000_000 + i}").join(" ") }
 
-fn large_pose(i: Int) -> Text { "pose {20 * i}{large_positions(i)}\n" }
-
-// What that robot is sent if it's never slowed, and its gesture ends on this pose.
-fn large_replies(last: Int) -> List<Text> {
-  List.filled_by(last + 2, i => "frame {i} 0 -{large_positions(min(i, last))}")
-    + ["done {last + 2} 0"]
-}
+fn large_pose(i: Int) -> Text { "pose {20 * i} {large_positions(i)}\n" }
 
 test "a client that stops reading gets every frame when it goes on, and the tick doesn't slip" {
   pause = each(10s, 55s)
@@ -364,7 +379,7 @@ test "a client that stops reading gets every frame when it goes on, and the tick
     set_up("b")
     expect play("b", "pose 0 0 0\npose 10 75 150\nflush\n", 500ms).last() == "done 9 50"
 
-    expect early + play("a", "") == large_replies(3000)
+    expect early + play("a", "") == unslowed(List.filled_by(3001, large_positions))
 
     // The scene's own reads take up to 200 ms.
     expect 60_000 <= checkpoint().at - start <= 60_300
@@ -373,13 +388,12 @@ test "a client that stops reading gets every frame when it goes on, and the tick
 
 test "poses that arrive while the machine stalls aren't reported as late" {
   with_server(() => {
-    joints = List.filled_by(32, j => "joint j{j} 0 1000000000 100000 10000000\n").join("")
-    expect send("a", "tick 1000\n{joints}{large_pose(0)}") == "ok\n".repeat(34)
+    expect send("a", large_robot(1000) + large_pose(0)) == "ok\n".repeat(34)
 
     main_host().pause(5s)
     poses = List.filled_by(150, i => large_pose(i + 1)).join("")
     expect without_oks(play("a", "{poses}flush\n"))
-      == List.filled_by(5, i => "frame {i} 0 -{large_positions(min(50 * i, 150))}") + ["done 5 0"]
+      == unslowed([0, 50, 100, 150].map(large_positions))
   })
 }
 
@@ -423,8 +437,7 @@ test "a stall changes nothing but when the frames are sent" (
   commands = hurried_gesture(edit rng, tick, joint_count)
   stall = Duration.from_ms(200 + rng.below(50 * tick))
   limits = "0 1000000000 1000000000000 {1_000_000_000 / (tick * tick)}"
-  joints = List.filled_by(joint_count, j => "joint j{j} {limits}\n").join("")
-  opening = "tick {tick}\n{joints}{commands[0]}"
+  opening = robot_of(tick, joint_count, limits) + commands[0]
   rest = commands[1..].join("")
   with_server(() => {
     steady = frames_in(play("steady", opening + rest))
@@ -447,7 +460,8 @@ test "a client that reads nothing for a minute is disconnected, and no frame is 
     wait(70s)
     reply = write_bytes("a", "", 1s)
     expect reply.is_closed()
-    expect large_replies(5000)[early.size..].join("\n").bytes.starts_with(reply.bytes())
+    whole = unslowed(List.filled_by(5001, large_positions))
+    expect whole[early.size..].join("\n").bytes.starts_with(reply.bytes())
   })
 }
 
@@ -488,7 +502,7 @@ test "a bad line brings the robot to rest before the connection is closed" {
   })
 }
 
-test "so does a line that's never finished" {
+test "a line that's never finished brings the robot to rest before the connection is closed" {
   with_server(() => {
     start_cruising("a")
     expect play("a", "pose 900 9000\npose 1").last_items(5) == [
@@ -635,13 +649,12 @@ const frames_at_the_client = 105  // Its own system holds half of that.
 // before.
 fn Laggard.new(server: HostProcess, ending: Ending, frames_behind: Int) -> Laggard {
   var client = Laggard { socket: net.connect("127.0.0.1", 8090) }
-  joints = List.filled_by(32, j => "joint j{j} 0 1000000000 100000 16\n").join("")
-  client.write("tick 250\n{joints}{large_pose(0)}")
+  client.write(large_robot(250, acceleration: 16) + large_pose(0))
   client.write(
     if ending is :shutdown_at_rest {
-      "pose 68000{large_positions(1000)}\nflush\n"
+      "pose 68000 {large_positions(1000)}\nflush\n"
     } else {
-      "pose 500000{large_positions(10_000)}\n"
+      "pose 500000 {large_positions(10_000)}\n"
     }
   )
 
@@ -835,27 +848,17 @@ test "smoothing is set for a joint that exists, and only between gestures" {
   })
 }
 
-// A one-joint gesture with a pose every 10 ms, and its flush.
-fn gesture_from(start: Int, positions: [Int]) -> Text {
-  List.filled_by(positions.size, i => "pose {start + 10 * i} {positions[i]}\n").join("") + "flush\n"
-}
-
-fn frames_at(positions: [Int]) -> List<Text> {
-  List.filled_by(positions.size, i => "frame {i} 0 - {positions[i]}")
-}
-
 test "smoothing lasts for every later gesture, until it's turned off" {
   off = each("0 0", "0 100", "250 0")
   with_server(() => {
     expect send("a", "{strong_joint}smooth a 250 1\nsmooth a 10 100\n") == "ok\n".repeat(4)
     jitter = [0, 20, 0, 20, 0, 20, 0]
     for start in [0, 500] {
-      expect without_oks(play("a", gesture_from(start, jitter)))
-        == frames_at([0, 10, 10, 10, 10, 10, 0, 0]) + ["smoothed a 10 0", "done 8 0"]
+      expect without_oks(play("a", poses_at(jitter, start: start) + "flush\n"))
+        == unslowed([0, 10, 10, 10, 10, 10, 0], ["smoothed a 10 0"])
     }
 
-    expect without_oks(play("a", "smooth a {off}\n{gesture_from(0, jitter)}"))
-      == frames_at([0, 20, 0, 20, 0, 20, 0, 0]) + ["done 8 0"]
+    expect without_oks(play("a", "smooth a {off}\n{poses_at(jitter)}flush\n")) == unslowed(jitter)
   })
 }
 
@@ -863,8 +866,8 @@ test "a smoothed joint moves no further than its STEPS, and the others are playe
   with_server(() => {
     grip = "joint grip -1000 1000 1000000 1000000000\n"
     expect send("a", "{strong_joint}{grip}smooth a 10 30\n") == "ok\n".repeat(4)
-    poses = List.filled_by(7, i => "pose {10 * i} {if i == 3 { "120 120" } else { "0 0" }}\n")
-    expect without_oks(play("a", "{poses.join("")}flush\n")) == [
+    poses = poses_at(["0 0", "0 0", "0 0", "120 120", "0 0", "0 0", "0 0"])
+    expect without_oks(play("a", "{poses}flush\n")) == [
       "frame 0 0 - 0 0",
       "frame 1 0 - 0 0",
       "frame 2 0 - 30 0",
@@ -885,10 +888,9 @@ test "uneven poses are averaged over time, and a refused one has no part in it" 
     poses = [(0, 0), (10, 90), (40, 0), (45, 5000), (50, 60), (70, 60)].map(
       ((time, position)) => "pose {time} {sign * position}\n"
     )
+    track = [0, 60, 52, 45, 37, 41, 51, 60].map(position => sign * position)
     expect without_oks(play("a", "{poses.join("")}flush\n"))
-      == ["error out_of_range a"]
-        + frames_at([0, 60, 52, 45, 37, 41, 51, 60, 60].map(position => sign * position)[..])
-        + ["smoothed a 37 0", "done 9 0"]
+      == ["error out_of_range a"] + unslowed(track, ["smoothed a 37 0"])
   })
 }
 
@@ -897,8 +899,7 @@ test "a pose has to come after one that's still held back" {
     expect send("a", "{strong_joint}smooth a 100 100\npose 0 0\npose 20 20\n") == "ok\n".repeat(5)
     expect play("a", "pose 10 500\npose 20 500\nflush\n")
       == List.filled(2, Text("error time_not_increasing"))
-        + frames_at([0, 10, 20, 20])
-        + ["smoothed a 0 0", "done 4 0"]
+        + unslowed([0, 10, 20], ["smoothed a 0 0"])
   })
 }
 
@@ -972,7 +973,7 @@ test "the first frame waits for the delay too, and the robot waits for poses tha
 }
 
 test "a smoothed gesture is braked before a bye, with no report" {
-  poses = List.filled_by(501, i => "pose {10 * i} {100 * i}\n").join("")
+  poses = poses_at(List.filled_by(501, i => 100 * i))
   robot = "tick 10\njoint arm 0 100000 10000 20000\nsmooth arm 50 20\n"
   with_server(() => connect(robot + poses, (edit client) => {
     early = read_until(edit client, "frame 100 ")
@@ -1000,9 +1001,9 @@ test "the report has each smoothed joint in the order they were added, and start
 test "a full queue still drains while poses are held back" {
   with_server(() => {
     expect send("a", "tick 1000\njoint a 0 9000 1000 1000\nsmooth a 250 9\n") == "ok\nok\nok\n"
-    poses = List.filled_by(9001, i => "pose {i} {i}\n").join("")
+    poses = poses_at(List.filled_by(9001, i => i), gap: 1)
     expect without_oks(play("a", "{poses}flush\n"))
-      == frames_at(List.filled_by(11, i => min(1000 * i, 9000))) + ["smoothed a 0 0", "done 11 0"]
+      == unslowed(List.filled_by(10, i => 1000 * i), ["smoothed a 0 0"])
   })
 }
 
@@ -1012,8 +1013,7 @@ test "closing the sending side plays the poses that are held back" {
       "{strong_joint}smooth a 250 5\npose 0 0\npose 10 20\npose 20 0\n",
       (edit client) => {
         Net.shutdown(client.socket)
-        expect read_until(edit client, "done ")
-          == frames_at([0, 15, 0, 0]) + ["smoothed a 5 1", "done 4 0"]
+        expect read_until(edit client, "done ") == unslowed([0, 15, 0], ["smoothed a 5 1"])
       },
     )
   )
@@ -1088,7 +1088,7 @@ test "limits can be loosened between gestures" {
     expect play("a", "{wrist_alone}pose 0 0\nflush\n").last() == "done 1 0"
     expect send("a", "pose 0 600\n") == "error out_of_range wrist\n"
     expect send("a", "limits wrist -1000 1000 100000 10000000\n") == "ok\n"
-    expect play("a", "pose 0 600\nflush\n") == ["ok"] + frames_at([600, 600]) + ["done 2 0"]
+    expect play("a", "pose 0 600\nflush\n") == ["ok"] + unslowed([600])
   })
 }
 
@@ -1125,8 +1125,8 @@ test "a joint with new limits keeps its smoothing" {
   with_server(() => {
     expect play("a", "{wrist_alone}smooth wrist 10 15\npose 0 0\nflush\n").last() == "done 1 0"
     expect send("a", "limits wrist -100 100 3000 100000\n") == "ok\n"
-    expect without_oks(play("a", gesture_from(0, [0, 20, 0, 20, 0, 20, 0])))
-      == frames_at([0, 10, 10, 10, 10, 10, 0, 0]) + ["smoothed wrist 10 0", "done 8 0"]
+    expect without_oks(play("a", poses_at([0, 20, 0, 20, 0, 20, 0]) + "flush\n"))
+      == unslowed([0, 10, 10, 10, 10, 10, 0], ["smoothed wrist 10 0"])
   })
 }
 
@@ -1134,7 +1134,7 @@ test "a new range decides how far a pose between two ticks may be missed" {
   spike = "pose 0 0\npose 5 1000\npose 10 0\nflush\n"
   with_server(() => {
     expect send("a", "tick 10\njoint a -1000000000 1000000000 1000000 1000000000\n") == "ok\nok\n"
-    expect without_oks(play("a", spike)) == frames_at([0, 0]) + ["done 2 0"]
+    expect without_oks(play("a", spike)) == unslowed([0])
     expect send("a", "limits a -1000 1000 1000000 1000000000\n") == "ok\n"
     expect without_oks(play("a", spike))
       == ["frame 0 0 - 0", "frame 1 4 turn:a 998", "frame 2 4 - 0", "frame 3 4 - 0", "done 4 4"]
@@ -1186,7 +1186,7 @@ test "a range that leaves out where the joint stands is refused, until it has be
     }
 
     // The old limits still hold, or this would be slowed.
-    expect play("a", "pose 0 80\nflush\n") == ["ok"] + frames_at([80, 80]) + ["done 2 0"]
+    expect play("a", "pose 0 80\nflush\n") == ["ok"] + unslowed([80])
     for range in ["-89 89", "80 80"] {
       expect send("a", "limits wrist {range} 100 10000\n") == "ok\n"
     }
@@ -1210,7 +1210,7 @@ test "limits send no frame, and don't bring the next gesture's first frame forwa
 
 test "a robot is braked within its new limits before a bye" {
   robot = "tick 10\njoint arm 0 100000 10000 1000000\npose 0 0\n"
-  poses = List.filled_by(501, i => "pose {10 * i} {100 * i}\n").join("")
+  poses = poses_at(List.filled_by(501, i => 100 * i))
   with_server(() => connect(robot, (edit client) => {
     client.send("flush\nlimits arm 0 100000 10000 20000\n{poses}")
     _ = read_until(edit client, "done ")
@@ -1233,20 +1233,15 @@ fn arm_and_hand(arm_acceleration: Int) -> Text {
   "tick 10\njoint arm 0 60000 1000000 {arm_acceleration}\njoint hand 0 1000 1000000000 1000000000\n"
 }
 
-fn unchanged(poses: [Text]) -> List<Text> {
-  List.filled_by(poses.size + 1, i => "frame {i} 0 - {poses[min(i, poses.size - 1)]}")
-    + ["done {poses.size + 1} 0"]
-}
-
 test "a hand that waves doesn't slow an arm's sweep" {
   poses = sweep_and_wave(each(160, 480), each(10, 5))
-  commands = List.filled_by(poses.size, i => "pose {10 * i} {poses[i]}\n").join("")
+  commands = poses_at(poses)
   with_server(() => {
-    expect without_oks(play("a", "{arm_and_hand(240_000)}{commands}flush\n")) == unchanged(poses)
+    expect without_oks(play("a", "{arm_and_hand(240_000)}{commands}flush\n")) == unslowed(poses)
   })
 }
 
-test "nor does it in a live stream that has room to stop" {
+test "a hand that waves doesn't slow an arm's sweep in a live stream that has room to stop" {
   poses = sweep_and_wave(160, 10)
   with_server(() => connect(arm_and_hand(1_200_000), (edit client) => {
     for i, pose in poses {
@@ -1256,7 +1251,7 @@ test "nor does it in a live stream that has room to stop" {
     }
 
     client.send("flush\n")
-    expect read_until(edit client, "done ") == unchanged(poses)
+    expect read_until(edit client, "done ") == unslowed(poses)
   }))
 }
 
@@ -1270,11 +1265,12 @@ fn moves_in(lines: [Text], first: Size, last: Size) -> List<(Text, Int)> {
 }
 
 test "a joint that speeds up gently until the look-ahead holds it back is told so" {
-  poses = List.filled_by(6000, i => "pose {i} {i * (i + 1) / 2}\n").join("")
+  track = List.filled_by(6000, i => i * (i + 1) / 2)
+  poses = poses_at(track, gap: 1)
   with_server(() => {
     lines = play("a", "tick 1\njoint a 0 1000000000 1000000000 20000000\n{poses}flush\n")
     frames = frames_in(lines)
-    expect frames[..=5020] == frames_at(List.filled_by(5021, i => i * (i + 1) / 2))
+    expect frames[..=5020] == unslowed(track)[..=5020]
     expect frames[5021] == "frame 5021 0 look_ahead:a 12607730"
     for move in moves_in(lines, 5021, 5900) { expect move == ("look_ahead:a", 5020) }
 
