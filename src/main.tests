@@ -4,7 +4,6 @@ import net
 import random
 import tasks
 import unix
-import server/listener
 import server/scenarios {
   HostProcess, checkpoint, close, main_host, send_sigterm, start_command, wait, write_bytes,
   write_bytes_until,
@@ -25,6 +24,52 @@ fn send(connection: Str, text: [u8]) -> Text {
 fn play(connection: Str, text: [u8], limit: Duration = 10m) -> List<Text> {
   reply = write_bytes_until(connection, text, limit, so_far => so_far.bytes().contains("done "))
   reply.bytes().utf8_lossy().lines().map(line => "{line}")
+}
+
+// A client on a plain socket, which only reads when it's told to. `send` and `play` linger for
+// 100 ms after a reply, so this is for finer timing, and for choosing just how far to fall behind.
+data Client { socket: net.Conn, received: List<u8> = [] }
+
+// Connects and sends these commands, which all have to be accepted.
+fn Client.new(commands: Str = "") -> Client {
+  var client = Client { socket: net.connect("127.0.0.1", 8090) }
+  client.send(commands)
+  for _ in commands.lines() { expect client.read_line() == "ok" }
+
+  client
+}
+
+fn Client.send(self, bytes: [u8]) { expect Net.write(@socket, bytes) is :sent }
+
+// For a client that hasn't read its `bye` yet, and so takes no notice of a failure.
+fn Client.send_blindly(self, bytes: [u8]) { _ = Net.write(@socket, bytes) }
+
+// Takes the first line out of `received`, once it has come.
+fn Client.read_line(edit self) -> Text {
+  loop {
+    if @received.find('\n') is some(end) {
+      line = @received[..end].utf8_lossy()
+      @received.remove_range(0, end + 1)
+      return line
+    }
+
+    expect tasks.limit_waits(30s, () => Net.read(@socket, edit @received, 4096)) is :ok(_)
+  }
+}
+
+// Returns the lines up to and including the first that begins with this prefix, less any `ok`.
+fn Client.read_until(edit self, prefix: Str) -> List<Text> {
+  var lines = List<Text>()
+  while not (lines.last()?.starts_with(prefix) else false) { lines.push(@read_line()) }
+
+  without_oks(lines)
+}
+
+// Adds all that arrives to `received`, and returns sooner if the connection ends.
+fn Client.read_for(edit self, time: Duration) {
+  tasks.limit_waits(time, () => {
+    while Net.read(@socket, edit @received, 65_536) is :ok(_) {}
+  })
 }
 
 fn without_oks(lines: [Text]) -> List<Text> { lines.filter(line => line != "ok") }
@@ -637,9 +682,6 @@ table Ending            | reason: Str {
   bad_line_and_shutdown | "unknown_command"
 }
 
-// A client of a robot with long frames, which reads only when it's told to.
-type Laggard { socket: net.Conn, received: List<u8> = [] }
-
 // The simulated socket holds 64 KB, and so is full once this many frames, or a few more, are
 // unread.
 const frames_in_a_socket = 190
@@ -647,10 +689,10 @@ const frames_at_the_client = 105  // Its own system holds half of that.
 
 // Plays a gesture for 70 s and then ends it. The client has stopped reading this many frames
 // before.
-fn Laggard.new(server: HostProcess, ending: Ending, frames_behind: Int) -> Laggard {
-  var client = Laggard { socket: net.connect("127.0.0.1", 8090) }
-  client.write(large_robot(250, acceleration: 16) + large_pose(0))
-  client.write(
+fn lagging_client(server: HostProcess, ending: Ending, frames_behind: Int) -> Client {
+  var client = Client.new()
+  client.send(large_robot(250, acceleration: 16) + large_pose(0))
+  client.send(
     if ending is :shutdown_at_rest {
       "pose 68000 {large_positions(1000)}\nflush\n"
     } else {
@@ -659,13 +701,13 @@ fn Laggard.new(server: HostProcess, ending: Ending, frames_behind: Int) -> Lagga
   )
 
   client.read_for(10s)
-  if ending is :unfinished_line { client.write("pose 1") }
+  if ending is :unfinished_line { client.send("pose 1") }
   client.read_for(60s - 250ms * frames_behind)
   _ = tasks.sleep(250ms * frames_behind)
   match ending {
-    :unknown_command | :bad_line_and_shutdown => client.write("oops\n")
-    :not_utf8 => client.write(shift_jis_line)
-    :line_too_long => client.write("pose".repeat(1000))
+    :unknown_command | :bad_line_and_shutdown => client.send("oops\n")
+    :not_utf8 => client.send(shift_jis_line)
+    :line_too_long => client.send("pose".repeat(1000))
     :shutdown | :shutdown_at_rest => server.signal(:term)
     :unfinished_line => {}
   }
@@ -675,18 +717,8 @@ fn Laggard.new(server: HostProcess, ending: Ending, frames_behind: Int) -> Lagga
   client
 }
 
-// Nothing that the client has read says to stop, so it takes no notice of a failure.
-fn Laggard.write(self, bytes: [u8]) { _ = Net.write(@socket, bytes) }
-
-// Returns sooner if the connection ends.
-fn Laggard.read_for(edit self, time: Duration) {
-  tasks.limit_waits(time, () => {
-    while Net.read(@socket, edit @received, 65_536) is :ok(_) {}
-  })
-}
-
 // Reads to the end, which has to be every frame, a robot at rest and then the `bye`.
-fn Laggard.catch_up(edit self, reason: Str) {
+fn Client.catch_up(edit self, reason: Str) {
   start = Clock.monotonic()
   @read_for(10s)
   expect Clock.monotonic() - start < 3s  // The braking may still be going on.
@@ -722,11 +754,11 @@ test "a client that catches up within a minute gets every frame, the braking and
   is_shutdown = ending is :shutdown | :shutdown_at_rest | :bad_line_and_shutdown
   is_writing = wants_to_write and (not is_shutdown or behind > frames_at_the_client)
   with_process(server => {
-    var client = Laggard.new(server, ending, behind)
+    var client = lagging_client(server, ending, behind)
 
     // The minute begins early if the socket is already full.
     for _ in 0..delay - max(behind - frames_in_a_socket, 0).ceil_div(4) {
-      if is_writing { client.write(large_pose(0)) }
+      if is_writing { client.send_blindly(large_pose(0)) }
       _ = tasks.sleep(995ms)
     }
 
@@ -738,8 +770,8 @@ test "a client that's stuck in a write isn't kept from reading its braking" {
   ending = each(Ending.unknown_command, :shutdown)
   frames_behind = each(frames_in_a_socket..frames_in_a_socket + 4)
   with_process(server => {
-    var client = Laggard.new(server, ending, frames_behind)
-    expect Net.write(client.socket, large_pose(0).repeat(1000)) is :sent
+    var client = lagging_client(server, ending, frames_behind)
+    client.send(large_pose(0).repeat(1000))
     client.catch_up(ending.reason)
   })
 }
@@ -749,15 +781,15 @@ test "a shutdown ends within 70 s, however little a client reads" {
   frames_behind = each(frames_in_a_socket..frames_in_a_socket + 12)
   bytes_read = each(0, 1000)
   with_process(server => {
-    var client = Laggard.new(server, ending, frames_behind)
+    var client = lagging_client(server, ending, frames_behind)
     client.stall(server, bytes_read)
   })
 }
 
 // Goes on writing, and reads just once, late enough to start the server's waits afresh.
-fn Laggard.stall(edit self, server: HostProcess, bytes_read: Int) {
+fn Client.stall(edit self, server: HostProcess, bytes_read: Int) {
   for second in 0..69 {
-    @write(large_pose(0))
+    @send_blindly(large_pose(0))
     if second == 55 { _ = Net.read_some(@socket, edit @received, bytes_read) }
     _ = tasks.sleep(1s)
   }
@@ -768,13 +800,13 @@ fn Laggard.stall(edit self, server: HostProcess, bytes_read: Int) {
 test "a gesture that begins just as the server is stopped doesn't cost a client the one before" {
   lead = 250us * each(0..12)
   with_process(server => {
-    var client = Laggard { socket: net.connect("127.0.0.1", 8090) }
-    client.write("{strong_joint}" + "flush\n".repeat(6000))
+    var client = Client.new()
+    client.send("{strong_joint}" + "flush\n".repeat(6000))
     _ = tasks.sleep(1s)
     _ = tasks.all(
       () => {
         _ = tasks.sleep(1ms)
-        client.write("pose 0 0\npose 10 5\n")
+        client.send_blindly("pose 0 0\npose 10 5\n")
       },
       () => {
         _ = tasks.sleep(lead)
@@ -782,7 +814,7 @@ test "a gesture that begins just as the server is stopped doesn't cost a client 
       },
     )
     _ = tasks.sleep(10s)
-    client.write("flush\n")
+    client.send_blindly("flush\n")
     client.read_for(1s)
     expect client.received.ends_with("bye shutting_down\n")
   })
@@ -792,13 +824,13 @@ test "between gestures, a shutdown waits just as long for a socket that has no r
   spare_replies = each(0..4)
   catches_up = each(true, false)
   with_process(server => {
-    var client = Laggard { socket: net.connect("127.0.0.1", 8090) }
-    client.write("flush\n".repeat(65_536 / "done 0 0\n".size + 2 - spare_replies))
+    var client = Client.new()
+    client.send("flush\n".repeat(65_536 / "done 0 0\n".size + 2 - spare_replies))
     _ = tasks.sleep(1s)
     server.signal(:term)
     if catches_up {
       _ = tasks.sleep(58s)
-      client.write("flush\n")
+      client.send_blindly("flush\n")
       client.read_for(1s)
       expect client.received.ends_with("done 0 0\nbye shutting_down\n")
     } else {
@@ -903,26 +935,6 @@ test "a pose has to come after one that's still held back" {
   })
 }
 
-// Connects with a plain socket, for timing that's finer than a scene's lingering reads allow.
-fn connect(commands: Str, scenario: fn(edit listener.Connection)) {
-  socket = net.connect("127.0.0.1", 8090)
-  var client = listener.wrap_outgoing(socket.id(), 30s)
-  client.send(commands)
-  for _ in commands.lines() { expect client.read_line(99) == "ok" }
-
-  scenario(edit client)
-}
-
-// Returns the lines up to and including the first that begins with this prefix, less any `ok`.
-fn read_until(edit client: listener.Connection, prefix: Str) -> List<Text> {
-  var lines = List<Text>()
-  while not (lines.last()?.starts_with(prefix) else false) {
-    lines.push(client.read_line(99).utf8_lossy())
-  }
-
-  without_oks(lines)
-}
-
 test "a shaky hand is played with no lag, whether it's streamed live or sent all at once" {
   poses = List.filled_by(101, i => {
     "pose {20 * i} {if i % 100 == 0 { 0 } else if i % 2 == 1 { 20 } else { -20 }}\n"
@@ -935,53 +947,53 @@ test "a shaky hand is played with no lag, whether it's streamed live or sent all
     at_once = without_oks(play("at-once", "{robot}smooth a 40 30\n{poses.join("")}flush\n"))
     expect at_once.last_items(2) == ["smoothed a 22 0", "done 202 0"]
 
-    connect("{robot}smooth a 40 30\n", (edit client) => {
-      for pose in poses {
-        client.send(pose)
-        client.flush()
-        _ = tasks.sleep(20ms)
-      }
+    var client = Client.new("{robot}smooth a 40 30\n")
+    for pose in poses {
+      client.send(pose)
+      _ = tasks.sleep(20ms)
+    }
 
-      client.send("flush\n")
-      expect read_until(edit client, "done ") == at_once
-    })
+    client.send("flush\n")
+    expect client.read_until("done ") == at_once
   })
 }
 
 test "the first frame waits for the delay too, and the robot waits for poses that are held back" {
   poses = "pose 0 0\npose 100 100\npose 200 200\npose 250 250\n"
-  with_server(() => connect("{strong_joint}smooth a 100 100\n", (edit client) => {
+  with_server(() => {
+    var client = Client.new("{strong_joint}smooth a 100 100\n")
     for _ in 0..2 {
       start = Clock.monotonic()
       client.send(poses)
-      _ = read_until(edit client, "frame 0 ")
+      _ = client.read_until("frame 0 ")
 
       // The simulated network takes up to a millisecond each way.
       expect 300ms <= Clock.monotonic() - start <= 302ms
-      expect read_until(edit client, "frame 12 ").last_items(3)
+      expect client.read_until("frame 12 ").last_items(3)
         == ["frame 10 0 - 100", "frame 11 10 waiting 100", "frame 12 20 waiting 100"]
 
       client.send("flush\n")
-      expect read_until(edit client, "done ").last_items(4)
+      expect client.read_until("done ").last_items(4)
         == ["frame 27 20 - 250", "frame 28 20 - 250", "smoothed a 0 0", "done 29 20"]
 
       // This takes the robot back, so that a later gesture can be timed too.
       client.send("pose 0 0\nflush\n")
-      _ = read_until(edit client, "done ")
+      _ = client.read_until("done ")
     }
-  }))
+  })
 }
 
 test "a smoothed gesture is braked before a bye, with no report" {
   poses = poses_at(List.filled_by(501, i => 100 * i))
   robot = "tick 10\njoint arm 0 100000 10000 20000\nsmooth arm 50 20\n"
-  with_server(() => connect(robot + poses, (edit client) => {
-    early = read_until(edit client, "frame 100 ")
+  with_server(() => {
+    var client = Client.new(robot + poses)
+    early = client.read_until("frame 100 ")
     client.send("hello\n")
-    late = read_until(edit client, "bye ")
+    late = client.read_until("bye ")
     expect late.size > 40 and late[..late.size - 1].all(line => line.contains(" stopping "))
     expect_braked(early + late, 2, "unknown_command")
-  }))
+  })
 }
 
 test "the report has each smoothed joint in the order they were added, and starts afresh" {
@@ -1008,15 +1020,11 @@ test "a full queue still drains while poses are held back" {
 }
 
 test "closing the sending side plays the poses that are held back" {
-  with_server(
-    () => connect(
-      "{strong_joint}smooth a 250 5\npose 0 0\npose 10 20\npose 20 0\n",
-      (edit client) => {
-        Net.shutdown(client.socket)
-        expect read_until(edit client, "done ") == unslowed([0, 15, 0], ["smoothed a 5 1"])
-      },
-    )
-  )
+  with_server(() => {
+    var client = Client.new("{strong_joint}smooth a 250 5\npose 0 0\npose 10 20\npose 20 0\n")
+    Net.shutdown(client.socket)
+    expect client.read_until("done ") == unslowed([0, 15, 0], ["smoothed a 5 1"])
+  })
 }
 
 test "a client isn't idle while its poses are accepted, even if they're held back" {
@@ -1197,27 +1205,29 @@ test "a range that leaves out where the joint stands is refused, until it has be
 }
 
 test "limits send no frame, and don't bring the next gesture's first frame forward" {
-  with_server(() => connect("tick 1000\njoint neck 0 1000 100 100\npose 0 0\n", (edit client) => {
+  with_server(() => {
+    var client = Client.new("tick 1000\njoint neck 0 1000 100 100\npose 0 0\n")
     client.send("flush\nlimits neck 0 1000 200 200\npose 0 200\n")
-    expect read_until(edit client, "done ") == ["frame 0 0 - 0", "done 1 0"]
+    expect client.read_until("done ") == ["frame 0 0 - 0", "done 1 0"]
     at_rest = Clock.monotonic()
-    expect read_until(edit client, "frame ") == ["frame 0 0 - 200"]
+    expect client.read_until("frame ") == ["frame 0 0 - 200"]
 
     // The simulated network takes up to a millisecond.
     expect 999ms <= Clock.monotonic() - at_rest <= 1001ms
-  }))
+  })
 }
 
 test "a robot is braked within its new limits before a bye" {
   robot = "tick 10\njoint arm 0 100000 10000 1000000\npose 0 0\n"
   poses = poses_at(List.filled_by(501, i => 100 * i))
-  with_server(() => connect(robot, (edit client) => {
+  with_server(() => {
+    var client = Client.new(robot)
     client.send("flush\nlimits arm 0 100000 10000 20000\n{poses}")
-    _ = read_until(edit client, "done ")
-    early = read_until(edit client, "frame 100 ")
+    _ = client.read_until("done ")
+    early = client.read_until("frame 100 ")
     client.send("hello\n")
-    expect_braked(early + read_until(edit client, "bye "), 2, "unknown_command")
-  }))
+    expect_braked(early + client.read_until("bye "), 2, "unknown_command")
+  })
 }
 
 // An arm that sweeps in 160 ticks, and a hand that turns back after this many.
@@ -1243,16 +1253,16 @@ test "a hand that waves doesn't slow an arm's sweep" {
 
 test "a hand that waves doesn't slow an arm's sweep in a live stream that has room to stop" {
   poses = sweep_and_wave(160, 10)
-  with_server(() => connect(arm_and_hand(1_200_000), (edit client) => {
+  with_server(() => {
+    var client = Client.new(arm_and_hand(1_200_000))
     for i, pose in poses {
       if i > 0 { _ = tasks.sleep(10ms) }
       client.send("pose {10 * i} {pose}\n")
-      client.flush()
     }
 
     client.send("flush\n")
-    expect read_until(edit client, "done ") == unslowed(poses)
-  }))
+    expect client.read_until("done ") == unslowed(poses)
+  })
 }
 
 // The CAUSE and the move of each of a one-joint robot's frames from `first` to `last`.
