@@ -3,7 +3,7 @@ import tasks
 import server/scenarios
 import /src/main { with_server }
 import ./clients { frames_in, play, send, without_oks }
-import ./samples { robot_of, set_up }
+import ./samples { robot_of, set_up, unslowed }
 
 with scenarios
 
@@ -22,6 +22,16 @@ test "a robot has at most 64 joints" {
   with_server(() => {
     expect send("a", robot_of(10, 65, "0 100 1000 20000"))
       == "ok\n".repeat(65) + "error too_many_joints\n"
+  })
+}
+
+test "a joint's name has at most 64 bytes, and is sent back whole" {
+  longest = "首".repeat(21) + "a"
+  with_server(() => {
+    expect send("a", "tick 10\njoint {"首".repeat(22)} 0 10 1000 100000\n")
+      == "ok\nerror bad_arguments\n"
+    expect send("a", "joint {longest} 0 10 1000 100000\npose 0 11\n")
+      == "ok\nerror out_of_range {longest}\n"
   })
 }
 
@@ -74,6 +84,14 @@ test "a strong motor goes to the top of a spike that falls between two ticks" {
     // It may turn back a thousandth of its range early.
     expect 998 <= top <= 1000
     expect frames.any(frame => frame.contains(":a "))
+  })
+}
+
+test "a corner between two joints is cut within a tick, with no cause" {
+  robot = "tick 100\njoint lift 0 1000 10000 100000\njoint swing 0 1000 10000 100000\n"
+  with_server(() => {
+    expect without_oks(play("a", "{robot}pose 0 0 0\npose 50 400 0\npose 100 400 400\nflush\n"))
+      == unslowed(["0 0", "400 400"])
   })
 }
 

@@ -1,8 +1,8 @@
 // How lines are read: their length, their encoding and their ends.
 import server/scenarios { write_bytes }
 import /src/main { with_server }
-import ./clients { play, send }
-import ./samples { mark, shift_jis_line }
+import ./clients { Client, play, send }
+import ./samples { mark, shift_jis_line, unslowed, wrist_alone }
 
 with scenarios
 
@@ -21,6 +21,15 @@ test "a line may have 2,048 bytes and no more" {
     expect send("a", "tick 1000\njoint neck 0 100 100 100\n") == "ok\nok\n"
     expect send("a", "pose 0 0".pad_end(2048) + ending) == "ok\n"
     expect play("a", "pose 1 0".pad_end(2049) + ending).last() == "bye line_too_long"
+  })
+}
+
+test "closing the sending side drops a last line that has no newline" {
+  with_server(() => {
+    var client = Client.new("{wrist_alone}pose 0 0\npose 10 5\n")
+    client.send("pose 20 9")
+    Net.shutdown(client.socket)
+    expect client.read_until("done ") == unslowed([0, 5])
   })
 }
 

@@ -62,7 +62,15 @@ test "a hand that waves doesn't slow an arm's sweep in a live stream that has ro
   })
 }
 
-// The CAUSE and the move of each of a one-joint robot's frames from `first` to `last`.
+test "a hand that waves slows an arm's sweep once the move to its first pose has lagged" {
+  (stand, done) = each((100, "done 193 310"), (0, "done 162 0"))
+  with_server(() => {
+    expect play("a", "{arm_and_hand(240_000)}pose 0 {stand} 0\nflush\n").last() == "done 1 0"
+    expect play("a", poses_at(sweep_and_wave(160, 10)) + "flush\n").last() == done
+  })
+}
+
+// The CAUSE and the last joint's move in each of the frames from `first` to `last`.
 fn moves_in(lines: [Text], first: Size, last: Size) -> List<(Text, Int)> {
   frames = frames_in(lines)[first - 1..=last].map(frame => {
     ("{frame.words().get(3) else ""}", frame.words().last()?.to_int() else panic("no position"))
@@ -92,6 +100,17 @@ test "a long jump is blamed on the look-ahead only between its speeding up and i
     for move in moves_in(lines, 260, 790) { expect move == ("look_ahead:a", 251) }
     for (cause, _) in moves_in(lines, 800, 1040) { expect cause == "acceleration:a" }
 
+    expect lines.last() == "done 1049 1045"
+  })
+}
+
+test "of two joints that need as long to stop, the look-ahead names the one that was added first" {
+  robot = "tick 1\njoint b 0 1000000 1000000 1000000\njoint a 0 1000000 1000000 1000000\n"
+  with_server(() => {
+    lines = play("a", "{robot}pose 0 0 0\npose 1 200000 200000\nflush\n")
+    for (cause, _) in moves_in(lines, 252, 795) { expect cause == "look_ahead:b" }
+
+    expect not lines.any(line => line.contains(":a "))
     expect lines.last() == "done 1049 1045"
   })
 }

@@ -72,6 +72,15 @@ test "uneven poses are averaged over time, and a refused one has no part in it" 
   })
 }
 
+test "the move to a gesture's first pose has no part in any average" {
+  with_server(() => {
+    expect without_oks(play("a", "{strong_joint}smooth a 20 100\npose 0 500\nflush\n"))
+      == ["frame 0 0 - 500", "smoothed a 0 0", "done 1 0"]
+    expect without_oks(play("a", poses_at([0, 20, 0, 20, 0]) + "flush\n"))
+      == unslowed([0, 10, 10, 10, 0], ["smoothed a 10 0"])
+  })
+}
+
 test "a pose has to come after one that's still held back" {
   with_server(() => {
     expect send("a", "{strong_joint}smooth a 100 100\npose 0 0\npose 20 20\n") == "ok\n".repeat(5)

@@ -4,8 +4,8 @@ import tasks
 import unix
 import server/scenarios { checkpoint, close, send_sigterm, wait }
 import /src/main { with_process, with_server }
-import ./clients { play, send }
-import ./samples { expect_braked, mark, shift_jis_line }
+import ./clients { Client, play, send }
+import ./samples { expect_braked, mark, shift_jis_line, unslowed, wrist_alone }
 
 with scenarios
 
@@ -47,6 +47,17 @@ test "a line that's never finished brings the robot to rest before the connectio
       "frame 129 64000 stopping 5000",
       "bye idle",
     ]
+  })
+}
+
+test "a bad line waits for a flushed gesture's done, and doesn't brake it" {
+  with_server(() => {
+    var client = Client.new("{wrist_alone}pose 0 0\npose 1000 100\n")
+    client.send("flush\n")
+    _ = tasks.sleep(500ms)
+    client.send("\n")
+    expect client.read_until("bye ")
+      == unslowed(List.filled_by(101, i => i)) + ["bye unknown_command"]
   })
 }
 
