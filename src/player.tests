@@ -3,6 +3,9 @@ import ./joint { Rate, max_position, max_rate }
 
 const tick_ms = 10
 
+// The look-ahead in ticks, from README.md and not from the player's code.
+fn look_ahead_at(tick: TickMs) -> Int { min(2000 / tick, 250) }
+
 fn motor(speed: Int, acceleration: Int, range: Int = 1_000_000) -> Joint {
   Joint { name: "joint", low: -range, high: range, speed, acceleration }
 }
@@ -155,7 +158,7 @@ test "a move across the whole range in a millisecond is stretched" {
 }
 
 test "two taps within one tick aren't played as one" {
-  var bench = Bench.new([shoulder, Joint { ..motor(5000, 5000, 1000), name: "finger" }])
+  var bench = Bench.new([shoulder, finger])
   for position in [1000, 0, 1000] { bench.add(3, [0, position]) }
 
   _ = bench.finish(4)
@@ -172,6 +175,7 @@ test "a joint goes no faster than it can stop from within the look-ahead" {
 
 const shoulder: Joint = Joint { ..motor(100, 10), name: "shoulder" }
 const wrist: Joint = Joint { ..motor(12, 3), name: "wrist" }
+const finger: Joint = Joint { ..motor(5000, 5000, 1000), name: "finger" }
 
 // The reasons that were given, without repeats.
 fn Bench.reasons(self) -> List<Slowdown?> {
@@ -213,7 +217,7 @@ test "a spike between two ticks is blamed on its joint" {
 }
 
 test "a spike that its joint could follow is blamed on its turn, and not on a harder worker" {
-  var bench = Bench.new([shoulder, Joint { ..motor(5000, 5000, 1000), name: "finger" }])
+  var bench = Bench.new([shoulder, finger])
   for i in 1..=100 {
     bench.add(1, [i / 2, if i == 44 { 9 } else { 0 }])
   }
@@ -223,10 +227,10 @@ test "a spike that its joint could follow is blamed on its turn, and not on a ha
   expect bench.track(1).max() == 7
 }
 
-test "so is a dip on a joint's way up, within one tick" {
+test "a dip on a joint's way up, within one tick, is blamed on its turn" {
   // No pose of the second is too far from where the joint starts. Only their order is at fault.
   positions = each([600, 400, 1000], [2, -2, 9])
-  var bench = Bench.new([shoulder, Joint { ..motor(5000, 5000, 1000), name: "finger" }])
+  var bench = Bench.new([shoulder, finger])
   for i, position in positions { bench.add(3, [4 * (i + 1), position]) }
 
   _ = bench.finish(4)
@@ -234,10 +238,7 @@ test "so is a dip on a joint's way up, within one tick" {
 }
 
 test "a turn and another joint's speed are each blamed while they have the least to spare" {
-  var bench = Bench.new([
-    Joint { ..motor(10, 5000), name: "slow" },
-    Joint { ..motor(5000, 5000, 1000), name: "finger" },
-  ])
+  var bench = Bench.new([Joint { ..motor(10, 5000), name: "slow" }, finger])
   for i in 1..=40 {
     bench.add(1, [2 * i, if i == 22 { 900 } else { 0 }])
   }
@@ -323,7 +324,7 @@ test "poses may arrive at any time, and the robot can always stop" (
 
 // An upper bound on the time that it takes to play each segment from rest to rest.
 fn Bench.ticks_if_stopping_at_each(self) -> Int {
-  look_ahead = min(2000 / @player.tick, 250)
+  look_ahead = look_ahead_at(@player.tick)
   var total = 1
   for i in 1..@poses.size {
     (start, end) = (@poses[i - 1], @poses[i])
@@ -403,6 +404,13 @@ fn Bench.wander(edit self, edit rng: random.Rng, after_ms: Int, stride: Int) {
   }))
 }
 
+// Wanders by any stride, after a gap of 1 to 2^gap_bits sixteenths of a tick.
+fn Bench.add_any_pose(edit self, edit rng: random.Rng, gap_bits: Int = 7) {
+  after_ms = (@player.tick * any_size(edit rng, gap_bits)).ceil_div(16)
+  stride = any_size(edit rng, 10)
+  @wander(edit rng, after_ms, stride)
+}
+
 test "any robot plays a stream to its end, at any tick and however coarse the search" (
   seed: Int,
   joint_count: JointCount,
@@ -415,7 +423,7 @@ test "any robot plays a stream to its end, at any tick and however coarse the se
   little_effort = joint_count * any_size(edit rng, 6) / tick
   bench.effort = each(little_effort, full_effort)
   for _ in 0..16 {
-    bench.wander(edit rng, (tick * any_size(edit rng, 7)).ceil_div(16), any_size(edit rng, 10))
+    bench.add_any_pose(edit rng)
     for _ in 0..rng.below(4) { bench.advance() }
   }
 
@@ -428,9 +436,7 @@ test "until the player sees the last pose, neither another pose nor a flush chan
 ) {
   var rng = random.new(seed)
   var bench = Bench.new(List.filled_by(2, j => any_motor(edit rng, "j{j}")), tick)
-  for _ in 0..8 {
-    bench.wander(edit rng, (tick * any_size(edit rng, 9)).ceil_div(16), any_size(edit rng, 10))
-  }
+  for _ in 0..8 { bench.add_any_pose(edit rng, gap_bits: 9) }
 
   var longer = copy bench
   longer.wander(edit rng, tick, 1000)
@@ -441,9 +447,12 @@ type SplittableTick = Int where 2 <= it <= 1000
 
 // A plan only gets to the very end of the look-ahead if the recording speeds up for just that long,
 // and then brakes as hard as its joint can.
-test "nor do they where a plan needs the whole look-ahead" (tick: SplittableTick, strength: Limit) {
+test "a plan that needs the whole look-ahead doesn't depend on a pose that the player can't see" (
+  tick: SplittableTick,
+  strength: Limit,
+) {
   acceleration = strength * tick
-  top = min(2000 / tick, 250) + 1
+  top = look_ahead_at(tick) + 1
   var bench = Bench.new([motor(max_rate, acceleration, max_position)], tick), position = 0
   for i in 1..2 * top - 1 {
     position += acceleration * min(i, 2 * top - i)
@@ -569,9 +578,7 @@ test "a limit that's far beyond what the gesture asks is never blamed" (seed: In
   }
 
   var bench = Bench.new(joints, tick)
-  for _ in 0..12 {
-    bench.wander(edit rng, (tick * any_size(edit rng, 7)).ceil_div(16), any_size(edit rng, 10))
-  }
+  for _ in 0..12 { bench.add_any_pose(edit rng) }
 
   _ = bench.finish(bench.ticks_if_stopping_at_each())
   for cause in blameless { expect not bench.slowdowns.has(cause) }
@@ -584,9 +591,7 @@ test "a limit is only blamed if the poses just ahead call on it" (
 ) {
   var rng = random.new(seed)
   var bench = Bench.new(List.filled_by(6, j => any_motor(edit rng, "{j}")), tick)
-  for _ in 0..12 {
-    bench.wander(edit rng, (tick * any_size(edit rng, 7)).ceil_div(16), any_size(edit rng, 10))
-  }
+  for _ in 0..12 { bench.add_any_pose(edit rng) }
 
   while not bench.player.has_arrived() {
     before = bench.player.frame
@@ -651,9 +656,11 @@ fn Bench.is_near_the_end(self, frame: Frame) -> Bool {
   @player.path.end() - frame.time <= ticks * @player.tick * units_per_ms
 }
 
+type PoseCount = Int where 1 <= it <= 40
+
 test "a gentle stream that runs dry only ever blames the wait" (
   limits: [(Limit, Limit); 3],
-  count: Gap,
+  count: PoseCount,
 ) {
   joints = limits.map(((speed, acceleration)) => motor(50 * speed, 4 * acceleration))
   var bench = Bench.new(joints)
@@ -716,7 +723,7 @@ test "a gentle gesture that's over within the look-ahead comes back unchanged, w
   joint_count: JointCount,
 ) {
   var rng = random.new(seed)
-  ticks = min(2000 / tick, 250) - rng.below(20)
+  ticks = look_ahead_at(tick) - rng.below(20)
   gentle = Gentle.new(edit rng, joint_count, ticks, ends_at_rest: true)
   var bench = Bench.new(gentle.joints, tick)
   bench.effort = rng.below(full_effort)
@@ -750,7 +757,7 @@ test "a gentle stream is played as sent for as long as there's room to stop" (
   lead: Lead,
 ) {
   var rng = random.new(seed)
-  look_ahead = min(2000 / tick, 250)
+  look_ahead = look_ahead_at(tick)
   ticks = 20 + rng.below(280)
   gentle = Gentle.new(edit rng, joint_count, ticks, ends_at_rest: false)
   var whole = Bench.new(gentle.joints, tick), live = Bench.new(gentle.joints, tick)
@@ -800,7 +807,7 @@ test "a gesture that asks little of any limit is only ever slowed for the look-a
   paces: [Limit; 3],
   gentleness: [Gentleness; 3],
 ) {
-  look_ahead = min(2000 / tick, 250)
+  look_ahead = look_ahead_at(tick)
   var bench = Bench.new(
     List.filled_by(3, j => {
       Joint { ..motor(max_rate, paces[j] * gentleness[j], max_position), name: "j{j}" }
@@ -830,7 +837,7 @@ test "a long move is blamed on the look-ahead while it cruises, and otherwise on
   place: Place,
   comes_back: Bool,
 ) {
-  look_ahead = min(2000 / tick, 250)
+  look_ahead = look_ahead_at(tick)
   var bench = bench_with_one(motor(max_rate, acceleration, max_position), place, tick)
   distance = acceleration * (look_ahead + 1) * (look_ahead + 30)
   bench.add(1, List.filled_by(4, j => Position(if j == place { distance } else { -distance })))
@@ -848,7 +855,7 @@ fn Bench.expect_held_back_by(self, j: Size, i: Size) {
   Joint { name, acceleration, .. } = @player.joints[j]
   speeds = @frames[i + 1..=i + 3].map(frame => frame.motions[j].velocity.abs())
   (before, now, next) = (speeds[0], speeds[1], speeds[2])
-  cruise = min(2000 / @player.tick, 250) * acceleration
+  cruise = look_ahead_at(@player.tick) * acceleration
   if now <= cruise or now - before == acceleration {
     expect @slowdowns[i] == :acceleration(name)
   } else if next > cruise + acceleration * 9 / 10 {
@@ -867,10 +874,10 @@ test "whatever the path, the look-ahead names the joint that needs the most tick
   accelerations: [Limit; 3],
 ) {
   var rng = random.new(seed)
-  reach = 2 * (min(2000 / tick, 250) + 2).pow(2)
+  distance = 2 * (look_ahead_at(tick) + 2).pow(2)
   var bench = Bench.new(
     List.filled_by(3, j => {
-      Joint { ..motor(max_rate, accelerations[j], accelerations[j] * reach), name: "j{j}" }
+      Joint { ..motor(max_rate, accelerations[j], accelerations[j] * distance), name: "j{j}" }
     }),
     tick,
   )

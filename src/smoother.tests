@@ -58,7 +58,7 @@ test "a small gesture is smoothed as the model does it" (
   expect_as_modeled(smoothings, poses)
 }
 
-test "so is one with any settings, huge moves and long pauses" (
+test "a gesture with any settings, huge moves and long pauses is smoothed as the model does it" (
   smoothings: [Smoothing; 2],
   seed: Int,
 ) {
@@ -75,7 +75,7 @@ test "so is one with any settings, huge moves and long pauses" (
   expect_as_modeled(smoothings, poses)
 }
 
-test "so is a long one with a pose at each millisecond, up to the last TIME" {
+test "a pose at each millisecond, up to the last TIME, is smoothed as the model does it" {
   var rng = random.new(1)
   poses = List.filled_by(1200, i => TimedPose {
     time: 1_000_000_000 - 1199 + i,
