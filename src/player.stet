@@ -21,7 +21,7 @@ const max_search_rounds = 6
 
 // A round brakes every joint through a whole plan. This many of those steps take about a third of a
 // millisecond, so the search gets coarser where it would otherwise make a tick late.
-const full_effort = 16_000
+pub const full_effort = 16_000
 
 // The steps that a search may take for each millisecond of its tick.
 pub type Effort = Int where 0 <= it <= full_effort

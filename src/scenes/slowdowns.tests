@@ -1,7 +1,7 @@
 // When a gesture is slowed, and what its frames blame.
-import math { pi }
 import tasks
 import server/scenarios
+import /src/bench { wave }
 import /src/main { with_server }
 import ./clients { Client, frames_in, play, send, without_oks }
 import ./samples { poses_at, unslowed }
@@ -27,13 +27,9 @@ test "a spike that its joint is too weak for is blamed on the limit" {
   })
 }
 
-fn swing(middle: F64, ticks: Int, at: Int) -> Int {
-  (middle * (1.0 - (pi * F64(at) / F64(ticks)).cos())).round().to_int() else panic("not a number")
-}
-
 // An arm that sweeps in 160 ticks, and a hand that turns back after this many.
 fn sweep_and_wave(last: Int, wave_ticks: Int) -> List<Text> {
-  List.filled_by(last + 1, i => "{swing(30_000.0, 160, i)} {swing(500.0, wave_ticks, i)}")
+  List.filled_by(last + 1, i => "{wave(30_000.0, 320, i)} {wave(500.0, 2 * wave_ticks, i)}")
 }
 
 fn arm_and_hand(arm_acceleration: Int) -> Text {
