@@ -1,43 +1,19 @@
 // Checks the built server against a real terminal and real signals, which a simulation lacks.
 import exec
 import net
-import settings
 import tasks
 import unix
 import server/listener
+import ./harness { Robot, check, start_server }
 
 const gesture = "tick 10\njoint arm 0 100000 10000 20000\npose 0 0\npose 5000 50000\nflush\n"
 
 fn main() {
   if Process.system() is :windows { return }
-  port = settings.port("PORT") else panic("PORT isn't set")
+  port = harness.free_port()
   check_braking(port, 1, hang_up)
   check_braking(port, 2, close_terminal)
   check_nohup(port)
-}
-
-// Starts the server in a terminal of its own, by way of these words.
-fn start_server(port: net.Port, wrapper: [Text]) -> exec.Child {
-  program = Env.get("PROGRAM") else panic("PROGRAM isn't set")
-  command = exec.any_command(wrapper + ["{program}", "--listen", "127.0.0.1:{port}"])
-  options = exec.Start {
-    input: :terminal,
-    output: :terminal,
-    error: :terminal,
-    input_permit: exec.any_input(),
-  }
-
-  :started(server) = exec.start(command, options) else panic("the server didn't start")
-  for _ in 0..300 {
-    _ = net.connect("127.0.0.1", port) catch _ {
-      _ = tasks.sleep(100ms)
-      continue
-    }
-
-    return server
-  }
-
-  panic("the server didn't listen")
 }
 
 fn hang_up(server: exec.Child) {
@@ -66,37 +42,22 @@ fn play(port: net.Port, at_frame_100: fn()) -> List<Text> {
 }
 
 fn check_braking(port: net.Port, robot_count: Int, stop: concurrent fn(exec.Child)) {
-  server = start_server(port, [])
+  server = start_server(port, in_terminal: true)
   for lines in tasks.map_index(robot_count, i => play(port, () => if i == 0 { stop(server) })) {
-    check(lines.last() == "bye shutting_down", "there was no bye")
-    frames = lines[..lines.size - 1].map(line => line.words().list())
-    track = frames.map(frame => frame[4].to_int() else panic("not a position"))
-    for i in 2..track.size {
-      check((track[i] - 2 * track[i - 1] + track[i - 2]).abs() <= 2, "too sudden")
-    }
-
-    check(track[track.size - 1] == track[track.size - 2], "not at rest")
-
     // From 100 steps a tick, the arm needs 50 ticks to stop.
-    check(frames.last_items(50).all(frame => frame[3] == "stopping"), "it didn't say stopping")
+    var arm = Robot.new([0], speed: 100, acceleration: 2)
+    arm.check_braked(lines, stopping_count: 50, bye: "bye shutting_down")
   }
 
   check(exec.wait_for_end(server) is :exited(0), "the server didn't stop cleanly")
 }
 
 fn check_nohup(port: net.Port) {
-  server = start_server(port, ["nohup"])
+  server = start_server(port, ["nohup"], in_terminal: true)
   check(play(port, () => close_terminal(server)).last() == "done 551 480", "nohup was ignored")
   lines = play(port, () => {
     check(exec.stop(server, :term, 10s) is :exited(0), "the server didn't stop cleanly")
   })
 
   check(lines.last() == "bye shutting_down", "the server didn't go on serving")
-}
-
-fn check(holds: Bool, problem: Str) {
-  if not holds {
-    Log.line("{problem}")
-    tasks.quit(1)
-  }
 }

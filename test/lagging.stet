@@ -2,10 +2,10 @@
 // real sockets, whose systems hold some of the output on each side and discard it at a reset.
 import exec
 import net
-import settings
 import sockets { Sockets }
 import tasks
 import unix
+import ./harness { Robot, check, start_server }
 
 // What the client does 3 s into its stream.
 type Ending = bad_line | shutdown
@@ -21,21 +21,12 @@ const joint_count = 20
 
 fn main() {
   if Process.system() is :windows { return }
-  port = settings.port("PORT") else panic("PORT isn't set")
+  port = harness.free_port()
   _ = tasks.map_index(cases.size, i => {
     check_case(net.Port.of(port.number() + i) else panic("there's no next port"), cases[i])
   })
 
   check_client_that_is_up_to_date(port)
-}
-
-fn start_server(port: net.Port) -> exec.Child {
-  program = Env.get("PROGRAM") else panic("PROGRAM isn't set")
-  command = exec.any_program(program, ["--listen", "127.0.0.1:{port}"])
-  :started(server) = exec.start(command, exec.Start { output: :pipe, error: :inherit })
-    else panic("the server didn't start")
-  if Exec.stream(server, :output)?.next() is none { panic("the server didn't start") }
-  server
 }
 
 fn shut_down(server: exec.Child) {
@@ -63,15 +54,8 @@ fn check_case(port: net.Port, case: Case) {
     }),
   )
 
-  check(lines.last() == case.bye, "the last line was {lines.last() else "missing"}")
-  frame_lines = lines.filter(line => line.starts_with("frame "))
-  frames = frame_lines.map(line => line.words().list())
-  for i, frame in frames {
-    check(frame[1] == "{i}" and frame.size == 4 + joint_count, "frame {i} is missing")
-  }
-
-  check(frames.last_items(5).all(frame => frame[3] == "stopping"), "it didn't say stopping")
-  check(frames[frames.size - 1][4..] == frames[frames.size - 2][4..], "not at rest")
+  var robot = Robot.new(List.filled(joint_count, 1_000_000), speed: 200, acceleration: 2)
+  robot.check_braked(lines, stopping_count: 5, bye: case.bye)
   if case.ending is :bad_line { shut_down(server) }
   check_prompt_exit(server, 3s)
 }
@@ -118,11 +102,4 @@ fn check_prompt_exit(server: exec.Child, limit: Duration) {
   since = Clock.monotonic()
   check(exec.wait_for_end(server) is :exited(0), "the server didn't stop cleanly")
   check(Clock.monotonic() - since < limit, "a client that had everything held up the shutdown")
-}
-
-fn check(holds: Bool, problem: Str) {
-  if not holds {
-    Log.line("{problem}")
-    tasks.quit(1)
-  }
 }

@@ -1,11 +1,12 @@
-// Checks the built server for what a simulation can't show: real sockets, real time and real sizes.
+// Checks that the built server keeps its tick under load, after a stall and in a flood of commands.
+// That takes real time and real sizes, which a simulation lacks.
 import exec
 import math { pi }
 import net
-import settings
 import tasks
 import unix
 import server/listener
+import ./harness { Robot, check, start_server }
 
 // Every joint gets the same limits, in steps and ticks, and follows a wave of its own.
 data Load {
@@ -45,12 +46,8 @@ const largest: Load = Load {
 }
 
 fn main() {
-  program = Env.get("PROGRAM") else panic("PROGRAM isn't set")
-  port = settings.port("PORT") else panic("PORT isn't set")
-  command = exec.any_program(program, ["--listen", "127.0.0.1:{port}"])
-  :started(server) = exec.start(command, exec.Start { output: :pipe, error: :inherit })
-    else panic("the server didn't start")
-  if Exec.stream(server, :output)?.next() is none { panic("the server didn't start") }
+  port = harness.free_port()
+  server = start_server(port)
 
   // A busy machine may hold up either side for a while, but the tick mustn't drift.
   for drift in tasks.map_index(50, _ => play(port, everyday)) {
@@ -137,14 +134,14 @@ fn check_replies(take connection: listener.Connection, load: Load) -> Duration {
     while connection.read_line(4096) != "done 1 0" {}
   }
 
-  var earlier = load.pose(0), before = load.pose(0), count = 0, first_at = Clock.monotonic()
-  var report_count = 0
+  var robot = Robot.new(load.pose(0), load.speed, load.acceleration)
+  var report_count = 0, first_at = Clock.monotonic()
   loop {
     line = connection.read_line(4096).utf8_lossy()
-    words = line.words().list()
-    if words[0] == "ok" { continue }
-    if words[0] == "done" { break }
-    if words[0] == "smoothed" {
+    if line == "ok" { continue }
+    if line.starts_with("done ") { break }
+    if line.starts_with("smoothed ") {
+      words = line.words().list()
       check(
         words[1] == "j{report_count}" and words[2] != "0" and words[3] == "0",
         "bad report: {line}",
@@ -153,22 +150,14 @@ fn check_replies(take connection: listener.Connection, load: Load) -> Duration {
       continue
     }
 
-    check(words[0] == "frame" and words[1] == "{count}", "unexpected line: {line}")
-    if count == 0 { first_at = Clock.monotonic() }
-    now = words[4..].map(word => word.to_int() else panic("not a position"))
-    for j in 0..load.joints {
-      check(now[j] >= 0, "out of range")
-      check((now[j] - before[j]).abs() <= load.speed, "too fast")
-      check((now[j] - 2 * before[j] + earlier[j]).abs() <= load.acceleration, "too sudden")
-    }
-
-    earlier = replace(edit before, now)
-    count += 1
+    if robot.frame_count == 0 { first_at = Clock.monotonic() }
+    robot.follow(line)
   }
 
-  check(before == load.pose(load.poses - 1) and earlier == before, "not at rest on the last pose")
+  robot.check_at_rest()
+  check(robot.positions == load.pose(load.poses - 1), "not on the last pose")
   check(report_count == if load.is_smoothed { load.joints } else { 0 }, "a report is missing")
-  Clock.monotonic() - first_at - Duration.from_ms((count - 1) * load.tick_ms)
+  Clock.monotonic() - first_at - Duration.from_ms((robot.frame_count - 1) * load.tick_ms)
 }
 
 // The most joints at the shortest tick, where the room to stop is often most of a sweep away.
@@ -264,11 +253,4 @@ fn check_flood(server: exec.Child, port: net.Port) {
     },
     () => check(Net.write(socket, flood) is :sent, "the flood wasn't sent"),
   )
-}
-
-fn check(holds: Bool, problem: Str) {
-  if not holds {
-    Log.line("{problem}")
-    tasks.quit(1)
-  }
 }
