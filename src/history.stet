@@ -5,8 +5,8 @@ import ./rules
 
 part proofs/history
 
-// How far an average reaches on each side of a pose.
-pub type ReachMs = Int where 0 <= it <= 250
+// The time that an average takes in on each side of a pose, which the protocol calls MS.
+pub type RadiusMs = Int where 0 <= it <= 250
 
 pub data Fraction { numerator: i128, denominator: i128 }
 
@@ -82,32 +82,32 @@ pub fn History.forget_before(edit self, time: Int) {
   if passed > 1 { @samples.remove_range(0, passed - 1) }
 }
 
-// Joint `j`'s average over time, from `reach` before pose `at` to `reach` after it.
-pub fn History.average(self, at: Size, j: Size, reach: ReachMs) -> Fraction {
-  proved require at < @samples.size and j < @joints.size and reach > 0
-  proved require @samples[0].time + reach <= @samples[at].time <= @last().time - reach
+// Joint `j`'s average over time, from `radius` before pose `at` to `radius` after it.
+pub fn History.average(self, at: Size, j: Size, radius: RadiusMs) -> Fraction {
+  proved require at < @samples.size and j < @joints.size and radius > 0
+  proved require @samples[0].time + radius <= @samples[at].time <= @last().time - radius
   claim never panics
   claim result.is_between(@joints[j].low, @joints[j].high)
   claim result.denominator <= 1000 * 1_000_000_000 * 1_000_000_000
 
   center = @samples[at]
-  first = @samples.partition_point(sample => sample.time <= center.time - reach)
-  last = @samples.partition_point(sample => sample.time < center.time + reach) - 1
-  before = end_area(@samples[first], @samples[first - 1], j, center.time - reach)
-  after = end_area(@samples[last], @samples[last + 1], j, center.time + reach)
+  first = @samples.partition_point(sample => sample.time <= center.time - radius)
+  last = @samples.partition_point(sample => sample.time < center.time + radius) - 1
+  before = end_area(@samples[first], @samples[first - 1], j, center.time - radius)
+  after = end_area(@samples[last], @samples[last + 1], j, center.time + radius)
   between = @samples[last].areas[j] - @samples[first].areas[j]
 
-  spec width_before = @samples[first].time - (center.time - reach)
-  spec width_after = center.time + reach - @samples[last].time
-  proof ends_add(@joints[j], before, width_before, after, width_after, between, 2 * reach)
+  spec width_before = @samples[first].time - (center.time - radius)
+  spec width_after = center.time + radius - @samples[last].time
+  proof ends_add(@joints[j], before, width_before, after, width_after, between, 2 * radius)
 
-  // The areas are doubled, and so is the reach, to give the time that they cover.
+  // The areas are doubled, and so is the radius, to give the time that they cover.
   common = before.denominator * after.denominator
   Fraction {
     numerator: before.numerator * after.denominator
       + after.numerator * before.denominator
       + between * common,
-    denominator: 4 * reach * common,
+    denominator: 4 * radius * common,
   }
 }
 

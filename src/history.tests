@@ -26,9 +26,9 @@ test "an average is over time, however the poses are spaced" {
 test "the furthest poses and the largest positions are averaged exactly" {
   top = each(1_000_000_000, -1_000_000_000)
   track = [(0, top), (499_999_993, top), (500_000_000, -top), (1_000_000_000, top)]
-  (at, reach) = (each(1, 2), each(1, 7, 250))
-  (numerator, denominator) = model.average(track, at, reach)
-  expect history_of(track).average(at, 0, reach).equals(numerator, denominator)
+  (at, radius) = (each(1, 2), each(1, 7, 250))
+  (numerator, denominator) = model.average(track, at, radius)
+  expect history_of(track).average(at, 0, radius).equals(numerator, denominator)
 }
 
 type Gap = Int where 1 <= it <= 300
@@ -36,20 +36,20 @@ type Moves = List<(Gap, Position)> where it.size <= 30
 
 test "an average agrees with the model, even once earlier poses are forgotten" (
   moves: Moves,
-  longest_reach: ReachMs,
+  longest_radius: RadiusMs,
 ) {
   var track: Track = [(1000, 0)]
   for (gap, position) in moves { track.push((track[track.size - 1].0 + gap, position)) }
 
   var history = history_of(track)
   for i, (time, _) in track {
-    history.forget_before(time - longest_reach)
-    expect history.samples.count(sample => sample.time <= time - longest_reach) <= 1
+    history.forget_before(time - longest_radius)
+    expect history.samples.count(sample => sample.time <= time - longest_radius) <= 1
 
-    reach = min(longest_reach, min(time - 1000, history.last().time - time))
-    if reach == 0 { continue }
-    (numerator, denominator) = model.average(track, i, reach)
+    radius = min(longest_radius, min(time - 1000, history.last().time - time))
+    if radius == 0 { continue }
+    (numerator, denominator) = model.average(track, i, radius)
     at = i - (track.size - history.samples.size)
-    expect history.average(at, 0, reach).equals(numerator, denominator)
+    expect history.average(at, 0, radius).equals(numerator, denominator)
   }
 }

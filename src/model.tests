@@ -4,10 +4,11 @@
 // One joint's (TIME, POSITION) in each pose of a gesture.
 pub type Track = List<(Int, Int)>
 
-// Returns the exact average from `reach` before pose `at` to `reach` after it, as a numerator and a
-// denominator. Within each millisecond the line is straight, so its average is its middle's value.
-pub fn average(track: Track, at: Size, reach: Int) -> (i128, i128) {
-  (from, to) = (track[at].0 - reach, track[at].0 + reach)
+// Returns the exact average from `radius` before pose `at` to `radius` after it, as a numerator and
+// a denominator. Within each millisecond the line is straight, so its average is its middle's
+// value.
+pub fn average(track: Track, at: Size, radius: Int) -> (i128, i128) {
+  (from, to) = (track[at].0 - radius, track[at].0 + radius)
   var numerator = i128(0), denominator = i128(1)
   for i in 1..track.size {
     (start_time, start) = track[i - 1]
@@ -34,13 +35,13 @@ pub fn average(track: Track, at: Size, reach: Int) -> (i128, i128) {
 pub fn smooth(track: Track, ms: Int, steps: Int) -> (Track, Int) {
   var smoothed = Track(), capped = 0
   for i, (time, sent) in track {
-    reach = min(ms, min(time - track[0].0, track[track.size - 1].0 - time))
-    if reach == 0 or steps == 0 {
+    radius = min(ms, min(time - track[0].0, track[track.size - 1].0 - time))
+    if radius == 0 or steps == 0 {
       smoothed.push((time, sent))
       continue
     }
 
-    (numerator, denominator) = average(track, i, reach)
+    (numerator, denominator) = average(track, i, radius)
     near = Int(numerator / denominator)
     rounded = [near - 1, near, near + 1].min_by(
       step => ((step * denominator - numerator).abs(), (step - sent).abs())

@@ -1,5 +1,5 @@
 // The lines that a client sends, and those that it gets back.
-import ./history { ReachMs }
+import ./history { RadiusMs }
 import ./joint { Position, Rate, Rating, TickMs }
 import ./slowdown { Slowdown }
 import ./smoothing { Smoothing, Steps, Tally }
@@ -140,9 +140,9 @@ fn parse_rating(arguments: [Str]) -> Rating? {
 
 fn parse_smooth(arguments: [Str]) -> Command? {
   [name, ms, steps] = arguments else return none
-  reach_ms = try ReachMs.of(try ms.to_int())
+  radius_ms = try RadiusMs.of(try ms.to_int())
   max_steps = try Steps.of(try steps.to_int())
-  :smooth(name, Smoothing { reach_ms, max_steps })
+  :smooth(name, Smoothing { radius_ms, max_steps })
 }
 
 fn parse_pose(arguments: [Str]) -> Command? {

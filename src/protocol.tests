@@ -1,10 +1,10 @@
 expect parse("tick 10") == :tick(10)
 expect parse("pose 20  -3 4") == :pose(20, [-3, 4])
 expect parse("flush") == :flush
-expect parse("smooth a 0 0") == :smooth("a", Smoothing { reach_ms: 0, max_steps: 0 })
+expect parse("smooth a 0 0") == :smooth("a", Smoothing { radius_ms: 0, max_steps: 0 })
 
 expect parse("smooth 首 250 1000000000")
-  == :smooth("首", Smoothing { reach_ms: 250, max_steps: 1_000_000_000 })
+  == :smooth("首", Smoothing { radius_ms: 250, max_steps: 1_000_000_000 })
 
 expect parse("joint 右肘 -5 5 100 200")
   == :joint(Rating { name: "右肘", low: -5, high: 5, speed: 100, acceleration: 200 })

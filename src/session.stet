@@ -149,7 +149,7 @@ pub fn Session.add_joint(edit self, rating: Rating) {
   }
 
   claim if succeeds {
-    @smoothings == old @smoothings + [Smoothing { reach_ms: 0, max_steps: 0 }]
+    @smoothings == old @smoothings + [Smoothing { radius_ms: 0, max_steps: 0 }]
   }
 
   claim identical(@playback, old @playback)
@@ -228,7 +228,7 @@ pub fn Session.add_pose(edit self, time: TimeMs, positions: [Position], now: Mon
   claim if succeeds { @has_recorded(time, positions, old self) }
 
   // With no smoothing, it's played as it was sent, and isn't held back.
-  claim if succeeds and @smoothings.all(each => each.reach_ms == 0 or each.max_steps == 0) {
+  claim if succeeds and @smoothings.all(each => each.radius_ms == 0 or each.max_steps == 0) {
     @playback is some(playback) and playback.ends_with(time, positions)
   }
 

@@ -200,7 +200,7 @@ test "frames are never due less than a tick apart, and only a gesture's start wa
   turns: List<Turn>,
   smoothing: Smoothing?,
 ) {
-  delay_ms = if smoothing is some(asked) and asked.max_steps > 0 { asked.reach_ms } else { 0 }
+  delay_ms = if smoothing is some(asked) and asked.max_steps > 0 { asked.radius_ms } else { 0 }
   now = Clock.monotonic()
   var client = Timekeeper {
     session: Session.new(),
@@ -275,8 +275,8 @@ test "however a gesture is streamed, it's played as if its smoothed poses had be
   var session = two_joint_session(), plain = two_joint_session()
   now = Clock.monotonic()
   for (settings, stream) in gestures {
-    for j, (reach_ms, max_steps) in settings {
-      session.set_smoothing(["a", "b"][j], Smoothing { reach_ms, max_steps })
+    for j, (radius_ms, max_steps) in settings {
+      session.set_smoothing(["a", "b"][j], Smoothing { radius_ms, max_steps })
     }
 
     delay = settings.map(((ms, steps)) => if steps == 0 { 0 } else { ms }).max() else 0
@@ -387,8 +387,8 @@ test "new limits are kept, and play just as they would on a new connection" (job
         speed: 70 * speed,
         acceleration: 7000 * acceleration,
       })
-      :smooth(j, reach_ms, max_steps) => {
-        smoothing = Smoothing { reach_ms, max_steps }
+      :smooth(j, radius_ms, max_steps) => {
+        smoothing = Smoothing { radius_ms, max_steps }
         client.session.set_smoothing(ratings[j].name, smoothing) catch _ { continue }
         client.twin.set_smoothing(ratings[j].name, smoothing)
         client.smoothings[j] = smoothing

@@ -1,6 +1,6 @@
 // Smooths one gesture. It holds each pose back until the poses that its averages need have come.
 // It knows nothing of the clock or the robot, so streaming a gesture can't change the result.
-import ./history { History, ReachMs, Sample }
+import ./history { History, RadiusMs, Sample }
 import ./joint { Joint, Position }
 import ./protocol { SmoothedJoint, TimeMs, TimedPose }
 import ./rules
@@ -8,7 +8,7 @@ import ./smoothing { Smoothing, Tally }
 
 pub type Smoother {
   pub readonly smoothings: List<Smoothing>,
-  pub readonly delay_ms: ReachMs,
+  pub readonly delay_ms: RadiusMs,
   pub readonly history: History,
   pub readonly held_count: Size,  // how many of the history's last poses haven't been released
   tallies: List<Tally>,           // one for each joint
@@ -48,7 +48,7 @@ spec fn is_allowed(smoothings: [Smoothing], sent: TimedPose, smoothed: TimedPose
     and smoothed.positions.size == smoothings.size
     and every j in 0..smoothings.size {
       (smoothed.positions[j] - sent.positions[j]).abs()
-        <= if smoothings[j].reach_ms == 0 { 0 } else { smoothings[j].max_steps }
+        <= if smoothings[j].radius_ms == 0 { 0 } else { smoothings[j].max_steps }
     }
 }
 
@@ -106,12 +106,12 @@ pub fn Smoother.release(edit self, is_flushed: Bool) -> TimedPose? {
   time = @history.samples[at].time
   if not is_flushed and @last_time() - time < @delay_ms { return none }
 
-  // If the history no longer has the gesture's first pose, it goes back further than any reach.
+  // If the history no longer has the gesture's first pose, it goes back further than any radius.
   room = min(time - @history.samples[0].time, @last_time() - time)
   var positions = copy @history.samples[at].positions
   for j, smoothing in @smoothings {
     if not smoothing.is_on() or room == 0 { continue }
-    average = @history.average(at, j, min(smoothing.reach_ms, room))
+    average = @history.average(at, j, min(smoothing.radius_ms, room))
     smoothed = smoothing.apply(positions[j], average)
     edit tally = @tallies[j]
     tally.most_steps = max(tally.most_steps, (smoothed.position - positions[j]).abs())

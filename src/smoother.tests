@@ -10,7 +10,7 @@ fn expect_as_modeled(smoothings: [Smoothing], poses: [TimedPose]) {
   joint = Joint { name: "a", low: -1_000_000_000, high: 1_000_000_000, speed: 1, acceleration: 1 }
   var smoother = Smoother.new(List.filled(smoothings.size, joint), smoothings, poses[0])
   var released: List<TimedPose> = [poses[0]]
-  delay = smoothings.map(each => if each.max_steps == 0 { 0 } else { each.reach_ms }).max() else 0
+  delay = smoothings.map(each => if each.max_steps == 0 { 0 } else { each.radius_ms }).max() else 0
   for count in 2..=poses.size {
     latest = poses[count - 1]
     smoother.hold(latest)
@@ -25,10 +25,10 @@ fn expect_as_modeled(smoothings: [Smoothing], poses: [TimedPose]) {
   var tallies = List<Tally>()
   for j, smoothing in smoothings {
     sent = track_of(poses, j)
-    (expected, capped_count) = model.smooth(sent, smoothing.reach_ms, smoothing.max_steps)
+    (expected, capped_count) = model.smooth(sent, smoothing.radius_ms, smoothing.max_steps)
     expect track_of(released, j) == expected
 
-    if smoothing.reach_ms == 0 or smoothing.max_steps == 0 { continue }
+    if smoothing.radius_ms == 0 or smoothing.max_steps == 0 { continue }
     moves = List.filled_by(sent.size, i => (expected[i].1 - sent[i].1).abs())
     tallies.push(Tally { most_steps: moves.max() else 0, capped_count })
   }
@@ -41,7 +41,7 @@ type Nudge = Int where -20 <= it <= 20
 type Slight = Int where 0 <= it <= 30
 type Moves = List<(Gap, [Nudge; 3])> where it.size <= 40
 
-// With numbers this small, halves and poses that are exactly a reach apart are common.
+// With numbers this small, halves and poses that are exactly a radius apart are common.
 test "a small gesture is smoothed as the model does it" (
   settings: [(Slight, Slight); 3],
   moves: Moves,
@@ -54,7 +54,7 @@ test "a small gesture is smoothed as the model does it" (
     })
   }
 
-  smoothings = settings.map(((reach_ms, max_steps)) => Smoothing { reach_ms, max_steps })
+  smoothings = settings.map(((radius_ms, max_steps)) => Smoothing { radius_ms, max_steps })
   expect_as_modeled(smoothings, poses)
 }
 
@@ -83,7 +83,7 @@ test "a pose at each millisecond, up to the last TIME, is smoothed as the model 
   })
 
   expect_as_modeled(
-    [Smoothing { reach_ms: 250, max_steps: 20 }, Smoothing { reach_ms: 3, max_steps: 1000 }],
+    [Smoothing { radius_ms: 250, max_steps: 20 }, Smoothing { radius_ms: 3, max_steps: 1000 }],
     poses,
   )
 }

@@ -1,21 +1,21 @@
 // What smoothing does to one joint's position in one pose.
-import ./history { Fraction, ReachMs }
+import ./history { Fraction, RadiusMs }
 import ./joint { Position, max_position }
 
 pub type Steps = Int where 0 <= it <= 1_000_000_000
 
 // What a client has asked for one joint.
-pub data Smoothing { reach_ms: ReachMs = 0, max_steps: Steps = 0 }
+pub data Smoothing { radius_ms: RadiusMs = 0, max_steps: Steps = 0 }
 
-pub fn Smoothing.is_on(self) -> Bool { @reach_ms > 0 and @max_steps > 0 }
+pub fn Smoothing.is_on(self) -> Bool { @radius_ms > 0 and @max_steps > 0 }
 
 // How long a pose is held back, so that all of its averages can be worked out.
-pub fn delay_ms(smoothings: [Smoothing]) -> ReachMs {
-  claim every smoothing in smoothings { not smoothing.is_on() or smoothing.reach_ms <= result }
+pub fn delay_ms(smoothings: [Smoothing]) -> RadiusMs {
+  claim every smoothing in smoothings { not smoothing.is_on() or smoothing.radius_ms <= result }
   claim result == 0
-    or any smoothing in smoothings { smoothing.is_on() and smoothing.reach_ms == result }
+    or any smoothing in smoothings { smoothing.is_on() and smoothing.radius_ms == result }
 
-  smoothings.filter(smoothing => smoothing.is_on()).map(smoothing => smoothing.reach_ms).max()
+  smoothings.filter(smoothing => smoothing.is_on()).map(smoothing => smoothing.radius_ms).max()
     else 0
 }
 

@@ -1,9 +1,9 @@
 expect delay_ms([]) == 0
-expect delay_ms([Smoothing { reach_ms: 250, max_steps: 0 }]) == 0
+expect delay_ms([Smoothing { radius_ms: 250, max_steps: 0 }]) == 0
 
-test "the delay is the longest reach among the joints that are smoothed" {
+test "the delay is the longest radius among the joints that are smoothed" {
   smoothings = [(20, 5), (250, 0), (40, 1), (0, 9), (30, 5)].map(
-    ((reach_ms, max_steps)) => Smoothing { reach_ms, max_steps }
+    ((radius_ms, max_steps)) => Smoothing { radius_ms, max_steps }
   )
   expect delay_ms(smoothings) == 40
 }
@@ -23,6 +23,6 @@ test "an average is rounded, with a half going toward what was sent, and then ca
   )
   sign = each(1, -1)
   average = Fraction { numerator: sign * hundredths, denominator: 100 }
-  expect Smoothing { reach_ms: 1, max_steps: 10 }.apply(sign * sent, average)
+  expect Smoothing { radius_ms: 1, max_steps: 10 }.apply(sign * sent, average)
     == Smoothed { position: sign * position, is_capped }
 }

@@ -18,7 +18,7 @@ data Load {
   pose_gap_ms: Int,
   height: F64,
   radians_per_pose: F64,
-  is_smoothed: Bool = false,     // every joint, with the longest reach
+  is_smoothed: Bool = false,     // every joint, with the longest MS
   has_new_limits: Bool = false,  // every joint gets its limits after a gesture with others
 }
 
