@@ -1,12 +1,18 @@
 // A gesture's recent poses as they were sent, and the exact averages of their straight lines.
 import ./joint { Joint, Position, max_position }
-import ./protocol { TimeMs }
+import ./protocol { TimeMs, max_time_ms }
 import ./rules
 
 part proofs/history
 
+const max_radius_ms = 250
+
 // The time that an average takes in on each side of a pose, which the protocol calls MS.
-pub type RadiusMs = Int where 0 <= it <= 250
+pub type RadiusMs = Int where 0 <= it <= max_radius_ms
+
+// An average divides a doubled area by twice its width, which is four radii. The area at each end
+// is also a fraction, over the time between two poses. This bound keeps the arithmetic in an i128.
+pub const max_denominator: i128 = 4 * i128(max_radius_ms) * max_time_ms * max_time_ms
 
 pub data Fraction { numerator: i128, denominator: i128 }
 
@@ -88,7 +94,7 @@ pub fn History.average(self, at: Size, j: Size, radius: RadiusMs) -> Fraction {
   proved require @samples[0].time + radius <= @samples[at].time <= @last().time - radius
   claim never panics
   claim result.is_between(@joints[j].low, @joints[j].high)
-  claim result.denominator <= 1000 * 1_000_000_000 * 1_000_000_000
+  claim result.denominator <= max_denominator
 
   center = @samples[at]
   first = @samples.partition_point(sample => sample.time <= center.time - radius)
@@ -115,10 +121,10 @@ pub fn History.average(self, at: Size, j: Size, radius: RadiusMs) -> Fraction {
 fn end_area(inner: Sample, outer: Sample, j: Size, time: Int) -> Fraction {
   proved require j < inner.positions.size and j < outer.positions.size
   proved require inner.time < time <= outer.time or outer.time <= time < inner.time
-  proved require (time - inner.time).abs() <= 250
+  proved require (time - inner.time).abs() <= max_radius_ms
   claim never panics
-  claim 0 < result.denominator <= 1_000_000_000
-  claim result.numerator.abs() <= 500 * max_position * result.denominator
+  claim 0 < result.denominator <= max_time_ms
+  claim result.numerator.abs() <= 2 * max_radius_ms * max_position * result.denominator
   claim every joint: Joint {
     if joint.low <= min(inner.positions[j], outer.positions[j])
         and max(inner.positions[j], outer.positions[j]) <= joint.high {

@@ -20,6 +20,10 @@ pub type Path { pub readonly joint_count: Size, pub readonly poses: List<Pose> }
     every later in i + 1..@poses.size { @poses[i].time < @poses[later].time }
   }
 
+// A new path has this many poses, which only show the robot standing. Time 0 has to be on a
+// segment, and so needs a pose before it. A gesture's own poses come after them.
+pub const standing_pose_count = 2
+
 // A path that stands at these positions at time 0.
 pub fn Path.new(positions: [Position]) -> Path {
   Path {

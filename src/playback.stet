@@ -1,6 +1,6 @@
 // Plays one gesture after another on the same robot, and keeps each one's clock and lag.
 import ./joint { Joint, Position, TickMs }
-import ./path { Pose, units_per_ms }
+import ./path { Pose, standing_pose_count, units_per_ms }
 import ./player { Player }
 import ./protocol { Report, Summary, TimeMs, TimedPose }
 import ./rules
@@ -91,9 +91,9 @@ pub spec fn Playback.begins_with(self, time: TimeMs, positions: [Position]) -> B
   @gesture is some(Gesture { first_pose_ms, frame_count: 0, lag_ms: 0, is_flushed: false, .. })
     and first_pose_ms == time
     and @player.frame.time == 0
-    and @player.recording.size == 3
-    and @player.recording[1].time == 0
-    and rules.is_at_rest_on(@player.frame, @player.recording[1].positions)
+    and @player.recording.size == standing_pose_count + 1
+    and @player.recording[standing_pose_count - 1].time == 0
+    and rules.is_at_rest_on(@player.frame, @player.recording[standing_pose_count - 1].positions)
     and @ends_with(time, positions)
 }
 
@@ -102,10 +102,10 @@ pub spec fn Playback.has_poses(self, poses: [TimedPose]) -> Bool {
   @gesture is some(gesture)
     and poses.size > 0
     and gesture.first_pose_ms == poses[0].time
-    and @player.recording.size == poses.size + 2
+    and @player.recording.size == standing_pose_count + poses.size
     and every i in 0..poses.size {
-      @player.recording[i + 2].time == @moment_of(poses[i].time)
-        and @player.recording[i + 2].positions == poses[i].positions
+      recorded = @player.recording[standing_pose_count + i]
+      recorded.time == @moment_of(poses[i].time) and recorded.positions == poses[i].positions
     }
 }
 

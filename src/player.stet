@@ -4,7 +4,7 @@
 // it has. It takes a faster frame only once it has found such a plan for that frame too. A plan
 // brakes at once if it can, and may otherwise begin by playing on as recorded.
 import ./joint { Joint, Motion, Position, TickMs }
-import ./path { Frame, Path, Pose, Time, units_per_ms }
+import ./path { Frame, Path, Pose, Time, standing_pose_count, units_per_ms }
 import ./rules
 import ./slowdown { Obstacle, Slowdown }
 import ./stepping
@@ -78,8 +78,8 @@ pub spec fn Player.extends(self, earlier: Player) -> Bool {
 // The recording only has the robot standing where it is, up to time 0.
 pub spec fn Player.is_rewound(self) -> Bool {
   @frame.time == 0
-    and @recording.size == 2
-    and @recording[1].time == 0
+    and @recording.size == standing_pose_count
+    and @recording[standing_pose_count - 1].time == 0
     and every pose in @recording { rules.is_at_rest_on(@frame, pose.positions) }
 }
 

@@ -5,9 +5,10 @@ import ./slowdown { Slowdown }
 import ./smoothing { Smoothing, Steps, Tally }
 
 const max_name_size = 64
+pub const max_time_ms = 1_000_000_000
 
 // A pose's time on the client's own clock.
-pub type TimeMs = Int where 0 <= it <= 1_000_000_000
+pub type TimeMs = Int where 0 <= it <= max_time_ms
 
 pub data TimedPose { time: TimeMs, positions: List<Position> }
 

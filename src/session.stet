@@ -1,6 +1,6 @@
 // What one client has set up, and the rules for its commands. Nothing here waits.
 import ./joint { Joint, Position, Rating, TickMs }
-import ./path { Pose }
+import ./path { Pose, standing_pose_count }
 import ./playback { Playback }
 import ./protocol { Refusal, Report, Summary, TimeMs, TimedPose }
 import ./rules
@@ -121,7 +121,7 @@ spec fn Session.is_on_last_pose(self) -> Bool {
 // The recording has a pose for each of these, and the robot rests on the last, just as it was sent.
 spec fn Session.has_played(self, sent: [TimedPose]) -> Bool {
   @playback is some(playback)
-    and playback.player.recording.size == sent.size + 2
+    and playback.player.recording.size == standing_pose_count + sent.size
     and sent.last() is some(last)
     and rules.is_at_rest_on(playback.player.frame, last.positions)
 }

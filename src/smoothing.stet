@@ -1,5 +1,5 @@
 // What smoothing does to one joint's position in one pose.
-import ./history { Fraction, RadiusMs }
+import ./history { Fraction, RadiusMs, max_denominator }
 import ./joint { Position, max_position }
 
 pub type Steps = Int where 0 <= it <= 1_000_000_000
@@ -20,8 +20,7 @@ pub fn delay_ms(smoothings: [Smoothing]) -> RadiusMs {
 }
 
 spec fn is_average(fraction: Fraction) -> Bool {
-  fraction.is_between(-max_position, max_position)
-    and fraction.denominator <= 1000 * 1_000_000_000 * 1_000_000_000
+  fraction.is_between(-max_position, max_position) and fraction.denominator <= max_denominator
 }
 
 pub data Smoothed { position: Position, is_capped: Bool }
