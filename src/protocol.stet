@@ -20,11 +20,7 @@ pub type Command =
   | pose(TimeMs, List<Position>)
   | flush
 
-// The line isn't a command at all, so the client may be speaking some other protocol.
-pub data UnknownCommand {}
-
-// The line is in some other encoding, such as Shift JIS.
-pub data NotUtf8 {}
+pub const ok_line = "ok\n"
 
 // A command that's refused changes nothing, and the session goes on.
 pub type Refusal =
@@ -96,8 +92,19 @@ pub fn Summary.lines(self) -> Text {
   lines + "done {@frame_count} {@lag_ms}\n"
 }
 
+// Why the server is closing a connection.
+pub type Bye =
+  | unknown_command  // The client may be speaking some other protocol.
+  | not_utf8         // The line is in some other encoding, such as Shift JIS.
+  | line_too_long
+  | idle
+  | full
+  | shutting_down
+
+pub fn Bye.line(self) -> Text { "bye {@name}\n" }
+
 pub fn parse(line: [u8]) -> Command {
-  text = line.utf8() else fail NotUtf8 {}
+  text = line.utf8() else fail Bye.not_utf8
   words = text.words().list()
   command = match words.first() else "" {
     "tick" => parse_tick(words[1..])
@@ -106,7 +113,7 @@ pub fn parse(line: [u8]) -> Command {
     "smooth" => parse_smooth(words[1..])
     "pose" => parse_pose(words[1..])
     "flush" => if words.size == 1 { Command.flush } else { none }
-    else => fail UnknownCommand {}
+    else => fail Bye.unknown_command
   }
 
   command else fail Refusal.bad_arguments

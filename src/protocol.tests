@@ -56,10 +56,19 @@ test "a command with the wrong arguments is refused" {
 }
 
 test "any other line is unknown" {
-  expect parse(each("", "TICK 10", "Host: example.com")) fails UnknownCommand {}
+  expect parse(each("", "TICK 10", "Host: example.com")) fails Bye.unknown_command
 }
 
-expect parse([0xff]) fails NotUtf8 {}
+expect parse([0xff]) fails Bye.not_utf8
+
+test Bye.line {
+  :unknown_command => "bye unknown_command\n"
+  :not_utf8        => "bye not_utf8\n"
+  :line_too_long   => "bye line_too_long\n"
+  :idle            => "bye idle\n"
+  :full            => "bye full\n"
+  :shutting_down   => "bye shutting_down\n"
+}
 
 test "no line makes the parser panic" (is_pose: Bool, rest: List<u8>) {
   _ = parse(concat([if is_pose { "pose " } else { "joint " }, rest])) catch _ {}

@@ -3,7 +3,7 @@ import net
 import tasks
 import server/listener { EndReason }
 import ./playback
-import ./protocol { Command, NotUtf8, Refusal, UnknownCommand }
+import ./protocol { Bye, Command, Refusal }
 import ./session { Session }
 
 const max_line_size = 2048
@@ -33,15 +33,14 @@ pub fn handle_connection(edit connection: listener.Connection) {
   skip_byte_order_mark(edit connection)
   var session = Session.new()
   converse(edit connection, edit session) catch failure {
-    bye: Str = match failure {
-      UnknownCommand(_) => "bye unknown_command\n"
-      NotUtf8(_) => "bye not_utf8\n"
+    bye = match failure {
+      Bye(bye) => bye
       EndReason(reason) => bye_for(reason) else fail reason
     }
 
     discard_input_during(connection.socket, () => {
       brake(edit connection, edit session)
-      say_last(edit connection, bye)
+      say_last(edit connection, bye.line())
     })
   }
 }
@@ -190,7 +189,7 @@ fn run(command: Command, edit session: Session) -> Text {
     :flush => return session.flush()?.lines() else ""
   }
 
-  "ok\n"
+  protocol.ok_line
 }
 
 fn send_frame(edit connection: listener.Connection, edit session: Session) {
@@ -203,15 +202,16 @@ fn send_frame(edit connection: listener.Connection, edit session: Session) {
 
 // For a connection that ends before its first line, and so has no replies to catch up on.
 pub fn send_goodbye(socket: net.Conn, reason: EndReason) {
-  if bye_for(reason) is some(line) { _ = Net.write(socket, line) }
+  if bye_for(reason) is some(bye) { _ = Net.write(socket, bye.line()) }
 }
 
-fn bye_for(reason: EndReason) -> Str? {
+// Returns none if the connection is in no state to carry a `bye`.
+fn bye_for(reason: EndReason) -> Bye? {
   match reason {
-    :full => "bye full\n"
-    :draining => "bye shutting_down\n"
-    :idle => "bye idle\n"
-    :too_long => "bye line_too_long\n"
+    :full => :full
+    :draining => :shutting_down
+    :idle => :idle
+    :too_long => :line_too_long
     :stopped(_) | :closed | :aborted => none
   }
 }
