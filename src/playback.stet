@@ -11,7 +11,7 @@ import ./slowdown { Slowdown }
 const start_delay = 200ms
 
 // Further poses wait in the socket. Even 1 ms apart, this many cover the player's look-ahead.
-pub const max_queued_poses = 4096
+const max_queued_poses = 4096
 
 // At the shortest tick, this many take over 100,000 years.
 type FrameCount = Int where 0 <= it <= 1 << 52

@@ -7,17 +7,26 @@ import ./protocol { Bye, Command, Refusal }
 import ./session { Session }
 
 const max_line_size = 2048
-const idle_timeout = 60s
-
-// How long a client that's behind in its reading has to reach its braking and its `bye`.
-const catch_up_time = 60s
 const byte_order_mark = "\u{feff}"
 
+// How long a client may be silent while its robot has nothing to play, or in the middle of a line.
+// It has nothing to do with `catch_up_time`, and either may change alone.
+const idle_timeout = 60s
+
+// How long a client that's behind in its reading has to catch up, whether its socket is full or it
+// has a `bye` still to read. README.md's 70 s for a shutdown follows from this.
+const catch_up_time = 60s
+
+// A late frame looks for its poses among this many lines, so that a flood of refused commands can't
+// put it off. It has to cover the poses that one frame can need, which is one for each millisecond
+// of the look-ahead, a tick and smoothing's delay. It needn't match the size of the queue.
+const max_lines_before_frame = 4096
+
 pub const options: listener.Options = listener.Options {
+  idle_timeout,
+  write_timeout: catch_up_time,
   close_wait: catch_up_time + 2s,  // Closing sooner would reset a client that's still writing.
   shutdown_timeout: catch_up_time + 8s,  // with time for any robot to brake first
-  idle_timeout,
-  write_timeout: idle_timeout,
   files_per_connection: 0,
   memory_per_connection: 4 << 20,  // a full queue of poses for the largest robot
   limits: tasks.Limits { cpu: :per_slice(10s), memory: 16 << 20 },
@@ -135,7 +144,7 @@ fn answer_until(edit connection: listener.Connection, edit session: Session, due
   proved require session.is_playing()
   claim session.is_playing()
 
-  var lines_left = playback.max_queued_poses  // so that refused commands can't put a frame off
+  var lines_left = max_lines_before_frame
   while session.takes_commands() {
     invariant session.is_playing()
 
