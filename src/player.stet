@@ -6,7 +6,7 @@
 import ./joint { Joint, Motion, Position, TickMs }
 import ./path { Frame, Path, Pose, Time, standing_pose_count, units_per_ms }
 import ./rules
-import ./slowdown { Obstacle, Slowdown }
+import ./slowdown { Move, Obstacle, Slowdown }
 import ./stepping
 
 part proofs/player
@@ -172,10 +172,8 @@ pub fn Player.advance(edit self, is_flushed: Bool, effort: Effort = full_effort)
   is_on_time = time - @frame.time == @tick * units_per_ms or (is_flushed and time == @path.end())
   cause: Slowdown? = if is_on_time {
     none
-  } else if obstacle.is_look_ahead {
-    slowdown.of_look_ahead(@joints, @frame, @plan.first() else halted(@frame))
   } else {
-    obstacle.cause(@joints, @path, @tick_after(obstacle.frame), is_flushed)
+    obstacle.cause(@joints, @path, @frame, @plan.first() else halted(@frame), is_flushed)
   }
 
   @follow_plan()
@@ -233,7 +231,7 @@ fn Player.search(self, effort: Effort) -> Search {
 
   proof can_get_going(self)
   fastest = @latest_frame(@tick_after(@frame))
-  out_of_reach = Obstacle { frame: @frame, time: min(fastest.time + 1, @path.end()) }
+  out_of_reach = @blocked_move(@frame, fastest.time + 1)
 
   // This spreads the cost of a plan that plays on over the ticks for which it does.
   if fastest.time == @planned_time() { return Search { plan: none, obstacle: out_of_reach } }
@@ -347,18 +345,21 @@ fn Player.braking_from(self, previous: Frame, take first: Frame, max_ticks: Size
       rules.is_next_tick(@joints, @tick, @path.poses, plan[i - 1], plan[i])
     }
 
-    if plan.size >= max_ticks {
-      fail Obstacle { time: last.time, frame: last, is_look_ahead: true }
-    }
+    if plan.size >= max_ticks { fail Obstacle.look_ahead }
 
     next = stepping.next_frame(@joints, @path, last, @tick_after(last), :earliest)
-      else fail Obstacle { time: min(last.time + pace, @path.end()), frame: last }
+      else fail @blocked_move(last, last.time + pace)
     pace = next.time - last.time
     plan.push(replace(edit last, next))
   }
 
   plan.push(last)
   plan
+}
+
+// The joints can't get from this frame to this time in a tick, or the poses end before it.
+fn Player.blocked_move(self, take frame: Frame, time: Int) -> Obstacle {
+  :move(Move { time: min(time, @path.end()), tick_end: @tick_after(frame), frame })
 }
 
 fn Player.look_ahead_ticks(self) -> Int { min(max_look_ahead_ms / @tick, max_look_ahead_ticks) }

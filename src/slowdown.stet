@@ -23,29 +23,49 @@ pub spec fn Slowdown.fits(self, joints: [Joint], is_flushed: Bool) -> Bool {
   }
 }
 
-// What kept playback from going faster: it would have had to get from `frame` to `time` in a tick.
-// With `is_look_ahead`, it would still have been braking at `frame` when the look-ahead ran out.
-pub data Obstacle { frame: Frame, time: Time, is_look_ahead: Bool = false }
+// What kept playback from going faster.
+pub type Obstacle =
+  | move(Move)  // A faster frame, or the braking after it, needed a move that can't be made.
+  | look_ahead  // A faster frame would still have been braking when the look-ahead ran out.
+
+// One tick's move from `frame` to the recording at `time`. At the recorded speed, that tick would
+// get as far as `tick_end`.
+pub data Move { frame: Frame, time: Time, tick_end: Time }
 
 pub spec fn Obstacle.is_on(self, path: Path) -> Bool {
+  if self is :move(move) { move.is_on(path) } else { true }
+}
+
+spec fn Move.is_on(self, path: Path) -> Bool {
   path.covers(@frame.time)
-    and path.covers(@time)
-    and @frame.time <= @time
+    and @frame.time <= @time <= path.end()
+    and @frame.time <= @tick_end <= path.end()
     and @frame.motions.size == path.joint_count
 }
 
-// Blames the limit that the obstacle would have broken by the largest factor. After a flush, the
-// end of the path is the gesture's own, so the blame goes to the joint that needs room to stop.
-// `tick_end` is the furthest that a tick could have got from the obstacle's frame.
+// The cause of a tick from `before` to `after` that this obstacle slowed.
 pub fn Obstacle.cause(
   self,
   joints: [Joint],
   path: Path,
-  tick_end: Time,
+  before: Frame,
+  after: Frame,
   is_flushed: Bool,
 ) -> Slowdown {
   proved require @is_on(path) and 0 < joints.size == path.joint_count
-  proved require @frame.time <= tick_end <= path.end()
+  proved require before.motions.size == joints.size and after.motions.size == joints.size
+  claim result.fits(joints, is_flushed)
+
+  match self {
+    :move(move) => move.cause(joints, path, is_flushed)
+    :look_ahead => look_ahead_cause(joints, before, after)
+  }
+}
+
+// Blames the limit that the move would have broken by the largest factor. After a flush, the end of
+// the path is the gesture's own, so the blame goes to the joint that needs room to stop.
+fn Move.cause(self, joints: [Joint], path: Path, is_flushed: Bool) -> Slowdown {
+  proved require @is_on(path) and 0 < joints.size == path.joint_count
   claim result.fits(joints, is_flushed)
 
   if @time == path.end() and not is_flushed { return :waiting_for_poses }
@@ -58,11 +78,7 @@ pub fn Obstacle.cause(
 
   // The turn wins a tie, since a stronger motor would then be no help.
   if strain.turn >= strain.of_motor() {
-    if @overshoots(joints[worst], worst, path, tick_end) {
-      :acceleration(name)
-    } else {
-      :turn(name)
-    }
+    if @overshoots(joints[worst], worst, path) { :acceleration(name) } else { :turn(name) }
   } else if strain.speed >= strain.acceleration {
     :speed(name)
   } else {
@@ -70,8 +86,8 @@ pub fn Obstacle.cause(
   }
 }
 
-// The cause of a tick from `before` to `after` that the look-ahead slowed.
-pub fn of_look_ahead(joints: [Joint], before: Frame, after: Frame) -> Slowdown {
+// Blames the joint that needs the most ticks to stop.
+fn look_ahead_cause(joints: [Joint], before: Frame, after: Frame) -> Slowdown {
   proved require 0 < joints.size == before.motions.size and after.motions.size == joints.size
   claim result.fits(joints, is_flushed: true)
 
@@ -90,7 +106,7 @@ data Strain { speed: F64, acceleration: F64, turn: F64 }
 
 fn Strain.of_motor(self) -> F64 { max(@speed, @acceleration) }
 
-fn Obstacle.strain(self, joint: Joint, j: Size, path: Path) -> Strain {
+fn Move.strain(self, joint: Joint, j: Size, path: Path) -> Strain {
   proved require @is_on(path) and j < path.joint_count
 
   target = path.estimate(@time, j)
@@ -115,12 +131,12 @@ fn Obstacle.strain(self, joint: Joint, j: Size, path: Path) -> Strain {
 
 // Whether even its hardest braking would carry a joint past all that the recording does in the
 // tick. Then it's too fast for the turn, whether or not a frame has to show that.
-fn Obstacle.overshoots(self, joint: Joint, j: Size, path: Path, tick_end: Time) -> Bool {
-  proved require @is_on(path) and j < path.joint_count and @frame.time <= tick_end <= path.end()
+fn Move.overshoots(self, joint: Joint, j: Size, path: Path) -> Bool {
+  proved require @is_on(path) and j < path.joint_count
 
   Motion { position, velocity } = @frame.motions[j]
-  var furthest = (path.estimate(tick_end, j) - F64(position)) * F64(velocity.sign())
-  for pose in path.poses[path.segment_at(@frame.time)..path.segment_at(tick_end)] {
+  var furthest = (path.estimate(@tick_end, j) - F64(position)) * F64(velocity.sign())
+  for pose in path.poses[path.segment_at(@frame.time)..path.segment_at(@tick_end)] {
     furthest = max(furthest, F64((pose.positions[j] - position) * velocity.sign()))
   }
 
