@@ -17,13 +17,13 @@ const max_look_ahead_ticks = 250
 const max_plan_size = max_look_ahead_ticks + 1
 
 // How many times the gap between a safe frame and an unsafe one is halved.
-const max_search_rounds = 6
+const max_bisection_rounds = 6
 
 // A round brakes every joint through a whole plan. This many of those steps take about a third of a
-// millisecond, so the search gets coarser where it would otherwise make a tick late.
+// millisecond, so bisecting gets coarser where it would otherwise make a tick late.
 pub const full_effort = 16_000
 
-// The steps that a search may take for each millisecond of its tick.
+// The steps that bisecting may take for each millisecond of its tick. It bounds nothing else.
 pub type Effort = Int where 0 <= it <= full_effort
 
 pub type Player {
@@ -163,10 +163,8 @@ pub fn Player.advance(edit self, is_flushed: Bool, effort: Effort = full_effort)
     == (@frame.time - old @frame.time == @tick * units_per_ms
       or (is_flushed and @frame.time == @path.end()))
 
-  Search { plan: faster, obstacle } = @search(effort)
-
-  // A plan that gains nothing isn't taken, or the player could put off its halt forever.
-  if take faster is some(plan) and plan[0].time > @frame.time { @plan = plan }
+  obstacle = @speed_up(effort)
+  prove @planned_time() > @frame.time or @has_arrived() or not @is_at_rest()
 
   time = @planned_time()
   is_on_time = time - @frame.time == @tick * units_per_ms or (is_flushed and time == @path.end())
@@ -190,6 +188,7 @@ pub fn Player.advance(edit self, is_flushed: Bool, effort: Effort = full_effort)
 // Moves on by one tick without looking for a faster plan, which brakes the robot.
 pub fn Player.follow_plan(edit self) {
   claim @is_tick_after(old self) and @frame.time == (old self).planned_time()
+  claim if (old self).has_arrived() { @has_arrived() }
 
   // Doing this again and again brings the robot to rest.
   claim if (old @plan).is_empty() {
@@ -207,52 +206,57 @@ fn halted(frame: Frame) -> Frame {
   Frame { time: frame.time, motions: frame.motions.map(motion => motion.moved_to(motion.position)) }
 }
 
-// The fastest plan that was found, if any, and what ruled out a faster one.
-data Search { plan: List<Frame>?, obstacle: Obstacle }
-
-spec fn Player.can_use(self, search: Search) -> Bool {
-  search.obstacle.is_on(@path)
-    and if search.plan is some(plan) {
-      1 <= plan.size <= max_plan_size
-        and rules.is_way_to_stop(@joints, @tick, @path.poses, @frame, plan)
-    } else {
-      true
-    }
+// All that has changed since an earlier state is that the plan may be a new one, which moves on.
+spec fn Player.is_replanned_from(self, earlier: Player) -> Bool {
+  identical(self, Player { ..earlier, plan: @plan })
+    and (@plan == earlier.plan or @planned_time() > @frame.time)
 }
 
-// Tries the latest frame that the joints can reach, which is usually safe.
-fn Player.search(self, effort: Effort) -> Search {
-  claim @can_use(result)
+// Takes the fastest plan that it finds, and returns what ruled out a faster one. It first tries the
+// latest frame that the joints can reach, which is usually safe.
+fn Player.speed_up(edit self, effort: Effort) -> Obstacle {
+  claim @is_replanned_from(old self) and result.is_on(@path)
 
   // A robot at rest always gets going again.
-  claim if @is_at_rest() and @frame.time < @path.end() {
-    (if result.plan is some(plan) { plan[0].time } else { @planned_time() }) > @frame.time
-  }
+  claim if @is_at_rest() and @frame.time < @path.end() { @planned_time() > @frame.time }
 
   proof can_get_going(self)
   fastest = @latest_frame(@tick_after(@frame))
   out_of_reach = @blocked_move(@frame, fastest.time + 1)
 
-  // This spreads the cost of a plan that plays on over the ticks for which it does.
-  if fastest.time == @planned_time() { return Search { plan: none, obstacle: out_of_reach } }
+  // The plan already begins with the fastest frame, so it's kept. That's true of a plan that plays
+  // on at every tick until its braking, so one costly search for it serves all of those ticks.
+  if fastest.time == @planned_time() { return out_of_reach }
 
   plan = @braking_from(@frame, fastest, @look_ahead_ticks()) catch obstacle {
-    @plan_playing_on(fastest) else return @search_before(fastest.time, obstacle, effort)
+    @plan_playing_on(fastest) else return @bisect(fastest.time, obstacle, effort)
   }
 
-  Search { plan, obstacle: out_of_reach }
+  @adopt(plan)
+  out_of_reach
+}
+
+// A plan that gains nothing isn't taken, or the player could put off its halt forever.
+fn Player.adopt(edit self, take plan: List<Frame>) {
+  proved require @can_use(plan)
+
+  if plan[0].time > @frame.time { @plan = plan }
+}
+
+spec fn Player.can_use(self, plan: [Frame]) -> Bool {
+  1 <= plan.size <= max_plan_size
+    and rules.is_way_to_stop(@joints, @tick, @path.poses, @frame, plan)
 }
 
 // Braking stretches time, which can put a turn between two ticks where no frame can show it. So a
 // frame that can't be braked at once may still have room to stop further on. This returns `first`,
 // the fewest further frames at the recorded speed that make that room, and then the braking.
+//
+// Only the look-ahead bounds this, and not an Effort. A coarser search could overlook the room to
+// stop, and so slow a gesture that has to be played as sent.
 fn Player.plan_playing_on(self, first: Frame) -> List<Frame>? {
   proved require rules.is_next_tick(@joints, @tick, @path.poses, @frame, first)
-  claim if result is some(plan) {
-    1 <= plan.size <= max_plan_size
-      and plan[0] == first
-      and rules.is_way_to_stop(@joints, @tick, @path.poses, @frame, plan)
-  }
+  claim if result is some(plan) { @can_use(plan) and plan[0] == first }
 
   // A search that finds nothing is too costly to repeat at each tick of a slowed gesture. So it's
   // only made while the frames fall on the recording's own ticks, as they do until the first lag.
@@ -266,7 +270,7 @@ fn Player.plan_playing_on(self, first: Frame) -> List<Frame>? {
 
     // A frame that's plainly too fast isn't worth braking through the whole look-ahead.
     ticks_left = @look_ahead_ticks() - played.size
-    if @ticks_to_stop(next) <= ticks_left + 1 {
+    if @fewest_braking_frames(next) <= ticks_left {
       braking: List<Frame>? = @braking_from(last, next, ticks_left) catch _ { none }
       if take braking is some(frames) { return played + frames }
     }
@@ -277,33 +281,30 @@ fn Player.plan_playing_on(self, first: Frame) -> List<Frame>? {
   none
 }
 
-// Bisects between the plan's next frame, which is safe, and a time that ran into an obstacle.
-fn Player.search_before(
-  self,
-  too_late: Time,
-  take first_obstacle: Obstacle,
-  effort: Effort,
-) -> Search {
-  proved require first_obstacle.is_on(@path) and @planned_time() <= too_late <= @tick_after(@frame)
-  claim @can_use(result)
+// Halves the gap between the plan's next frame, which is safe, and a time that ran into an
+// obstacle. It takes each safe plan that it finds, and returns the nearest obstacle.
+fn Player.bisect(edit self, too_late: Time, take first: Obstacle, effort: Effort) -> Obstacle {
+  proved require first.is_on(@path) and @planned_time() <= too_late <= @tick_after(@frame)
+  claim @is_replanned_from(old self) and result.is_on(@path)
 
-  var search = Search { plan: none, obstacle: first_obstacle }
-  var safe = @planned_time(), unsafe = too_late
+  var nearest = first, safe = @planned_time(), unsafe = too_late
   affordable_rounds = effort * @tick / (@joints.size * @plan.size + 1)
-  for _ in 0..min(max_search_rounds, affordable_rounds) {
-    invariant @can_use(search) and @planned_time() <= safe <= unsafe <= @tick_after(@frame)
+  for _ in 0..min(max_bisection_rounds, affordable_rounds) {
+    invariant @is_replanned_from(old self) and nearest.is_on(@path)
+    invariant @planned_time() <= safe <= unsafe <= @tick_after(@frame)
 
     middle = safe + (unsafe - safe) / 2
-    search.plan = @braking_from(@frame, @latest_frame(middle), @look_ahead_ticks()) catch obstacle {
-      search.obstacle = obstacle
+    plan = @braking_from(@frame, @latest_frame(middle), @look_ahead_ticks()) catch obstacle {
+      nearest = obstacle
       unsafe = middle
       continue
     }
 
+    @adopt(plan)
     safe = middle
   }
 
-  search
+  nearest
 }
 
 fn Player.latest_frame(self, limit: Time) -> Frame {
@@ -377,11 +378,13 @@ fn Player.can_halt(self, frame: Frame) -> Bool {
   true
 }
 
-fn Player.ticks_to_stop(self, frame: Frame) -> Int {
+// How many frames have to follow this one before every joint can halt. A joint's ticks to stop also
+// count the first in which it stands still, which a plan leaves out.
+fn Player.fewest_braking_frames(self, frame: Frame) -> Int {
   proved require frame.motions.size == @joints.size
 
   var most = 0
-  for j, joint in @joints { most = max(most, joint.ticks_to_stop(frame.motions[j])) }
+  for j, joint in @joints { most = max(most, joint.ticks_to_stop(frame.motions[j]) - 1) }
 
   most
 }
