@@ -5,6 +5,8 @@ import ./player { Player }
 import ./protocol { Report, Summary, TimeMs, TimedPose }
 import ./rules
 import ./slowdown { Slowdown }
+import ./smoother { Smoother }
+import ./smoothing { Smoothing }
 
 // A gesture's first frame waits this long, so that a live stream has poses to look ahead at. It
 // also waits for as long as smoothing holds those poses back.
@@ -19,7 +21,8 @@ type FrameCount = Int where 0 <= it <= 1 << 52
 pub fn too_many_frames() -> never { panic("a gesture has more frames than can be counted") }
 
 // A gesture runs from its first pose to the end of its flush.
-data Gesture {
+pub data Gesture {
+  smoother: Smoother,  // Each pose goes through this on its way to the player.
   first_pose_ms: TimeMs,
   frame_count: FrameCount = 0,
   lag_ms: Int = 0,
@@ -28,19 +31,49 @@ data Gesture {
 
 pub type Playback {
   pub readonly player: Player,
-  gesture: Gesture?,
+  pub readonly gesture: Gesture?,
   pub readonly next_tick: MonotonicTime,  // Even a new gesture's first frame waits for this.
 }
   // Between gestures, the robot is at rest on the last pose.
   claim @gesture is not none or @player.has_arrived()
   claim @has_true_lag()
 
+  // What's played is the smoothed poses, and none is held back for longer than it has to be.
+  claim if @gesture is some(gesture) {
+    gesture.feeds(@player) and not gesture.smoother.can_release(gesture.is_flushed)
+  }
+
+// Where a time on the client's clock falls in the recording. Its first pose is one tick in.
+spec fn Gesture.moment_of(self, time_ms: Int, tick: TickMs) -> Int {
+  (time_ms - @first_pose_ms + tick) * units_per_ms
+}
+
+// The player has just the poses that the smoother has released, each at its time.
+spec fn Gesture.feeds(self, player: Player) -> Bool {
+  poses = @smoother.released
+  player.joints == @smoother.history.joints
+    and poses.size > 0
+    and @first_pose_ms == poses[0].time
+    and player.recording.size == standing_pose_count + poses.size
+    and every i in 0..poses.size {
+      recorded = player.recording[standing_pose_count + i]
+      recorded.time == @moment_of(poses[i].time, player.tick)
+        and recorded.positions == poses[i].positions
+    }
+}
+
+// Only its poses may have changed since an earlier state.
+spec fn Gesture.continues(self, earlier: Gesture) -> Bool {
+  identical(self, Gesture { ..earlier, smoother: @smoother })
+    and @smoother.is_set_up_like(earlier.smoother)
+}
+
 // The last frame shows the moment at which it was due, less the lag, which is rounded down to a
 // millisecond. A flushed gesture stays on its last pose once that moment is past it.
 pub spec fn Playback.has_true_lag(self) -> Bool {
   gesture = @gesture else return true
-  shown =
-    @moment_of(gesture.first_pose_ms + (gesture.frame_count - 1) * @player.tick - gesture.lag_ms)
+  shown_ms = gesture.first_pose_ms + (gesture.frame_count - 1) * @player.tick - gesture.lag_ms
+  shown = gesture.moment_of(shown_ms, @player.tick)
   shown - units_per_ms < @player.frame.time <= shown
     or (@has_played_out() and @player.frame.time <= shown)
 }
@@ -53,6 +86,7 @@ spec fn Playback.has_played_out(self) -> Bool {
 spec fn Playback.has_counted(self, report: Report, earlier: Playback) -> Bool {
   @gesture is some(gesture)
     and earlier.gesture is some(before)
+    and identical(gesture.smoother, before.smoother)
     and gesture.first_pose_ms == before.first_pose_ms
     and gesture.is_flushed == before.is_flushed
     and report.number == before.frame_count == gesture.frame_count - 1
@@ -75,14 +109,16 @@ pub spec fn Playback.is_playing(self) -> Bool { @gesture is not none }
 
 pub spec fn Playback.is_flushed(self) -> Bool { @gesture is some(gesture) and gesture.is_flushed }
 
-// Where a time on the client's clock falls in the recording. Its first pose is one tick in.
-pub spec fn Playback.moment_of(self, time_ms: Int) -> Int {
-  (time_ms - (@gesture?.first_pose_ms else 0) + @player.tick) * units_per_ms
+// This gesture's accepted poses, as they were sent.
+pub spec fn Playback.sent(self) -> [TimedPose] {
+  gesture = @gesture else return []
+  gesture.smoother.sent
 }
 
 pub spec fn Playback.ends_with(self, time: TimeMs, positions: [Position]) -> Bool {
-  @player.recording.last() is some(pose)
-    and pose.time == @moment_of(time)
+  @gesture is some(gesture)
+    and @player.recording.last() is some(pose)
+    and pose.time == gesture.moment_of(time, @player.tick)
     and pose.positions == positions
 }
 
@@ -97,21 +133,11 @@ pub spec fn Playback.begins_with(self, time: TimeMs, positions: [Position]) -> B
     and @ends_with(time, positions)
 }
 
-// These are the gesture's poses, each at its time.
-pub spec fn Playback.has_poses(self, poses: [TimedPose]) -> Bool {
-  @gesture is some(gesture)
-    and poses.size > 0
-    and gesture.first_pose_ms == poses[0].time
-    and @player.recording.size == standing_pose_count + poses.size
-    and every i in 0..poses.size {
-      recorded = @player.recording[standing_pose_count + i]
-      recorded.time == @moment_of(poses[i].time) and recorded.positions == poses[i].positions
-    }
-}
-
 // All that has happened since an earlier state is that poses may have been added after the others.
 pub spec fn Playback.extends(self, earlier: Playback) -> Bool {
-  @gesture == earlier.gesture
+  @gesture is some(gesture)
+    and earlier.gesture is some(before)
+    and gesture.continues(before)
     and @next_tick == earlier.next_tick
     and @player.extends(earlier.player)
 }
@@ -140,57 +166,63 @@ pub spec fn Playback.has_explained(self, report: Report, earlier: Playback) -> B
   not is_on_time and slowdown.fits(@player.joints, @is_flushed())
 }
 
+// A robot that stands at these positions, and has yet to play a gesture.
 pub fn Playback.new(
   joints: [Joint],
   tick: TickMs,
-  time: TimeMs,
   positions: [Position],
   now: MonotonicTime,
-  delay: Duration,
 ) -> Playback {
   proved require joints.size > 0 and rules.is_in_range(joints, positions)
   claim result.player.joints == joints and result.player.tick == tick
-  claim result.begins_with(time, positions)
-  claim rules.is_at_rest_on(result.player.frame, positions)
+  claim not result.is_playing() and rules.is_at_rest_on(result.player.frame, positions)
 
-  var playback = Playback {
-    player: Player.new(joints, tick, positions),
-    gesture: none,
-    next_tick: now,
-  }
-
-  playback.begin_gesture(time, positions, now, delay)
-  playback
-}
-
-pub fn Playback.add_pose(edit self, take pose: TimedPose) {
-  proved require rules.is_in_range(@player.joints, pose.positions)
-  proved require @is_playing() and not @is_flushed()
-  proved require @player.recording.last() is some(last) and last.time < @moment_of(pose.time)
-  claim @extends(old self) and @ends_with((old pose).time, (old pose).positions)
-  claim @player.recording.size == (old @player).recording.size + 1
-
-  gesture = @gesture else panic("a gesture has begun")
-  path_time = (pose.time - gesture.first_pose_ms + @player.tick) * units_per_ms
-  @player.add_pose(Pose { time: path_time, positions: pose.positions })
+  Playback { player: Player.new(joints, tick, positions), gesture: none, next_tick: now }
 }
 
 // The first pose is due one tick after the robot's rest. If it's somewhere else, the player
 // stretches that tick like any other, so the robot never jumps between gestures.
 pub fn Playback.begin_gesture(
   edit self,
-  time: TimeMs,
-  positions: [Position],
+  first: TimedPose,
+  smoothings: [Smoothing],
   now: MonotonicTime,
-  delay: Duration,
 ) {
-  proved require not @is_playing() and rules.is_in_range(@player.joints, positions)
-  claim @is_unmoved_since(old self) and @begins_with(time, positions)
+  proved require not @is_playing() and rules.is_in_range(@player.joints, first.positions)
+  proved require smoothings.size == @player.joints.size
+  claim @is_unmoved_since(old self) and @begins_with(first.time, first.positions)
+  claim @sent() == [first] and @gesture?.smoother.smoothings == smoothings
 
+  smoother = Smoother.new(@player.joints, smoothings, first)
+  @next_tick = max(@next_tick, now + start_delay + Duration.from_ms(smoother.delay_ms))
   @player.rewind()
-  @player.add_pose(Pose { time: @player.tick * units_per_ms, positions })
-  @gesture = Gesture { first_pose_ms: time }
-  @next_tick = max(@next_tick, now + start_delay + delay)
+  @player.add_pose(Pose { time: @player.tick * units_per_ms, positions: first.positions })
+  @gesture = Gesture { smoother, first_pose_ms: first.time }
+}
+
+pub fn Playback.extend_gesture(edit self, pose: TimedPose) {
+  proved require @is_playing() and not @is_flushed()
+  proved require rules.is_in_range(@player.joints, pose.positions)
+  proved require @sent().last() is some(last) and last.time < pose.time
+  claim @extends(old self) and @sent() == (old self).sent() + [pose]
+
+  edit gesture = @gesture else panic("a gesture has begun")
+  gesture.smoother.hold(pose)
+  gesture.release_poses(edit @player)
+}
+
+// Plays the poses that are ready, just as if the client had sent them.
+fn Gesture.release_poses(edit self, edit player: Player) {
+  proved require @feeds(player)
+  claim @feeds(player) and not @smoother.can_release(@is_flushed)
+  claim @continues(old self) and @smoother.sent == (old @smoother).sent
+  claim player.extends(old player)
+  claim (old @smoother).can_release(@is_flushed) or player == old player
+
+  while @smoother.release(@is_flushed) is some(pose) {
+    time = (pose.time - @first_pose_ms + player.tick) * units_per_ms
+    player.add_pose(Pose { time, positions: pose.positions })
+  }
 }
 
 pub fn Playback.replace_joint(edit self, at: Size, take joint: Joint) {
@@ -199,16 +231,20 @@ pub fn Playback.replace_joint(edit self, at: Size, take joint: Joint) {
   @player.replace_joint(at, joint)
 }
 
-// Returns false if there's no gesture to flush.
+// Plays the poses that smoothing still holds back. Returns false if there's no gesture to flush.
 pub fn Playback.flush(edit self) -> Bool {
-  claim @player == old @player and @next_tick == old @next_tick
+  claim @player.extends(old @player) and @next_tick == old @next_tick
   claim result == @is_playing() and result == (old self).is_playing()
-  claim @is_flushed() == result
-  claim if (old @gesture) is some(gesture) { @gesture == Gesture { ..gesture, is_flushed: true } }
-  claim if not result { @player.has_arrived() }
+  claim @is_flushed() == result and @sent() == (old self).sent()
+  claim if (old @gesture) is some(before) {
+    @gesture is some(gesture) and gesture.continues(Gesture { ..before, is_flushed: true })
+  }
+
+  claim if not result { @player.has_arrived() and identical(self, old self) }
 
   edit gesture = @gesture else return false
   gesture.is_flushed = true
+  gesture.release_poses(edit @player)
   true
 }
 
@@ -281,6 +317,12 @@ pub fn Playback.finish(edit self) -> Summary? {
 
   gesture = try @gesture
   if not gesture.is_flushed or not @player.has_arrived() { return none }
+  summary = Summary {
+    frame_count: gesture.frame_count,
+    lag_ms: gesture.lag_ms,
+    smoothed: gesture.smoother.smoothed_joints(),
+  }
+
   @gesture = none
-  Summary { frame_count: gesture.frame_count, lag_ms: gesture.lag_ms }
+  summary
 }

@@ -4,7 +4,6 @@ import ./path { Pose, standing_pose_count }
 import ./playback { Playback }
 import ./protocol { Refusal, Report, Summary, TimeMs, TimedPose }
 import ./rules
-import ./smoother { Smoother }
 import ./smoothing { Smoothing }
 
 part proofs/session
@@ -16,7 +15,6 @@ pub type Session {
   joints: List<Joint> = [],
   smoothings: List<Smoothing> = [],  // one for each joint
   playback: Playback? = none,        // from the first accepted pose on
-  smoother: Smoother? = none,        // during a gesture
 }
   claim @smoothings.size == @joints.size
   claim @tick is not none or @joints.is_empty()
@@ -26,26 +24,12 @@ pub type Session {
   claim if @playback is some(playback) {
     playback.player.joints == @joints and @tick == playback.player.tick
   }
-
-  // What's played is the smoothed poses, and none is held back for longer than it has to be.
-  claim (@smoother is not none) == is_playing(@playback)
-  claim if @smoother is some(smoother) {
-    @playback is some(playback)
-      and smoother.smoothings == @smoothings
-      and is_fed_by(playback, smoother)
-      and not smoother.can_release(playback.is_flushed())
-  }
-
-spec fn is_playing(playback: Playback?) -> Bool { playback is some(it) and it.is_playing() }
-
-spec fn is_fed_by(playback: Playback, smoother: Smoother) -> Bool {
-  playback.player.joints == smoother.history.joints and playback.has_poses(smoother.released)
-}
+  claim if @playback?.gesture is some(gesture) { gesture.smoother.smoothings == @smoothings }
 
 // This gesture's accepted poses, as they were sent.
 spec fn Session.sent(self) -> [TimedPose] {
-  smoother = @smoother else return []
-  smoother.sent
+  playback = @playback else return []
+  playback.sent()
 }
 
 // A robot that had been placed hasn't moved, and has the same limits.
@@ -101,7 +85,9 @@ spec fn Session.has_released(self, report: Report, earlier: Session) -> Bool {
     and playback.has_released(report, before)
 }
 
-pub spec fn Session.is_playing(self) -> Bool { is_playing(@playback) }
+pub spec fn Session.is_playing(self) -> Bool {
+  @playback is some(playback) and playback.is_playing()
+}
 
 pub spec fn Session.is_flushed(self) -> Bool {
   @playback is some(playback) and playback.is_flushed()
@@ -187,7 +173,7 @@ pub fn Session.set_limits(edit self, rating: Rating) {
   claim if succeeds { @is_at_rest() }
 
   at = @joints.find_where(joint => joint.name == rating.name) else fail Refusal.unknown_joint
-  if @smoother is not none { fail Refusal.gesture_in_progress }
+  if @playback?.gesture is not none { fail Refusal.gesture_in_progress }
   tick = @tick else panic("a joint is only added after the tick")
   joint = rating.per_tick(tick) else fail Refusal.limit_below_one_step
   if edit @playback is some(playback) {
@@ -214,7 +200,7 @@ pub fn Session.set_smoothing(edit self, name: Str, smoothing: Smoothing) {
   claim if fails { identical(self, old self) }
 
   at = @joints.find_where(joint => joint.name == name) else fail Refusal.unknown_joint
-  if @smoother is not none { fail Refusal.gesture_in_progress }
+  if @playback?.gesture is not none { fail Refusal.gesture_in_progress }
   @smoothings[at] = smoothing
 }
 
@@ -235,35 +221,30 @@ pub fn Session.add_pose(edit self, time: TimeMs, positions: [Position], now: Mon
   claim if fails { identical(self, old self) }
 
   tick = @tick else fail Refusal.tick_not_set
-  if @joints.is_empty() { fail Refusal.no_joints }
-  if positions.size != @joints.size { fail Refusal.wrong_joint_count }
-  for j, joint in @joints {
-    if not (joint.low <= positions[j] <= joint.high) { fail Refusal.out_of_range(joint.name) }
-  }
-
   pose = TimedPose { time, positions }
-  if edit @smoother is some(smoother) and edit @playback is some(playback) {
-    if time <= smoother.last_time() { fail Refusal.time_not_increasing }
-    smoother.hold(pose)
-    return release_poses(edit smoother, edit playback, is_flushed: false)
+  @check_pose(pose)
+
+  var playback = @playback.take() else Playback.new(@joints, tick, positions, now)
+  if playback.gesture is none {
+    playback.begin_gesture(pose, @smoothings, now)
+  } else {
+    playback.extend_gesture(pose)
   }
 
-  smoother = Smoother.new(@joints, @smoothings, pose)
-  delay = Duration.from_ms(smoother.delay_ms)
-  @smoother = smoother
-  if edit @playback is some(playback) { return playback.begin_gesture(time, positions, now, delay) }
-  @playback = Playback.new(@joints, tick, time, positions, now, delay)
+  @playback = playback
 }
 
-// Plays the poses that are ready, just as if the client had sent them.
-fn release_poses(edit smoother: Smoother, edit playback: Playback, is_flushed: Bool) {
-  proved require is_fed_by(playback, smoother)
-  proved require not playback.is_flushed() or not smoother.can_release(is_flushed)
-  claim is_fed_by(playback, smoother) and not smoother.can_release(is_flushed)
-  claim smoother.sent == (old smoother).sent and smoother.is_set_up_like(old smoother)
-  claim playback.extends(old playback)
+// Fails with the first reason that there is to refuse the pose.
+fn Session.check_pose(self, pose: TimedPose) {
+  claim succeeds == @accepts_pose(pose.time, pose.positions)
 
-  while smoother.release(is_flushed) is some(pose) { playback.add_pose(pose) }
+  if @joints.is_empty() { fail Refusal.no_joints }
+  if pose.positions.size != @joints.size { fail Refusal.wrong_joint_count }
+  for j, joint in @joints {
+    if not (joint.low <= pose.positions[j] <= joint.high) { fail Refusal.out_of_range(joint.name) }
+  }
+
+  if @last_pose_time() is some(last) and pose.time <= last { fail Refusal.time_not_increasing }
 }
 
 // Returns a summary at once if there's nothing to play. Otherwise it follows the last frame.
@@ -276,10 +257,6 @@ pub fn Session.flush(edit self) -> Summary? {
   claim @sent() == (old self).sent() and @smoothings == old @smoothings
   claim @is_playing() == (old self).is_playing() and (result is none) == @is_playing()
   claim if result is not none { @is_on_last_pose() and identical(self, old self) }
-
-  if edit @smoother is some(smoother) and edit @playback is some(playback) {
-    release_poses(edit smoother, edit playback, is_flushed: true)
-  }
 
   if edit @playback is some(playback) and playback.flush() { return none }
   Summary { frame_count: 0, lag_ms: 0 }
@@ -300,7 +277,8 @@ pub fn Session.next_frame(edit self) -> Report {
     and playback.has_explained(result, before)
 
   // So the smoothed poses don't depend on how many frames come between the commands.
-  claim identical(@smoother, old @smoother) and @smoothings == old @smoothings
+  claim identical(@playback?.gesture?.smoother, old @playback?.gesture?.smoother)
+  claim @smoothings == old @smoothings
 
   edit playback = @playback else panic("a frame is only due after a pose")
   playback.next_frame()
@@ -328,9 +306,7 @@ pub fn Session.finish_gesture(edit self) -> Summary? {
   claim @smoothings == old @smoothings
 
   edit playback = @playback else return none
-  summary = try playback.finish()
-  smoother = @smoother.take() else panic("a gesture has a smoother")
-  Summary { ..summary, smoothed: smoother.smoothed_joints() }
+  playback.finish()
 }
 
 pub fn Session.takes_commands(self) -> Bool { @playback?.takes_commands() else true }
@@ -341,4 +317,4 @@ pub fn Session.is_short_of_poses(self) -> Bool { @playback?.player.sees_last_pos
 pub fn Session.is_starved(self) -> Bool { @playback?.is_starved() else false }
 
 // The TIME of this gesture's last accepted pose.
-pub fn Session.last_pose_time(self) -> TimeMs? { @smoother?.last_time() }
+pub fn Session.last_pose_time(self) -> TimeMs? { @playback?.gesture?.smoother.last_time() }
