@@ -10,21 +10,26 @@ part proofs/session
 
 const max_joints = 64
 
+// All that a client has said about one joint.
+data Setup { joint: Joint, smoothing: Smoothing }
+
 pub type Session {
   tick: TickMs? = none,
-  joints: List<Joint> = [],
-  smoothings: List<Smoothing> = [],  // one for each joint
-  playback: Playback? = none,        // from the first accepted pose on
+  setups: List<Setup> = [],    // in the order that the joints were added
+  playback: Playback? = none,  // from the first accepted pose on
 }
-  claim @smoothings.size == @joints.size
-  claim @tick is not none or @joints.is_empty()
-  claim every j in 0..@joints.size {
-    every earlier in 0..j { @joints[earlier].name != @joints[j].name }
+  claim @tick is not none or @setups.is_empty()
+  claim every j in 0..@setups.size {
+    every earlier in 0..j { @setups[earlier].joint.name != @setups[j].joint.name }
   }
   claim if @playback is some(playback) {
-    playback.player.joints == @joints and @tick == playback.player.tick
+    playback.player.joints == @joints() and @tick == playback.player.tick
   }
-  claim if @playback?.gesture is some(gesture) { gesture.smoother.smoothings == @smoothings }
+  claim if @playback?.gesture is some(gesture) { gesture.smoother.smoothings == @smoothings() }
+
+spec fn Session.joints(self) -> [Joint] { @setups.map(setup => setup.joint) }
+
+spec fn Session.smoothings(self) -> [Smoothing] { @setups.map(setup => setup.smoothing) }
 
 // This gesture's accepted poses, as they were sent.
 spec fn Session.sent(self) -> [TimedPose] {
@@ -42,16 +47,16 @@ spec fn Session.accepts_joint(self, rating: Rating) -> Bool {
   @tick is some(tick)
     and rating.per_tick(tick) is not none
     and @playback is none
-    and @joints.size < 64
-    and every joint in @joints { joint.name != rating.name }
+    and @setups.size < 64
+    and every joint in @joints() { joint.name != rating.name }
 }
 
 spec fn Session.accepts_limits(self, rating: Rating) -> Bool {
   @tick is some(tick)
     and rating.per_tick(tick) is not none
     and not @is_playing()
-    and any j in 0..@joints.size {
-      @joints[j].name == rating.name
+    and any j in 0..@setups.size {
+      @setups[j].joint.name == rating.name
         and if @playback is some(playback) {
           rating.low <= playback.player.frame.motions[j].position <= rating.high
         } else {
@@ -62,8 +67,8 @@ spec fn Session.accepts_limits(self, rating: Rating) -> Bool {
 
 spec fn Session.accepts_pose(self, time: TimeMs, positions: [Position]) -> Bool {
   @tick is not none
-    and @joints.size > 0
-    and rules.is_in_range(@joints, positions)
+    and @setups.size > 0
+    and rules.is_in_range(@joints(), positions)
     and if @sent().last() is some(last) { last.time < time } else { true }
 }
 
@@ -116,9 +121,7 @@ pub fn Session.new() -> Session { Session {} }
 
 pub fn Session.set_tick(edit self, tick: TickMs) {
   claim succeeds == (old @tick is none)
-  claim if succeeds {
-    @tick == tick and @joints == old @joints and @smoothings == old @smoothings
-  }
+  claim if succeeds { @tick == tick and @setups == old @setups }
 
   claim identical(@playback, old @playback)
   claim if fails { identical(self, old self) }
@@ -131,11 +134,10 @@ pub fn Session.add_joint(edit self, rating: Rating) {
   claim succeeds == (old self).accepts_joint(rating)
   claim @tick == old @tick
   claim if succeeds {
-    @tick is some(ms) and rating.per_tick(ms) is some(added) and @joints == old @joints + [added]
-  }
-
-  claim if succeeds {
-    @smoothings == old @smoothings + [Smoothing { radius_ms: 0, max_steps: 0 }]
+    @tick is some(ms)
+      and rating.per_tick(ms) is some(joint)
+      and @setups
+        == old @setups + [Setup { joint, smoothing: Smoothing { radius_ms: 0, max_steps: 0 } }]
   }
 
   claim identical(@playback, old @playback)
@@ -143,10 +145,17 @@ pub fn Session.add_joint(edit self, rating: Rating) {
 
   tick = @tick else fail Refusal.tick_not_set
   if @playback is not none { fail Refusal.joints_are_fixed }
-  if @joints.size >= max_joints { fail Refusal.too_many_joints }
-  if @joints.any(joint => joint.name == rating.name) { fail Refusal.duplicate_joint }
-  @joints.push(rating.per_tick(tick) else fail Refusal.limit_below_one_step)
-  @smoothings.push(Smoothing {})
+  if @setups.size >= max_joints { fail Refusal.too_many_joints }
+  if @setups.any(setup => setup.joint.name == rating.name) { fail Refusal.duplicate_joint }
+  joint = rating.per_tick(tick) else fail Refusal.limit_below_one_step
+  @setups.push(Setup { joint, smoothing: Smoothing {} })
+}
+
+// Returns the named joint's place. Its setup may only change between gestures.
+fn Session.find_to_change(self, name: Str) -> Size {
+  at = @setups.find_where(setup => setup.joint.name == name) else fail Refusal.unknown_joint
+  if @playback?.gesture is not none { fail Refusal.gesture_in_progress }
+  at
 }
 
 pub fn Session.set_limits(edit self, rating: Rating) {
@@ -154,16 +163,16 @@ pub fn Session.set_limits(edit self, rating: Rating) {
 
   // The named joint has the new limits, in its old place, and the others are as they were.
   claim if succeeds {
-    @tick is some(ms) and @joints.size == (old @joints).size and every j in 0..@joints.size {
-      if (old @joints)[j].name == rating.name {
-        rating.per_tick(ms) == @joints[j]
+    @tick is some(ms) and @setups.size == (old @setups).size and every j in 0..@setups.size {
+      if (old @setups)[j].joint.name == rating.name {
+        rating.per_tick(ms) == @setups[j].joint
       } else {
-        @joints[j] == (old @joints)[j]
+        @setups[j].joint == (old @setups)[j].joint
       }
     }
   }
 
-  claim @tick == old @tick and @smoothings == old @smoothings
+  claim @tick == old @tick and @smoothings() == (old self).smoothings()
   claim @is_playing() == (old self).is_playing()
   claim if fails { identical(self, old self) }
 
@@ -172,8 +181,7 @@ pub fn Session.set_limits(edit self, rating: Rating) {
   claim @playback?.next_tick == old @playback?.next_tick
   claim if succeeds { @is_at_rest() }
 
-  at = @joints.find_where(joint => joint.name == rating.name) else fail Refusal.unknown_joint
-  if @playback?.gesture is not none { fail Refusal.gesture_in_progress }
+  at = @find_to_change(rating.name)
   tick = @tick else panic("a joint is only added after the tick")
   joint = rating.per_tick(tick) else fail Refusal.limit_below_one_step
   if edit @playback is some(playback) {
@@ -183,38 +191,40 @@ pub fn Session.set_limits(edit self, rating: Rating) {
     playback.replace_joint(at, joint)
   }
 
-  @joints[at] = joint
+  @setups[at].joint = joint
 }
 
 pub fn Session.set_smoothing(edit self, name: Str, smoothing: Smoothing) {
-  claim succeeds == (@joints.any(joint => joint.name == name) and not (old self).is_playing())
+  claim succeeds == (@joints().any(joint => joint.name == name) and not (old self).is_playing())
   claim if succeeds {
-    any j in 0..@joints.size {
-      @joints[j].name == name and @smoothings[j] == smoothing and every other in 0..@joints.size {
-        other == j or @smoothings[other] == (old @smoothings)[other]
-      }
+    any j in 0..@setups.size {
+      @setups[j].joint.name == name
+        and @setups[j].smoothing == smoothing
+        and every other in 0..@setups.size {
+          other == j or @setups[other].smoothing == (old @setups)[other].smoothing
+        }
     }
   }
 
-  claim @tick == old @tick and @joints == old @joints and identical(@playback, old @playback)
+  claim @tick == old @tick
+    and @joints() == (old self).joints()
+    and identical(@playback, old @playback)
   claim if fails { identical(self, old self) }
 
-  at = @joints.find_where(joint => joint.name == name) else fail Refusal.unknown_joint
-  if @playback?.gesture is not none { fail Refusal.gesture_in_progress }
-  @smoothings[at] = smoothing
+  at = @find_to_change(name)
+  @setups[at].smoothing = smoothing
 }
 
 // The session's first pose says where the robot stands.
 pub fn Session.add_pose(edit self, time: TimeMs, positions: [Position], now: MonotonicTime) {
   proved require not @is_flushed()
-  claim @is_unmoved_since(old self) and @joints == old @joints and @tick == old @tick
-  claim @smoothings == old @smoothings
+  claim @is_unmoved_since(old self) and @setups == old @setups and @tick == old @tick
   claim @is_playing() == (succeeds or (old self).is_playing())
   claim succeeds == (old self).accepts_pose(time, positions)
   claim if succeeds { @has_recorded(time, positions, old self) }
 
   // With no smoothing, it's played as it was sent, and isn't held back.
-  claim if succeeds and @smoothings.all(each => each.radius_ms == 0 or each.max_steps == 0) {
+  claim if succeeds and @smoothings().all(each => each.radius_ms == 0 or each.max_steps == 0) {
     @playback is some(playback) and playback.ends_with(time, positions)
   }
 
@@ -224,9 +234,10 @@ pub fn Session.add_pose(edit self, time: TimeMs, positions: [Position], now: Mon
   pose = TimedPose { time, positions }
   @check_pose(pose)
 
-  var playback = @playback.take() else Playback.new(@joints, tick, positions, now)
+  var playback =
+    @playback.take() else Playback.new(@setups.map(setup => setup.joint), tick, positions, now)
   if playback.gesture is none {
-    playback.begin_gesture(pose, @smoothings, now)
+    playback.begin_gesture(pose, @setups.map(setup => setup.smoothing), now)
   } else {
     playback.extend_gesture(pose)
   }
@@ -238,9 +249,9 @@ pub fn Session.add_pose(edit self, time: TimeMs, positions: [Position], now: Mon
 fn Session.check_pose(self, pose: TimedPose) {
   claim succeeds == @accepts_pose(pose.time, pose.positions)
 
-  if @joints.is_empty() { fail Refusal.no_joints }
-  if pose.positions.size != @joints.size { fail Refusal.wrong_joint_count }
-  for j, joint in @joints {
+  if @setups.is_empty() { fail Refusal.no_joints }
+  if pose.positions.size != @setups.size { fail Refusal.wrong_joint_count }
+  for j, Setup { joint, .. } in @setups {
     if not (joint.low <= pose.positions[j] <= joint.high) { fail Refusal.out_of_range(joint.name) }
   }
 
@@ -254,7 +265,7 @@ pub fn Session.flush(edit self) -> Summary? {
   }
 
   claim @playback?.next_tick == old @playback?.next_tick
-  claim @sent() == (old self).sent() and @smoothings == old @smoothings
+  claim @sent() == (old self).sent() and @setups == old @setups
   claim @is_playing() == (old self).is_playing() and (result is none) == @is_playing()
   claim if result is not none { @is_on_last_pose() and identical(self, old self) }
 
@@ -278,7 +289,7 @@ pub fn Session.next_frame(edit self) -> Report {
 
   // So the smoothed poses don't depend on how many frames come between the commands.
   claim identical(@playback?.gesture?.smoother, old @playback?.gesture?.smoother)
-  claim @smoothings == old @smoothings
+  claim @setups == old @setups
 
   edit playback = @playback else panic("a frame is only due after a pose")
   playback.next_frame()
@@ -303,7 +314,7 @@ pub fn Session.finish_gesture(edit self) -> Summary? {
   }
 
   claim if result is none { identical(self, old self) } else { @has_played((old self).sent()) }
-  claim @smoothings == old @smoothings
+  claim @setups == old @setups
 
   edit playback = @playback else return none
   playback.finish()
