@@ -1,12 +1,16 @@
 # Gentler Robot Motion
 
-A TCP server that turns jerky streamed poses into joint positions that a robot can follow. It looks a short way ahead, and slows all the joints together wherever one would break its limits, so the gesture keeps its shape. At each tick it sends the positions, how far playback has fallen behind, and which joint is holding it back.
+This is a TCP server that turns jerky streamed poses into joint positions that a robot can follow. It's for animators who record gestures by hand, and whose raw poses ask too much of the motors.
 
-## Running it
+A client describes each joint's range, top speed and greatest acceleration, and then sends poses. The server looks a short way ahead, and slows all the joints together wherever one would break its limits, so the gesture keeps its shape. At each tick it sends a *frame*, which gives the positions, how far playback has fallen behind, and which joint is holding it back.
+
+## A first gesture
+Build the server and start it:
+
     stet build
     tmp/main --listen 127.0.0.1:9000
 
-There's no sign-in or encryption, so listen only where you trust the callers. Nothing is saved. In another bash shell, ask two joints to make a jump in 10 ms:
+In another bash shell, ask two joints to make a jump in 10 ms:
 
     exec 3<>/dev/tcp/127.0.0.1/9000
     printf '%s\n' 'tick 10' \
@@ -14,8 +18,13 @@ There's no sign-in or encryption, so listen only where you trust the callers. No
       'pose 0 0 0' 'pose 10 75 150' flush >&3
     sed '/^done/q' <&3
 
-After an `ok` for each of the first five lines, it prints:
+It prints:
 
+    ok
+    ok
+    ok
+    ok
+    ok
     frame 0 0 - 0 0
     frame 1 9 acceleration:wrist 5 10
     frame 2 17 acceleration:wrist 15 30
@@ -27,50 +36,64 @@ After an `ok` for each of the first five lines, it prints:
     frame 8 50 - 75 150
     done 9 50
 
-To stop the server, press Ctrl-C once, close its terminal, or send it SIGTERM or SIGHUP. It brakes every robot, sends `bye shutting_down` and exits with 0. It waits for clients that are behind in their reading, but for no more than 70 s in all. Under nohup, it ignores SIGHUP and goes on serving.
+Each frame has its number, its lag in ms, what slowed it, and the two positions. The wrist can't make that jump, so it speeds up, cruises and brakes, and the shoulder keeps in step with it. The robot comes to rest on the last pose, 50 ms behind the recording.
+
+To stop the server, press Ctrl-C once, close its terminal, or send it SIGTERM or SIGHUP. It brakes every robot, sends `bye shutting_down` and exits with 0. Under nohup, it ignores SIGHUP and goes on serving.
+
+Before you drive a real robot, read the [limits and warnings](#limits-and-warnings).
 
 ## The protocol
-Lines are UTF-8, of at most 2,048 bytes, and end in LF or CR LF. One byte order mark at the very start of a connection is skipped. All numbers are whole. Each connection has a robot of its own.
+Each connection has a robot of its own, and nothing is saved. Lines are UTF-8, and end in LF or CR LF. One byte order mark at the very start of a connection is skipped. All numbers are whole.
 
-| Command | Meaning |
+### Commands
+| Command | What it does |
 |-|-|
-| `tick MS` | The time between frames, from 1 to 1,000 ms. Send it first, and once. **A very short tick shortens the look-ahead,** which is 2 s or 250 ticks, whichever is less. At a 1 ms tick that's 250 ms, and a joint that needs longer to stop is held below its top speed, even in a gesture that breaks no limit. The CAUSE is then `look_ahead`. |
-| `joint NAME LOW HIGH SPEED ACCELERATION` | Adds a joint, before the first pose. Its range is in encoder steps, within ±10⁹, and its limits are in steps/s and steps/s², up to 10¹². A robot has up to 64 joints, and a name has up to 64 bytes, in any script. **Give each joint its real range,** since it may miss a pose between two ticks by a thousandth of that. With a range of ±10⁹, a strong joint can skip a 1,000-step spike altogether, with no CAUSE. |
-| `limits JOINT LOW HIGH SPEED ACCELERATION` | Replaces a joint's range, top speed and greatest acceleration, with the same units, bounds and rounding as `joint`. Each may be tighter or looser, and the joint keeps its place in the order and its smoothing. It sends no frames, and is refused between a gesture's first pose and its flush. **The new range has to include where the joint stands,** or the answer is `error out_of_range JOINT`. So before you shorten a reach, play a gesture that ends inside it. |
-| `smooth JOINT MS STEPS` | Smooths one joint in every later gesture, [as below](#smoothing-a-shaky-recording). MS, from 0 to 250, is how far the smoothing reaches on each side of a pose. STEPS, from 0 to 10⁹, is the most that it may move a pose. A 0 for either turns it off, which is how every joint starts. It replaces the joint's earlier setting, and is refused between a gesture's first pose and its flush. |
-| `pose TIME POSITION…` | A target for every joint, in the order they were added. TIME is in ms, from 0 to 10⁹, and has to increase within a gesture. The connection's first pose says where the robot stands. |
-| `flush` | Plays the rest of the gesture and stops on its last accepted pose. The next pose begins a new gesture, at any TIME. |
+| `tick MS` | Sets the time between frames. |
+| `joint NAME LOW HIGH SPEED ACCELERATION` | Adds a joint. |
+| `limits JOINT LOW HIGH SPEED ACCELERATION` | Replaces a joint's limits. |
+| `smooth JOINT MS STEPS` | Evens out a joint's shaky recording. |
+| `pose TIME POSITION…` | Gives a target for every joint. |
+| `flush` | Plays the rest of the gesture, and stops on its last accepted pose. |
 
-Each command gets one answer, in order: `ok`, `error REASON` or, for a flush, `done`. From 200 ms after a gesture's first pose, plus any smoothing's delay, a frame is also sent at each tick. The first one waits longer if it would be less than a tick after the previous gesture's last. Poses can be streamed live or sent all at once, but keep reading while you write. They're joined by straight lines, so send about one for each tick, or the corners will slow the gesture.
+Send `tick` first, and once. Then add the joints, before the first pose. A joint's name may be in any script. Its range is in encoder steps, its top speed is in steps/s, and its greatest acceleration is in steps/s².
 
-| Reply | Meaning |
+A *gesture* runs from a pose to the next flush. A pose has a position for each joint, in the order they were added. Its TIME is in ms, and has to increase within a gesture. Poses can be streamed live or sent all at once, and they're joined by straight lines. The connection's first accepted pose says where the robot stands. A later gesture may begin at any TIME, and the robot moves to its first pose in a straight line.
+
+`limits` has the same units, bounds and rounding as `joint`. Each limit may be tighter or looser, and the joint keeps its place in the order and its smoothing. It sends no frames. Both `limits` and [`smooth`](#smoothing-a-shaky-recording) are refused between a gesture's first pose and its flush.
+
+### Replies
+Each command gets one answer, in order, which is `ok`, `error REASON` or, for a flush, `done`.
+
+| Reply | What it means |
 |-|-|
-| `frame NUMBER LAG CAUSE POSITION…` | One tick's positions. NUMBER counts from 0 in each gesture, and LAG is how many ms playback has fallen behind the recording. |
-| `smoothed JOINT MOST CAPPED` | Comes between a gesture's last frame and its `done`, for each smoothed joint, in the order they were added. MOST is the furthest that any of the gesture's poses was moved, and CAPPED is how many were capped at STEPS. |
+| `ok` | The command was accepted. |
+| `error REASON` | The command was refused, and changed nothing. |
+| `frame NUMBER LAG CAUSE POSITION…` | These are one tick's positions. |
+| `smoothed JOINT MOST CAPPED` | This is how much smoothing changed the gesture. |
 | `done FRAMES LAG` | The flush is over, and the robot is at rest. |
-| `error REASON` | The command changed nothing. REASON is `bad_arguments`, `tick_not_set`, `tick_already_set`, `too_many_joints`, `duplicate_joint`, `limit_below_one_step`, `joints_are_fixed`, `no_joints`, `wrong_joint_count`, `out_of_range JOINT`, `time_not_increasing`, `unknown_joint` or `gesture_in_progress`. |
-| `bye REASON` | The connection is closing. A moving robot is braked to rest first. REASON is `unknown_command`, `not_utf8`, `line_too_long`, `idle`, `full` or `shutting_down`. |
+| `bye REASON` | The connection is closing. |
 
-| CAUSE | Meaning |
+Frames come in real time, one at each tick, even if the whole gesture was sent at once. They begin 200 ms after the gesture's first pose, plus any smoothing's delay. The first one waits longer if it would be less than a tick after the previous gesture's last. NUMBER counts from 0 in each gesture. LAG is how many ms playback has fallen behind the recording. Playback never catches up, but each gesture starts with no lag.
+
+An error's REASON is `bad_arguments`, `tick_not_set`, `tick_already_set`, `too_many_joints`, `duplicate_joint`, `limit_below_one_step`, `joints_are_fixed`, `no_joints`, `wrong_joint_count`, `out_of_range JOINT`, `time_not_increasing`, `unknown_joint` or `gesture_in_progress`.
+
+A moving robot is braked to rest before a `bye`, and the connection ends straight after it. Its REASON is `unknown_command`, `not_utf8`, `line_too_long`, `idle`, `full` or `shutting_down`.
+
+### What slowed a frame
+| CAUSE | What it means |
 |-|-|
 | `-` | This tick wasn't slowed. |
-| `speed:JOINT`, `acceleration:JOINT` | This limit slowed it, either now or for something just ahead. |
-| `turn:JOINT` | The joint turns back between two ticks, now or just ahead, and playback slowed so that a frame shows it. Mend the recording, since a stronger motor would still have to show the turn. But if the joint's speed or acceleration, in steps and ticks, allows a smaller miss than its range does, that limit is named instead. |
-| `look_ahead:JOINT` | A faster frame couldn't be braked to rest within the look-ahead. JOINT is the one that needs the most ticks to stop, or on a tie the one that was added first. A longer tick, up to 8 ms, gives a longer look-ahead. A joint that's already speeding up as hard as it may, or is braking for a corner or the gesture's end, gets `acceleration` instead. |
-| `waiting` | The robot is slowing or standing still because the next poses haven't arrived, or smoothing still holds them back. |
+| `speed:JOINT`, `acceleration:JOINT` | This limit slowed it, now or for something just ahead. |
+| `turn:JOINT` | The joint turns back between two ticks, now or just ahead. |
+| `look_ahead:JOINT` | A faster frame couldn't be braked to rest within the look-ahead. |
+| `waiting` | The next poses haven't arrived, or smoothing still holds them back. |
 | `stopping` | The robot is braking before a `bye`. |
 
-**A client that's behind in its reading has 60 s to catch up** after a robot is braked for a `bye`. It then gets every frame, the braking and the `bye`, even if it's still writing. If its socket was already full, the 60 s count from when it filled. The connection ends straight after the `bye`, and a shutdown doesn't wait for a client whose system has received everything.
+For a `turn`, playback slows so that a frame shows the turn. Mend the recording, since a stronger motor would still have to show it. But if the joint's speed or acceleration, in steps and ticks, allows a smaller miss than its range does, that limit is named instead.
 
-**A gesture with a pose on each tick that's well within the limits comes back unchanged, so long as there's always room to stop.** There's room if playing on as sent, for any number of ticks, and then braking as hard as the joints can would bring the robot to rest within the look-ahead and the poses received. Braking has to show every turn too, so a hand that waves quickly through an arm's long, fast sweep can leave no room. Such a gesture may be slowed from there on, and either joint may be named.
+`look_ahead` names the joint that needs the most ticks to stop, or on a tie the one that was added first. A joint that's already speeding up as hard as it may, or is braking for a corner or the gesture's end, gets `acceleration` instead.
 
-Positions are whole steps, so limits are rounded down to whole steps a tick, and one that comes to 0 is refused. At a 10 ms tick, the least is 100 steps/s and 10,000 steps/s². A gentler joint needs a longer tick.
-
-## Warnings
-- **Wait for the `ok` to `limits` before sending poses that rely on it.** If it's refused, the poses behind it are played with the old limits.
-- **A refused pose is left out for every joint, so read the answers before flushing.** The gesture plays on without it, even if only one joint was a step out of range.
-- **A client can't stop a gesture once it has flushed it.** Even a bad line waits for the `done`, and a mistyped TIME can make that a long wait.
-- **When a live stream pauses, keep sending poses or flush, or the pause is played twice.** The robot first waits for the next pose, and then plays the gap in TIME that leads up to it.
+A gesture with a pose on each tick that's well within the limits comes back unchanged, so long as there's always *room to stop* and it hasn't yet lagged. There's room if playing on as sent, for any number of ticks, and then braking as hard as the joints can would bring the robot to rest within the look-ahead and the poses received.
 
 ## Smoothing a shaky recording
 A hand's tremor slows the robot, as any sharp move does. `smooth` evens it out:
@@ -78,9 +101,9 @@ A hand's tremor slows the robot, as any sharp move does. `smooth` evens it out:
     exec 3<>/dev/tcp/127.0.0.1/9000
     printf '%s\n' 'tick 10' 'joint wrist -500 500 3000 100000' 'smooth wrist 10 15' \
       'pose 0 0' 'pose 10 20' 'pose 20 0' 'pose 30 20' 'pose 40 0' 'pose 50 20' 'pose 60 0' flush >&3
-    sed '/^done/q' <&3
+    sed '/^ok/d; /^done/q' <&3
 
-Without the `smooth`, that falls 92 ms behind. With it, after the `ok`s, it prints:
+Without the `smooth`, that falls 92 ms behind. With it, it prints:
 
     frame 0 0 - 0
     frame 1 0 - 10
@@ -93,66 +116,130 @@ Without the `smooth`, that falls 92 ms behind. With it, after the `ok`s, it prin
     smoothed wrist 10 0
     done 8 0
 
-Each pose keeps its TIME, and moves to the average of the joint's straight lines from MS before it to MS after it. Near a gesture's start or end, the reach shrinks to fit, so the first and last poses stay as sent. The average is rounded to the nearest step, with a half going toward the position that was sent. If that's more than STEPS away, the pose is *capped*, and moves just STEPS. The smoothed poses are then played as if you had sent them.
+`smooth JOINT MS STEPS` replaces the joint's earlier setting, and lasts for every later gesture. A 0 for MS or STEPS turns smoothing off, which is how every joint starts.
 
-**Settings.** For a hand recording at 120 Hz, start with an MS of 40, and STEPS of two or three times the jitter. For about 8 steps of jitter, that's `smooth JOINT 40 20`. If the gesture still lags and many poses are capped, raise STEPS. If few are, raise MS. A MOST that's well above the jitter means that real moves are being softened, so lower MS, or lower STEPS to protect them.
+Each pose keeps its TIME, and moves to the average of the joint's straight lines from MS before it to MS after it. Near a gesture's start or end, that span shrinks on both sides to fit, so the first and last poses stay as sent. The average is rounded to the nearest step, with a half going toward the position that was sent. If that's more than STEPS away, the pose is *capped*, and moves just STEPS. The smoothed poses are then played as if you had sent them.
 
-**Smoothing is meant for closely spaced recordings,** with several poses within MS. It adds no poses, so it can't round the corners between sparse key poses, and only pulls those poses off their marks.
+Between a gesture's last frame and its `done`, each smoothed joint gets a `smoothed` line, in the order they were added. MOST is the furthest that any of the gesture's poses was moved, and CAPPED is how many were capped.
 
-**Live streams.** The *delay* is the longest MS among the smoothed joints. A pose after the first is held back until one that's at least the delay later has been accepted, or the gesture is flushed. The first frame comes later by the delay, which isn't counted as lag. If a stream pauses or its poses are far apart, the robot may be `waiting` short of the last poses that you sent.
+For a hand recording at 120 Hz, start with an MS of 40, and STEPS of two or three times the jitter. For about 8 steps of jitter, that's `smooth JOINT 40 20`. If the gesture still lags and many poses are capped, raise STEPS. If few are, raise MS. A MOST that's well above the jitter means that real moves are being softened, so lower MS, or lower STEPS to protect them.
+
+Smoothing delays a live stream. The *delay* is the longest MS among the smoothed joints. A pose after the first is held back until one that's at least the delay later has been accepted, or the gesture is flushed. The first frame comes later by the delay, which isn't counted as lag.
+
+## Limits and warnings
+| What | Limit |
+|-|-|
+| A line | Up to 2,048 bytes |
+| The tick | 1 to 1,000 ms |
+| A robot | Up to 64 joints |
+| A joint's name | Up to 64 bytes |
+| A joint's range | Within ±10⁹ steps |
+| A speed or an acceleration | Up to 10¹² |
+| A pose's TIME | 0 to 10⁹ ms |
+| Smoothing's MS | 0 to 250 |
+| Smoothing's STEPS | 0 to 10⁹ |
+| The look-ahead | 2 s or 250 ticks, whichever is less |
+
+### Setting up
+- There's no sign-in or encryption, so listen only where you trust the callers.
+- Positions are whole steps, so limits are rounded down to whole steps a tick, and one that comes to 0 is refused. At a 10 ms tick, the least is 100 steps/s and 10,000 steps/s². A gentler joint needs a longer tick.
+- A very short tick shortens the look-ahead, which is only 250 ms at a 1 ms tick. A joint that needs longer than the look-ahead to stop is held below its top speed, even in a gesture that breaks no limit. The CAUSE is then `look_ahead`. A longer tick, up to 8 ms, gives a longer look-ahead.
+- Give each joint its real range, since it may miss a pose between two ticks by a thousandth of that. With a range of ±10⁹, a strong joint can skip a 1,000-step spike altogether, with no CAUSE.
+- The range in a `limits` has to include where the joint stands, or the answer is `error out_of_range JOINT`. So before you shorten a range, play a gesture that ends inside it.
+- Wait for the `ok` to `limits` before sending poses that rely on it. If it's refused, the poses behind it are played with the old limits.
+
+### Sending poses
+- The robot is taken to stand at the connection's first *accepted* pose. If your first pose is refused, the frames start at the next one, wherever the robot really is.
+- A refused pose is left out for every joint, so read the answers before flushing. The gesture plays on without it, even if only one joint was a step out of range.
+- A client can't stop a gesture once it has flushed it. Even a bad line waits for the `done`, and a mistyped TIME can make that a long wait.
+- When a live stream pauses, keep sending poses or flush, or the pause is played twice. The robot first waits for the next pose, and then plays the gap in TIME that leads up to it.
+- Send about one pose for each tick, or the corners between their straight lines will slow the gesture.
+- Smoothing is meant for closely spaced recordings, with several poses within MS. It adds no poses, so it can't round the corners between sparse key poses, and only pulls those poses off their marks.
+- If a smoothed stream pauses or its poses are far apart, the robot may be `waiting` short of the last poses that you sent.
+
+### What gets played
+- If one joint moves and then another within a single tick, the frames may show them moving together, which cuts that corner with no CAUSE.
+- Braking has to show every turn, so a hand that waves quickly through an arm's long, fast sweep can leave no room to stop. Such a gesture may be slowed from there on, and either joint may be named.
+- Once a gesture has lagged, even for the move to its first pose, a quickly waving hand can slow a sweep that's within the limits. To avoid that first lag, begin a gesture where the robot stands.
+
+### Reading frames
+- Keep reading while you write. A client whose socket stays full for 60 s is dropped, with no braking and no `bye`.
+- The joints' limits hold for frames that are played a tick apart. Late frames come in a burst, so play each at the time that its NUMBER gives.
+- Clients share the processor, so on an overloaded machine frames come late.
+
+### Stopping
+- A client that's behind in its reading has 60 s to catch up after its robot is braked for a `bye`. It then gets every frame, the braking and the `bye`, even if it's still writing. If its socket was already full, the 60 s count from when it filled.
+- A shutdown waits for clients that are behind, but for no more than 70 s in all.
+- A shutdown doesn't wait for a client whose system has received everything. If that client goes on writing, some systems discard the frames that it hasn't read.
+- A connection's limits on memory and processor time are checked at run time, and one that broke them would be closed without braking.
 
 ## What's proved
 These hold whatever poses arrive, and whenever they do. A gesture's *recording* is its poses, after any smoothing, joined by straight lines. A later gesture's recording begins with a straight move from where the robot stands.
 
-The proofs begin with a command that has been read, and end with a frame's numbers. So they leave two things to you:
-- **Where the robot starts.** It's taken to stand at the connection's first *accepted* pose. If your first pose is refused, the frames start at the next one, wherever the robot really is.
-- **When frames arrive.** The limits hold for frames that are played a tick apart. Late frames come in a burst, so play each at the time that its NUMBER gives.
+The proofs begin with a command that has been read, and end with a frame's numbers. So they can't say where the robot really starts, or when a frame arrives.
 
-**Commands**
+### Commands
 - A `tick`, a `joint`, a `limits`, a `smooth` or a `pose` with well-formed arguments is accepted exactly when the protocol allows it, and a refused command changes nothing.
 - `limits` gives the named joint its new limits, and only between gestures, with the robot at rest inside the new range. It doesn't move the robot, bring the next frame forward, or change another joint, the joints' order or any smoothing. From then on, the rules below are about the new limits.
 - Every accepted pose joins the recording at its TIME, and then stays there unchanged. No other pose is added. With no smoothing, it joins at once, as it was sent. With smoothing, it joins no later than the flush, or the first pose whose TIME is at least the delay after its own.
 - Smoothing never moves a pose by more than the joint's STEPS or out of its range, never moves a joint that isn't smoothed, and never moves a gesture's first or last pose.
 - Nothing that a client sends makes its connection crash, which would cut off a moving robot. The one exception is a gesture of over 2⁵² frames, which would take 100,000 years.
 
-**Motion**
+### Motion
 - No joint leaves its range, or exceeds its speed or its acceleration, even between gestures. Rounding a limit to steps a tick never raises it.
 - Within a gesture, each frame is due exactly a tick after the one before. A new gesture's first frame is never due sooner than that.
 - After each frame there's a way to come to rest that keeps all these rules and uses only poses already received.
 - In each frame, all joints show the same moment of the recording, to less than one step. Within a gesture, that moment never goes backward, or forward by more than a tick.
-- No joint skips a pose or takes poses out of order, within a tolerance. A joint may miss a pose that falls between two frames by a thousandth of its range, or one step if that's more, but never by more than its speed or acceleration limit, counted in steps and ticks. **This is proved of each joint by itself.** If one joint moves and then another within a single tick, the frames may show them moving together, which cuts that corner with no CAUSE.
+- No joint skips a pose or takes poses out of order, within a tolerance. A joint may miss a pose that falls between two frames by a thousandth of its range, or one step if that's more, but never by more than its speed or acceleration limit, counted in steps and ticks. This is proved of each joint by itself, so it doesn't rule out cutting a corner between two joints.
 - A flush ends. It's only reported as done when the robot is at rest, exactly on the last accepted pose.
 - The braking before a `bye` ends with the robot at rest, unless the connection fails first. That those frames reach the client is only tested.
 
-**Reports**
+### Reports
 - LAG is true. A frame shows the recording at the first pose's TIME + NUMBER × the tick − LAG, or less than 1 ms before that. If that's past a flushed gesture's end, it shows the last pose. Within a gesture LAG never falls, and it doesn't grow in a frame whose CAUSE is `-`. `done` gives the gesture's count of frames and its last LAG.
 - Until the robot brakes for a `bye`, a frame has a CAUSE exactly when it gains less than a tick of the recording, unless it shows a flushed gesture's last pose. The CAUSE names one of the robot's joints, or is `waiting`, which never comes after a flush.
 
 ## What's only tested
-- How soon a flush ends, since the proof gives no useful bound. Drawn gestures take no longer than stopping at each pose would.
-- That a gesture that's well within the limits, and always has room to stop, comes back unchanged, whatever its joints' paces.
-- That a smoothed position is the exact average, rounded and capped as described, and that MOST and CAPPED are right. Drawn gestures are compared with a slow model.
-- That the smoothed poses are the same live as all at once, that none is played before the delay is up, and that the first frame waits for 200 ms plus the delay.
-- That after `limits`, gestures get just the frames that they would on a new connection with those limits, and which error a refused `limits` gets.
-- Which joint is blamed, and whether for a limit, a turn or the look-ahead. That includes never blaming a limit that's far beyond what the gesture asks, and only giving `waiting` when the poses are running out.
-- Reading and writing the lines, handing each command to the session, sending its frames when they're due, and that braking comes before each `bye` and fits in a shutdown, whichever signal began it.
-- That a client that catches up within 60 s gets its braking and its `bye`, and that a shutdown ends within 70 s.
-- That no frame is lost when a client stops reading for a while, and that a stall of the machine changes none.
-- That clients don't affect each other's positions. They do share the processor, so on an overloaded machine frames come late.
+- A flush ends soon. The proof gives no useful bound, but drawn gestures take no longer than stopping at each pose would.
+- A gesture that's well within the limits, and always has room to stop, comes back unchanged, whatever its joints' paces, unless the move to its first pose has lagged.
+- A smoothed position is the exact average, rounded and capped as described, and MOST and CAPPED are right. Drawn gestures are compared with a slow model.
+- The smoothed poses are the same live as all at once, none is played before the delay is up, and the first frame waits for 200 ms plus the delay.
+- After `limits`, gestures get just the frames that they would on a new connection with those limits. A refused `limits` gets the right error.
+- The right joint is blamed, and rightly for a limit, a turn or the look-ahead. That includes never blaming a limit that's far beyond what the gesture asks, and only giving `waiting` when the poses are running out.
+- Lines are read and written correctly, each command reaches the session, and its frames are sent when they're due.
+- Braking comes before each `bye`, and fits in a shutdown, whichever signal began it.
+- A client that catches up within 60 s gets its braking and its `bye`, and a shutdown ends within 70 s.
+- No frame is lost when a client stops reading for a while, and a stall of the machine changes none.
+- Clients don't affect each other's positions.
 
-A connection's limits on memory and processor time are checked at run time, and one that broke them would be closed without braking.
-
+## Measurements
 In our measurements, a 20-joint robot at a 10 ms tick took about 1% of a core. The heaviest case, 64 joints at a 1 ms tick, took about 60% of one, and a connection with a full queue held about 3 MB. Where it had to look far ahead for room to stop, a few of its frames were up to about 6 ms late. With all 64 joints smoothed at an MS of 250, it took about the same share of a core, and held about 4 MB.
 
 ## The source
+`stet test` runs the tests, and `stet test --scripts` also runs the scripts on a real build. `stet prove` proves the claims. NOTES.md has the rules that must always hold, and the finer ones that this page leaves out.
+
 | In src/ | Job |
 |-|-|
 | rules, joint | The rules above, as the proofs state them |
 | line, path, stepping | The lines between poses, and the frames that can come one tick after another |
-| player | Looking ahead: it takes the fastest frame for which it finds a plan to stop |
+| player | Taking the fastest frame that has a plan to stop |
 | slowdown | Naming the cause |
-| history, smoothing, smoother | Averaging the poses as sent, rounding and capping, and holding poses back for the delay |
-| playback, session | Gestures, and a client's commands |
-| protocol, talk, main | Lines, the connection's clock, and the listener |
+| history, smoothing, smoother | Averaging poses, rounding and capping them, and holding them back |
+| playback | A gesture under way, with its smoother, its clock and its lag |
+| session | A client's setup, and the rules for its commands |
+| protocol | Reading commands, and spelling every reply |
+| talk, main | The connection's clock and its end, and the listener |
 | hangup | Stopping at SIGHUP as at SIGTERM |
-| proofs/ | Lemmas, and the proof that a flush ends. None of it is run |
+| proofs/ | Lemmas, and the proof that a flush ends, none of which is run |
+
+| Tests | Job |
+|-|-|
+| src/NAME.tests | Testing the module of that name |
+| src/bench.tests | Driving the player for its tests and slowdown's, and checking each frame |
+| src/model.tests | The slow model of smoothing |
+| src/main.tests | Starting the server on a simulated network and clock |
+| src/scenes/ | Testing that whole server, with a file for each feature |
+| src/scenes/clients.tests, samples.tests | The clients, robots and replies that the scenes share |
+| test/hangup.stet | Real signals, and a real terminal |
+| test/lagging.stet | A client that's behind, on real sockets |
+| test/load_stalls_and_floods.stet | Many clients, the largest robot, a stall and a flood of commands |
+| test/harness.stet | Starting the built server for those scripts, and checking its frames |
