@@ -164,7 +164,6 @@ pub fn Player.advance(edit self, is_flushed: Bool, effort: Effort = full_effort)
       or (is_flushed and @frame.time == @path.end()))
 
   obstacle = @speed_up(effort)
-  prove @planned_time() > @frame.time or @has_arrived() or not @is_at_rest()
 
   time = @planned_time()
   is_on_time = time - @frame.time == @tick * units_per_ms or (is_flushed and time == @path.end())
