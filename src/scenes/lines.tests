@@ -66,7 +66,7 @@ fn Piece.bytes(self) -> List<u8> {
   }
 }
 
-test "a first line is read as any other is, less one and only bad text is called not UTF-8" (
+test "a first line is read as any other is, less one mark, and only bad text is called not UTF-8" (
   pieces: Pieces,
   write_size: WriteSize,
 ) {
